@@ -1,0 +1,83 @@
+// Which kite is tied to which. Kites are known by their numbers, and heights are in rig.stet.
+
+// This is the kite on the line from the ground. It has no parent, so it never swings.
+pub const lead = 0
+
+// A kite's depth is the number of strings between it and the lead kite.
+pub data Knot { parent: Int, depth: Int }
+
+// The string is one tree. Every kite's parent is one string nearer the lead kite, so there can be
+// no loop and no loose branch.
+pub type Ties { pub readonly knots: List<Knot> }
+  claim @knots.size > 0 and @knots[lead].depth == 0
+  claim every kite in 1..@knots.size {
+    0 <= @knots[kite].parent < @knots.size
+      and @knots[kite].depth > 0
+      and @knots[kite].depth == @knots[@knots[kite].parent].depth + 1
+  }
+
+// Makes a string that has only the lead kite.
+pub fn Ties.new() -> Ties { Ties { knots: [Knot { parent: lead, depth: 0 }] } }
+
+pub fn Ties.size(self) -> Size { @knots.size }
+
+pub fn Ties.has(self, kite: Int) -> Bool { 0 <= kite < @size() }
+
+pub fn Ties.has_parent(self, kite: Int) -> Bool { lead < kite < @size() }
+
+pub fn Ties.parent(self, kite: Int) -> Int {
+  require @has_parent(kite)
+
+  @knots[kite].parent
+}
+
+// Ties on a new kite, which gets the next number.
+pub fn Ties.add(edit self, parent: Int) {
+  require @has(parent)
+
+  @knots.push(Knot { parent, depth: @knots[parent].depth + 1 })
+}
+
+// A kite's branch is that kite, and every kite whose parent is in the branch.
+pub spec fn Ties.belongs(self, kite: Int, head: Int) -> Bool {
+  require @has(kite)
+  decreases @knots[kite].depth
+  claim if result { @has(head) and @knots[kite].depth >= @knots[head].depth }
+
+  kite == head or (kite != lead and @belongs(@parent(kite), head))
+}
+
+// Whether `kite` is `head` or is tied somewhere beyond it.
+pub fn Ties.is_in_branch(self, kite: Int, head: Int) -> Bool {
+  require @has(kite)
+  claim result == @belongs(kite, head)
+
+  var at = kite
+  while at != head and at != lead {
+    invariant @has(at) and @belongs(at, head) == @belongs(kite, head)
+    decreases @knots[at].depth
+
+    at = @parent(at)
+  }
+
+  at == head
+}
+
+// A branch can go to any kite outside it, apart from the one that it's tied to already.
+pub fn Ties.can_retie(self, head: Int, parent: Int) -> Bool {
+  @has_parent(head) and @has(parent) and parent != @parent(head) and not @is_in_branch(parent, head)
+}
+
+pub fn Ties.retied(self, head: Int, parent: Int) -> Ties {
+  require @can_retie(head, parent)
+  claim result.size() == @size() and result.parent(head) == parent
+  claim every kite in 1..@size() { kite == head or result.parent(kite) == @parent(kite) }
+
+  deeper_by = @knots[parent].depth + 1 - @knots[head].depth
+  Ties {
+    knots: List.filled_by(@size(), kite => Knot {
+      parent: if kite == head { parent } else { @knots[kite].parent },
+      depth: @knots[kite].depth + (if @is_in_branch(kite, head) { deeper_by } else { 0 }),
+    }),
+  }
+}
