@@ -1,0 +1,116 @@
+// The kites in the sky, and the two moves that change them.
+import ./ties { Ties }
+
+// A height is a whole number of steps above the ground, so no kite can be on it.
+pub type Height = Int where it >= 1
+
+pub type Move = swing(kite: Int) | retie(kite: Int, parent: Int)
+
+pub type Refusal =
+  // The kite is the lead kite, or isn't on the string.
+  | no_parent
+  // It holds a kite that would have come down.
+  | would_ground(kite: Int)
+  | bad_knot
+  | no_spare
+
+pub type Rig { pub readonly ties: Ties, pub readonly heights: List<Height> }
+  claim @heights.size == @ties.size()
+
+// Makes a rig that has only the lead kite.
+pub fn Rig.new(lead_height: Height) -> Rig { Rig { ties: Ties(), heights: [lead_height] } }
+
+pub fn Rig.size(self) -> Size { @heights.size }
+
+pub fn Rig.add(edit self, parent: Int, height: Height) {
+  require @ties.has(parent)
+
+  @ties.add(parent)
+  @heights.push(height)
+}
+
+// How many steps a kite is above its parent, which is negative if it's below.
+pub fn Rig.rise(self, kite: Int) -> Int {
+  require @ties.has_parent(kite)
+
+  @heights[kite] - @heights[@ties.parent(kite)]
+}
+
+// Where `kite` would be if `head` were swung. That may be at or under the ground.
+pub fn Rig.landing(self, kite: Int, head: Int) -> Int {
+  require @ties.has(kite) and @ties.has_parent(head)
+
+  pivot: Int = @heights[@ties.parent(head)]
+  if @ties.is_in_branch(kite, head) { 2 * pivot - @heights[kite] } else { @heights[kite] }
+}
+
+pub fn Rig.swing(edit self, head: Int) {
+  spec before = old self
+  spec pivot = before.heights[before.ties.parent(head)]
+
+  // A swing is refused just when a kite of the branch is as far above the pivot as the pivot is
+  // above the ground, or further. Then nothing changes.
+  claim succeeds
+    == (before.ties.has_parent(head) and every kite in 0..before.size() {
+      if before.ties.belongs(kite, head) { before.heights[kite] - pivot < pivot }
+    })
+
+  claim if fails { identical(self, before) }
+
+  // The branch is mirrored about the pivot, and the other kites and all the knots stay as they are.
+  claim identical(@ties, before.ties)
+  claim if succeeds {
+    every kite in 0..@size() {
+      if before.ties.belongs(kite, head) {
+        @heights[kite] - pivot == pivot - before.heights[kite]
+      } else {
+        @heights[kite] == before.heights[kite]
+      }
+    }
+  }
+
+  // Every interval along the string keeps its size.
+  claim every kite in 1..@size() { @rise(kite).abs() == before.rise(kite).abs() }
+
+  if not @ties.has_parent(head) { fail Refusal.no_parent }
+
+  var landed = List<Height>()
+  for kite in 0..@size() {
+    landed.push(Height.of(@landing(kite, head)) else fail Refusal.would_ground(kite))
+  }
+
+  @heights = landed
+}
+
+// Ties a branch to another kite. No kite moves, but later swings have a new pivot.
+pub fn Rig.retie(edit self, head: Int, parent: Int) {
+  spec before = old self
+  claim succeeds == before.ties.can_retie(head, parent)
+  claim if fails { identical(self, before) } else { @ties.parent(head) == parent }
+  claim @heights == before.heights
+  claim every kite in 1..@size() {
+    kite == head or @ties.parent(kite) == before.ties.parent(kite)
+  }
+
+  if not @ties.can_retie(head, parent) { fail Refusal.bad_knot }
+  @ties = @ties.retied(head, parent)
+}
+
+pub fn Rig.make(edit self, move: Move) {
+  match move {
+    :swing(kite) => @swing(kite)
+    :retie(kite, parent) => @retie(kite, parent)
+  }
+}
+
+// Returns none if the move is refused.
+pub fn Rig.after(self, move: Move) -> Rig? {
+  var next = self
+  next.make(move) catch _ { return none }
+  next
+}
+
+// No swing strands a player, since the same swing is then allowed and puts every kite back.
+pub proof fn a_swing_can_be_swung_back(rig: Rig, head: Int) {
+  claim if rig.after(:swing(head)) is some(swung) { swung.after(:swing(head)) == rig }
+}
