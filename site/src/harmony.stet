@@ -1,0 +1,104 @@
+// What the kites' heights sound like, and whether that's the chord that a player is after.
+import ./rig { Height }
+
+// A step is a semitone, and the ground would be the F♯ below middle C. This is its MIDI number.
+const ground_note = 54
+
+pub const octave = 12
+
+const letters: List<Text> = ["C", "C♯", "D", "E♭", "E", "F", "F♯", "G", "A♭", "A", "B♭", "B"]
+
+// Whether the notes sounding are the target's. It doesn't matter which kite hums which, or how many
+// hum each.
+pub fn is_match(sounding: [Height], target: [Height]) -> Bool {
+  claim result == every note: Height { sounding.has(note) == target.has(note) }
+
+  sounding.all(note => target.has(note)) and target.all(note => sounding.has(note))
+}
+
+// Each note once, from the lowest up.
+pub fn notes_of(heights: [Height]) -> List<Height> {
+  var notes = List<Height>()
+  for height in heights.sorted() {
+    if not notes.has(height) { notes.push(height) }
+  }
+
+  notes
+}
+
+// This is 0 for any C, 1 for any C♯, and so on.
+fn pitch_class(height: Int) -> Int { (ground_note + height).floor_mod(octave) }
+
+pub fn note_name(height: Int) -> Text {
+  "{letters[pitch_class(height)]}{(ground_note + height) / octave - 1}"
+}
+
+pub fn is_white_key(height: Int) -> Bool { letters[pitch_class(height)].size == 1 }
+
+// A kite that's partway through a swing has a height between two steps.
+pub fn frequency(height: F64) -> F64 {
+  concert_a = 69
+  440.0 * ((height + F64(ground_note - concert_a)) / F64(octave)).exp2()
+}
+
+// `steps` are the semitones from the chord's root to each of its notes.
+data Quality { name: Text, steps: List<Int> }
+
+// Where the same notes have two names, and neither's root is in the bass, the earlier one is used.
+const qualities: List<Quality> = [
+  Quality { name: "alone", steps: [0] },
+  Quality { name: "open fifth", steps: [0, 7] },
+  Quality { name: "major", steps: [0, 4, 7] },
+  Quality { name: "minor", steps: [0, 3, 7] },
+  Quality { name: "diminished", steps: [0, 3, 6] },
+  Quality { name: "augmented", steps: [0, 4, 8] },
+  Quality { name: "sus4", steps: [0, 5, 7] },
+  Quality { name: "sus2", steps: [0, 2, 7] },
+  Quality { name: "dominant 7", steps: [0, 4, 7, 10] },
+  Quality { name: "major 7", steps: [0, 4, 7, 11] },
+  Quality { name: "minor 7", steps: [0, 3, 7, 10] },
+  Quality { name: "major 6", steps: [0, 4, 7, 9] },
+  Quality { name: "minor 6", steps: [0, 3, 7, 9] },
+  Quality { name: "half-diminished", steps: [0, 3, 6, 10] },
+  Quality { name: "diminished 7", steps: [0, 3, 6, 9] },
+  Quality { name: "minor-major 7", steps: [0, 3, 7, 11] },
+  Quality { name: "7 sus4", steps: [0, 5, 7, 10] },
+  Quality { name: "major add 9", steps: [0, 2, 4, 7] },
+  Quality { name: "minor add 9", steps: [0, 2, 3, 7] },
+  Quality { name: "dominant 9", steps: [0, 2, 4, 7, 10] },
+  Quality { name: "major 9", steps: [0, 2, 4, 7, 11] },
+  Quality { name: "minor 9", steps: [0, 2, 3, 7, 10] },
+  Quality { name: "pentatonic", steps: [0, 2, 4, 7, 9] },
+  Quality { name: "minor 11", steps: [0, 2, 3, 5, 7, 10] },
+]
+
+// Returns none for notes that have no common name. A root in the bass is preferred.
+pub fn chord_name(heights: [Height]) -> Text? {
+  classes = Set.of(notes_of(heights).map(height => pitch_class(height)))
+  bass = pitch_class(try heights.min())
+  if qualities.first_where(quality => quality.fits(classes, bass)) is some(quality) {
+    return "{letters[bass]} {quality.name}"
+  }
+
+  for quality in qualities {
+    for root in classes {
+      if quality.fits(classes, root) { return "{letters[root]} {quality.name}" }
+    }
+  }
+
+  none
+}
+
+fn Quality.fits(self, classes: Set<Int>, root: Int) -> Bool {
+  classes.size == @steps.size and @steps.all(step => classes.has((root + step) % octave))
+}
+
+// The chord's name, or else its letters from the lowest up.
+pub fn chord_label(heights: [Height]) -> Text {
+  chord_name(heights) else notes_of(heights).map(note => copy letters[pitch_class(note)]).join(" ")
+}
+
+// Whether two chords have the same letters, in whatever octaves.
+pub fn has_same_letters(sounding: [Height], target: [Height]) -> Bool {
+  Set.of(sounding.map(note => pitch_class(note))) == Set.of(target.map(note => pitch_class(note)))
+}

@@ -1,0 +1,38 @@
+test "the target is met by its notes in any order, and two kites may share one" {
+  expect is_match([13, 6, 10], [6, 10, 13])
+  expect is_match([6, 10, 6, 13], [6, 10, 13])
+}
+
+test "a missing note, an extra note or a wrong octave isn't the target" {
+  expect not is_match([6, 10, 10], [6, 10, 13])
+  expect not is_match([6, 10, 13, 17], [6, 10, 13])
+  expect not is_match([18, 10, 13], [6, 10, 13])
+  expect has_same_letters([18, 10, 13], [6, 10, 13])
+  expect not has_same_letters([18, 9, 13], [6, 10, 13])
+}
+
+test "heights are semitones from the G below middle C" {
+  expect [1, 5, 6, 9, 15, 18].map(note_name) == ["G3", "B3", "C4", "E♭4", "A4", "C5"]
+  expect [5, 6, 7, 8, 9].map(is_white_key) == [true, true, false, true, false]
+  expect frequency(15.0) == 440.0 and frequency(3.0) == 220.0
+  expect frequency(6.0).is_near(261.63, 0.01)
+}
+
+test "a chord is named in any inversion" {
+  expect chord_name([6, 10, 13]) == "C major"
+  expect chord_name([10, 13, 18, 22]) == "C major"
+  expect chord_name([18, 14, 11]) == "F minor"
+  expect chord_name([1, 5, 8, 11]) == "G dominant 7"
+  expect chord_name([6, 18]) == "C alone"
+}
+
+test "notes that have two names are named for their bass" {
+  expect chord_name([3, 6, 10, 13]) == "A minor 7"
+  expect chord_name([6, 10, 13, 15]) == "C major 6"
+  expect chord_name([10, 13, 15, 18]) == "A minor 7"
+}
+
+test "a chord with no name is spelled out, from the lowest note up" {
+  expect chord_name([8, 6, 7]) is none and chord_name([]) is none
+  expect chord_label([8, 6, 7, 6]) == "C C♯ D"
+}
