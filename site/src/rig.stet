@@ -20,6 +20,13 @@ pub type Rig { pub readonly ties: Ties, pub readonly heights: List<Height> }
 // Makes a rig that has only the lead kite.
 pub fn Rig.new(lead_height: Height) -> Rig { Rig { ties: Ties(), heights: [lead_height] } }
 
+// Each pair is a kite's parent, which has to come earlier, and its height.
+pub fn Rig.of(lead_height: Height, kites: [(Int, Height)]) -> Rig {
+  var rig = Rig(lead_height)
+  for (parent, height) in kites { rig.add(parent, height) }
+  rig
+}
+
 pub fn Rig.size(self) -> Size { @heights.size }
 
 pub fn Rig.add(edit self, parent: Int, height: Height) {
@@ -105,7 +112,7 @@ pub fn Rig.make(edit self, move: Move) {
 
 // Returns none if the move is refused.
 pub fn Rig.after(self, move: Move) -> Rig? {
-  var next = self
+  var next = copy self
   next.make(move) catch _ { return none }
   next
 }

@@ -1,14 +1,7 @@
-// Each pair is a kite's parent and its height.
-fn rig_of(lead_height: Height, kites: [(Int, Height)]) -> Rig {
-  var rig = Rig(lead_height)
-  for (parent, height) in kites { rig.add(parent, height) }
-  rig
-}
-
 // 10 ─ 14 ─ 17
 //   \    \
 //    7    12
-fn forked() -> Rig { rig_of(10, [(0, 14), (1, 17), (1, 12), (0, 7)]) }
+fn forked() -> Rig { Rig.of(10, [(0, 14), (1, 17), (1, 12), (0, 7)]) }
 
 test "a swing mirrors the kite and all beyond it about its parent, and no others" {
   var rig = forked()
@@ -19,12 +12,12 @@ test "a swing mirrors the kite and all beyond it about its parent, and no others
 }
 
 test "a kite may swing down to the lowest step, but not to the ground" {
-  expect rig_of(5, [(0, 9)]).after(:swing(1))?.heights == [5, 1]
-  expect rig_of(5, [(0, 10)]).after(:swing(1)) is none
+  expect Rig.of(5, [(0, 9)]).after(:swing(1))?.heights == [5, 1]
+  expect Rig.of(5, [(0, 10)]).after(:swing(1)) is none
 }
 
 test "a swing is refused if it would ground a kite further along, and says which" {
-  var rig = rig_of(6, [(0, 9), (1, 13)])
+  var rig = Rig.of(6, [(0, 9), (1, 13)])
   expect rig.swing(1) fails :would_ground(2)
   expect rig.heights == [6, 9, 13]
 }
@@ -35,7 +28,7 @@ test "the lead kite and kites that aren't there can't swing" {
 }
 
 test "a kite that's level with its parent stays put, and its branch still flips" {
-  expect rig_of(8, [(0, 8), (1, 11)]).after(:swing(1))?.heights == [8, 8, 5]
+  expect Rig.of(8, [(0, 8), (1, 11)]).after(:swing(1))?.heights == [8, 8, 5]
 }
 
 test "a retie moves no kite, and the branch then swings about its new parent" {

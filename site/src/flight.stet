@@ -1,0 +1,47 @@
+// One attempt at a puzzle: where the kites began, the moves so far, and where they are now.
+import ./rig { Move, Refusal, Rig }
+
+pub type Flight { pub readonly start: Rig, pub readonly rig: Rig, pub readonly moves: List<Move> }
+  // There's one spare move.
+  claim @moves.count(move => move is :retie(_, _)) <= 1
+  // No kite is ever gained or lost.
+  claim @rig.size() == @start.size()
+
+pub fn Flight.new(start: Rig) -> Flight { Flight { start, rig: start, moves: [] } }
+
+pub fn swings_in(moves: [Move]) -> Int { moves.count(move => move is :swing(_)) }
+
+pub fn Flight.swings(self) -> Int { swings_in(@moves) }
+
+pub fn Flight.has_spare(self) -> Bool { @moves.count(move => move is :retie(_, _)) == 0 }
+
+pub fn Flight.make(edit self, move: Move) {
+  spec before = old self
+
+  // A move that's refused costs nothing, and a retie isn't counted as a swing.
+  claim if fails { identical(self, before) } else { @moves == before.moves + [move] }
+  claim if succeeds {
+    @swings() == before.swings() + (if move is :swing(_) { 1 } else { 0 })
+  }
+
+  // Apart from a second retie, a flight allows just what its rig does, with the same outcome.
+  claim succeeds
+    == (before.rig.after(move) is not none and (move is :swing(_) or before.has_spare()))
+  claim if succeeds { before.rig.after(move) == @rig }
+
+  if move is :retie(_, _) and not @has_spare() { fail Refusal.no_spare }
+  @rig.make(move)
+  @moves.push(move)
+}
+
+// The kites at the start and after each move.
+pub fn Flight.stages(self) -> List<Rig> {
+  var rig = @start
+  var stages: List<Rig> = [rig]
+  for move in @moves {
+    rig = rig.after(move) else panic("a move that was made is now refused")
+    stages.push(rig)
+  }
+
+  stages
+}
