@@ -1,0 +1,40 @@
+// The drawings of a flute kite and of a string.
+import ./stage { Point }
+
+// This is the leaf shape of a Vietnamese diều sáo, about 90 units wide and centered on its note.
+const wing = "M -46 -9 Q -24 -12 0 -13 Q 24 -12 46 -9 Q 30 14 0 15 Q -30 14 -46 -9 Z"
+
+pub view KiteShape(note: Str, scale: F64) {
+  <g transform="scale({scale})">
+    <g class="sway">
+      <g class="tail">
+        <path class="streamer" d="M 0 22 q 12 10 6 20 t 14 20 M 0 22 q 20 4 20 16 t 18 12"/>
+        <path class="paper" d="M 0 13 C -20 16 -16 32 0 22 C 16 32 20 16 0 13 Z"/>
+      </g>
+      <path class="spar" d="M 0 -12 V -30"/>
+      <rect class="flute" x="-17" y="-21" width="34" height="6" rx="3"/>
+      <rect class="flute" x="-12" y="-26.5" width="24" height="5" rx="2.5"/>
+      <rect class="flute" x="-8" y="-31" width="16" height="4" rx="2"/>
+      <path class="paper" d={wing}/>
+      <path class="tips" d="M -46 -9 L -25 -11.5 Q -28 0 -22 11.5 Q -37 5 -46 -9 Z"/>
+      <path class="tips" d="M 46 -9 L 25 -11.5 Q 28 0 22 11.5 Q 37 5 46 -9 Z"/>
+    </g>
+  </g>
+  <text class="note" y="1" font-size={max(14.0 * scale, 11.0)}>{note}</text>
+}
+
+// A string sags a little under its own weight. `steps` is the interval that it spans.
+pub view KiteString(from: Point, to: Point, steps: Int?) {
+  live sag = min((to.x - from.x).abs() * 0.12, 24.0)
+  live middle = Point { x: (from.x + to.x) / 2.0, y: (from.y + to.y) / 2.0 }
+  live curve = "M {from.x} {from.y} Q {@middle.x} {@middle.y + @sag} {to.x} {to.y}"
+
+  <path class="shadow" d={@curve}/>
+  <path class="cord" d={@curve}/>
+  if steps is some(count) {
+    <g class="interval" transform="translate({@middle.x} {@middle.y + @sag / 2.0})">
+      <circle r="9.5"/>
+      <text>{count}</text>
+    </g>
+  }
+}

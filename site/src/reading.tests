@@ -1,0 +1,25 @@
+// Helpers that read the picture back, as a player would.
+import test_tabs { BrowserTab, css }
+
+// The notes on the kites, starting with the white one.
+pub fn notes(tab: BrowserTab) -> List<Text> { tab.texts(css(".kite .note")) }
+
+// The target's notes on the ladder, from the lowest up.
+pub fn target_notes(tab: BrowserTab) -> List<Text> { tab.texts(css(".target text")) }
+
+pub fn met_notes(tab: BrowserTab) -> List<Text> { tab.texts(css(".target.met text")) }
+
+pub fn intervals(tab: BrowserTab) -> List<Text> { tab.texts(css(".string .interval")) }
+
+// Reads a transform that begins "translate(X Y)".
+pub fn place_of(tab: BrowserTab, selector: Str) -> (F64, F64) {
+  transform = tab.attribute(css(selector), "transform") else panic("it has no transform")
+  (inside, _) = (transform.strip_prefix("translate(") else panic("it isn't translated")).cut(')')
+  [x, y] = inside.split(' ').list().filter_map(number => number.to_float()) else panic("no place")
+  (x, y)
+}
+
+pub fn is_on_rung(tab: BrowserTab, selector: Str, height: Int) -> Bool {
+  rung = place_of(tab, ".ladder > g:nth-of-type({height})")
+  place_of(tab, selector).1.is_near(rung.1, 0.01)
+}

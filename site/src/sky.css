@@ -1,0 +1,10 @@
+.stage { position: relative; grid-row: 2 }
+svg { position: absolute; inset: 0; width: 100%; height: 100%; overflow: visible; user-select: none }
+
+/* Each kite rocks at its own pace. */
+.red { --gust: 2.3s }
+.green { --gust: 3.4s }
+.violet { --gust: 2.7s }
+.orange { --gust: 3.8s }
+.blue { --gust: 2.5s }
+.pink { --gust: 3.2s }

@@ -1,0 +1,81 @@
+// Where things go in the picture.
+import ./rig { Height, Rig }
+import ./ties { Ties, lead }
+
+// Lengths are in the picture's own units. `top` is the highest step that's in view.
+pub data Stage { width: F64, height: F64, top: F64, columns: Int }
+
+pub data Point { x: F64, y: F64 }
+
+// The strip of field that shows below the ground line, and the room above the top step.
+const foreground = 52.0
+const headroom = 22.0
+
+// Fits the picture to a window, less about what the bars take. On a large screen the picture is
+// magnified, and on a small one it keeps its size so that its labels can be read.
+pub fn picture_size(window_width: Int, window_height: Int) -> Point {
+  bars = if window_width < 700 { 280 } else { 200 }
+  height = F64(max(window_height - bars, 360))
+  zoom = max(height / 620.0, 1.0)
+  Point { x: (F64(window_width) / zoom).clamp(340.0, 1240.0).round(), y: (height / zoom).round() }
+}
+
+pub fn Stage.is_narrow(self) -> Bool { @width < 700.0 }
+
+pub fn Stage.ground(self) -> F64 { @height - foreground }
+
+pub fn Stage.step(self) -> F64 { (@ground() - headroom) / @top }
+
+pub fn Stage.y(self, height: F64) -> F64 { @ground() - height * @step() }
+
+// The middle of the ladder.
+pub fn Stage.ladder(self) -> F64 {
+  if @is_narrow() { 56.0 } else { 92.0 }
+}
+
+// The hand that holds the line.
+pub fn Stage.hand(self) -> Point {
+  Point { x: @ladder() + (if @is_narrow() { 62.0 } else { 112.0 }), y: @ground() - 24.0 }
+}
+
+fn Stage.first_column(self) -> F64 {
+  if @is_narrow() { 78.0 } else { @ladder() + @width * 0.16 }
+}
+
+fn Stage.column_width(self) -> F64 { (@width - 12.0 - @first_column()) / F64(@columns) }
+
+pub fn Stage.x(self, column: F64) -> F64 { @first_column() + (column + 0.5) * @column_width() }
+
+pub fn Stage.kite_scale(self) -> F64 { (@column_width() / 100.0).clamp(0.66, 1.3) }
+
+// Gives each kite a column of its own, with every branch together and downwind of its parent.
+// Small branches come first, so that strings pass as few kites as they can.
+pub fn columns_of(ties: Ties) -> List<Int> {
+  var columns = List.filled(ties.size(), 0)
+  for column, kite in in_order(ties, lead) { columns[kite] = column }
+  columns
+}
+
+fn in_order(ties: Ties, head: Int) -> List<Int> {
+  var branches = List<List<Int>>()
+  for kite in 1..ties.size() {
+    if ties.parent(kite) == head { branches.push(in_order(ties, kite)) }
+  }
+
+  var order: List<Int> = [head]
+  for branch in branches.sorted_by(branch => branch.size) { order.extend(branch) }
+  order
+}
+
+// The ladder is tall enough for the target and for anywhere that swings could take a kite. Swings
+// don't change that, so the picture holds still until a retie.
+pub fn top_step(rig: Rig, target: [Height]) -> Int {
+  var top: Int = max(target.max() else 1, 20)
+  for kite in 0..rig.size() { top = max(top, highest_reach(rig, kite)) }
+  top + 1
+}
+
+fn highest_reach(rig: Rig, kite: Int) -> Int {
+  if kite == lead { return rig.heights[lead] }
+  highest_reach(rig, rig.ties.parent(kite)) + rig.rise(kite).abs()
+}
