@@ -29,5 +29,4 @@
   min-height: 100dvh;
   overflow: clip;
   color: var(--cream);
-  background: #3f86b0;
 }

@@ -4,6 +4,6 @@ import ./sky { Sky }
 
 view Page() {
   <main class="field dark">
-    <Sky rig={day.puzzles[0].start} target={day.puzzles[0].goal.notes}/>
+    <Sky rig={day.puzzles[0].start} target={day.puzzles[0].goal.notes} hour={day.puzzles[0].hour}/>
   </main>
 }

@@ -3,6 +3,7 @@ path { stroke-linecap: round; stroke-linejoin: round }
 
 .paper { fill: var(--paper); stroke: var(--ink); stroke-width: 1.3 }
 .tips { fill: var(--ink); opacity: 0.2 }
+.ribs { fill: none; stroke: var(--ink); opacity: 0.35 }
 .flute { fill: var(--bamboo); stroke: var(--ink); stroke-width: 1 }
 .spar { stroke: var(--ink); stroke-width: 2 }
 .streamer { fill: none; stroke: var(--paper); stroke-width: 2.2; opacity: 0.8; pointer-events: none }

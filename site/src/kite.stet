@@ -1,8 +1,8 @@
 // The drawings of a flute kite and of a string.
 import ./stage { Point }
 
-// This is the leaf shape of a Vietnamese diều sáo, about 90 units wide and centered on its note.
-const wing = "M -46 -9 Q -24 -12 0 -13 Q 24 -12 46 -9 Q 30 14 0 15 Q -30 14 -46 -9 Z"
+// This is the leaf shape of a Vietnamese diều sáo, 100 units wide and centered on its note.
+const wing = "M -50 6 Q -32 -14 0 -14 Q 32 -14 50 6 Q 30 7 18 11 Q 0 16 -18 11 Q -30 7 -50 6 Z"
 
 pub view KiteShape(note: Str, scale: F64) {
   <g transform="scale({scale})">
@@ -16,8 +16,9 @@ pub view KiteShape(note: Str, scale: F64) {
       <rect class="flute" x="-12" y="-26.5" width="24" height="5" rx="2.5"/>
       <rect class="flute" x="-8" y="-31" width="16" height="4" rx="2"/>
       <path class="paper" d={wing}/>
-      <path class="tips" d="M -46 -9 L -25 -11.5 Q -28 0 -22 11.5 Q -37 5 -46 -9 Z"/>
-      <path class="tips" d="M 46 -9 L 25 -11.5 Q 28 0 22 11.5 Q 37 5 46 -9 Z"/>
+      <path class="tips" d="M -50 6 Q -40 -5 -27 -10 Q -32 0 -27 8.5 Q -36 6.5 -50 6 Z"/>
+      <path class="tips" d="M 50 6 Q 40 -5 27 -10 Q 32 0 27 8.5 Q 36 6.5 50 6 Z"/>
+      <path class="ribs" d="M -20 -12 Q -25 0 -20 10 M 20 -12 Q 25 0 20 10"/>
     </g>
   </g>
   <text class="note" y="1" font-size={max(14.0 * scale, 11.0)}>{note}</text>

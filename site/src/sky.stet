@@ -3,7 +3,9 @@ import ./harmony
 import ./kite { KiteShape, KiteString }
 import ./ladder { Ladder }
 import ./paper { paper_of }
+import ./puzzle { Hour }
 import ./rig { Height, Rig }
+import ./scenery { Scenery }
 import ./stage { Point, Stage, columns_of, picture_size, top_step }
 import ./ties { lead }
 
@@ -16,7 +18,7 @@ task follow_window {
   }
 }
 
-pub view Sky(rig: Rig, target: [Height]) {
+pub view Sky(rig: Rig, target: [Height], hour: Hour) {
   live size = picture_size(@window_size.0, @window_size.1)
   live stage = Stage {
     width: @size.x,
@@ -38,6 +40,7 @@ pub view Sky(rig: Rig, target: [Height]) {
       role="group"
       aria-label="The kites"
     >
+      <Scenery stage={@stage} hour={hour}/>
       <Ladder stage={@stage} heights={rig.heights} target={target}/>
       <g class="white" aria-hidden="true">
         <KiteString from={@stage.hand()} to={@places[lead]} steps={none}/>
