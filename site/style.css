@@ -4,6 +4,7 @@
 
 :root {
   --radius: 12px;
+  --font-size: 1rem;
   --font-heading: "Iowan Old Style", "Palatino Linotype", Palatino, Georgia, serif;
   --cream: #fff8e7;
   --ink: #1d2430;

@@ -1,5 +1,7 @@
-import test_tabs { open_tab }
-import ./reading { intervals, is_on_rung, met_notes, notes, target_notes }
+import test_tabs { css, open_tab }
+import ./reading {
+  chords, intervals, is_on_rung, met_notes, notes, pick, stars, status, swing_count, target_notes,
+}
 
 with test_tabs
 
@@ -12,4 +14,54 @@ test "each kite flies level with its rung, and the ladder marks the target" {
   expect intervals(tab) == ["4", "3"]
   expect target_notes(tab) == ["G4", "B4", "D5"]
   expect met_notes(tab) == ["G4"]
+}
+
+test "swinging the red kite turns C minor into G major" {
+  tab = open_tab("/")
+  expect chords(tab) == ["C minor", "G major"] and stars(tab) == 0
+  pick(tab, ["red"])
+  expect notes(tab) == ["G4", "B4", "D5"] and met_notes(tab) == ["G4", "B4", "D5"]
+  expect is_on_rung(tab, ".kite.red", 17) and is_on_rung(tab, ".kite.green", 20)
+  expect intervals(tab) == ["4", "3"]
+  expect chords(tab) == ["G major", "G major"]
+  expect status(tab) == "G major in 1 swing, the fewest possible." and stars(tab) == 3
+}
+
+test "a longer way earns fewer stars, and the kites then hold the chord" {
+  tab = open_tab("/")
+  pick(tab, ["green"])
+  expect chords(tab) == ["E♭ F♯ G", "G major"]
+  pick(tab, ["red", "green", "red"])
+  expect swing_count(tab) == "3 swings" and notes(tab) == ["G4", "B4", "D5"]
+  expect status(tab) == "G major in 3 swings. It can be done in 1." and stars(tab) == 2
+}
+
+test "the white kite doesn't swing, and trying costs nothing" {
+  tab = open_tab("/")
+  pick(tab, ["white"])
+  expect status(tab) == "The white kite is held from the ground, so it stays where it is."
+  expect swing_count(tab) == "0 swings" and tab.is_disabled("Undo")
+}
+
+test "Undo, Redo and Start over bring back the kites and the count" {
+  tab = open_tab("/")
+  expect tab.is_disabled("Start over") and tab.is_disabled("Redo")
+  pick(tab, ["green", "red"])
+  tab.click("Undo")
+  expect notes(tab) == ["G4", "E♭4", "F♯4"] and swing_count(tab) == "1 swing"
+  tab.click("Redo")
+  expect notes(tab) == ["G4", "B4", "A♭4"] and swing_count(tab) == "2 swings"
+  tab.click("Start over")
+  expect notes(tab) == ["G4", "E♭4", "C4"] and swing_count(tab) == "0 swings"
+  tab.click("Undo")
+  expect notes(tab) == ["G4", "B4", "A♭4"] and swing_count(tab) == "2 swings"
+}
+
+test "a kite says where it is, and swings from the keyboard" {
+  tab = open_tab("/")
+  expect tab.name_of(css(".kite.green")) == "the green kite, C4, 3 steps below the red kite"
+  tab.press_in(css(".kite.green"), "enter")
+  expect tab.name_of(css(".kite.green")) == "the green kite, F♯4, 3 steps above the red kite"
+  tab.press("space")
+  expect notes(tab) == ["G4", "E♭4", "C4"] and swing_count(tab) == "2 swings"
 }

@@ -20,11 +20,11 @@ pub view Ladder(stage: Stage, heights: [Height], target: [Height]) {
           <TargetLine
             height={height}
             from={-@half_width}
-            to={stage.width - stage.ladder()}
+            to={2.0 * stage.width}
             is_met={heights.has(height)}
           />
         } else {
-          <path class="guide" d="M {@half_width} 0 H {stage.width - stage.ladder()}"/>
+          <path class="guide" d="M {@half_width} 0 H {2.0 * stage.width}"/>
           if has_label(height, stage.step(), target) {
             <text class="label" x={-@half_width - 24.0}>{harmony.note_name(height)}</text>
           }

@@ -1,5 +1,5 @@
 // Helpers that read the picture back, as a player would.
-import test_tabs { BrowserTab, css }
+import test_tabs { BrowserTab, css, wait }
 
 // The notes on the kites, starting with the white one.
 pub fn notes(tab: BrowserTab) -> List<Text> { tab.texts(css(".kite .note")) }
@@ -22,4 +22,23 @@ pub fn place_of(tab: BrowserTab, selector: Str) -> (F64, F64) {
 pub fn is_on_rung(tab: BrowserTab, selector: Str, height: Int) -> Bool {
   rung = place_of(tab, ".ladder > g:nth-of-type({height})")
   place_of(tab, selector).1.is_near(rung.1, 0.01)
+}
+
+pub fn status(tab: BrowserTab) -> Text {
+  tab.texts(css("footer [role=status]")).join("").replace("★", "").trim()
+}
+
+pub fn stars(tab: BrowserTab) -> Int { tab.count(css("footer .earned")) }
+
+pub fn swing_count(tab: BrowserTab) -> Text { tab.texts(css(".count strong")).join("") }
+
+// The chord in the sky, and then the target.
+pub fn chords(tab: BrowserTab) -> List<Text> { tab.texts(css(".chords strong")) }
+
+// Clicks each kite in turn, and lets it come to rest.
+pub fn pick(tab: BrowserTab, colors: [Str]) {
+  for color in colors {
+    tab.click(css(".kite.{color}"))
+    wait(2s)
+  }
 }

@@ -8,3 +8,8 @@ svg { position: absolute; inset: 0; width: 100%; height: 100%; overflow: visible
 .orange { --gust: 3.8s }
 .blue { --gust: 2.5s }
 .pink { --gust: 3.2s }
+
+.strings { pointer-events: none }
+.kite { cursor: pointer; outline: none; -webkit-tap-highlight-color: transparent }
+.reach { fill: transparent; stroke-width: 2.5 }
+.kite:focus-visible .reach { stroke: white }

@@ -1,0 +1,35 @@
+// The sentence in the dock, which says what just happened or what to try.
+import ./game
+import ./harmony
+import ./paper { kite_name }
+import ./puzzle { Goal }
+import ./rig { Refusal }
+
+pub fn message() -> Text {
+  goal = game.puzzle.goal
+  if game.is_solved { return praise(goal, game.flight.swings()) }
+  if game.notice is some(:refused(refusal)) { return explain(refusal) }
+  if harmony.has_same_letters(game.flight.rig.heights, goal.notes) {
+    return "That's the right chord, but not at the right heights. Match the golden lines."
+  }
+
+  copy game.puzzle.advice
+}
+
+fn praise(goal: Goal, swings: Int) -> Text {
+  found = "{harmony.chord_label(goal.notes)} in {swings.with_noun("swing", "swings")}"
+  if swings <= goal.par {
+    "{found}, the fewest possible."
+  } else {
+    "{found}. It can be done in {goal.par}."
+  }
+}
+
+fn explain(refusal: Refusal) -> Text {
+  match refusal {
+    :no_parent => "The white kite is held from the ground, so it stays where it is."
+    :would_ground(kite) => "That swing would bring {kite_name(kite)} down in the rice."
+    :bad_knot => "A branch can only be retied to a new kite outside it."
+    :no_spare => "The spare knot has been used. Undo to get it back."
+  }
+}
