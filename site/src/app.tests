@@ -1,4 +1,4 @@
-import test_tabs { css, open_tab }
+import test_tabs { css, open_tab, wait }
 import ./reading {
   chords, intervals, is_on_rung, met_notes, notes, pick, stars, status, swing_count, target_notes,
 }
@@ -64,4 +64,22 @@ test "a kite says where it is, and swings from the keyboard" {
   expect tab.name_of(css(".kite.green")) == "the green kite, F♯4, 3 steps above the red kite"
   tab.press("space")
   expect notes(tab) == ["G4", "E♭4", "C4"] and swing_count(tab) == "2 swings"
+}
+
+test "a kite flies to its new rung, even if it's swung again on the way" {
+  tab = open_tab("/")
+  tab.press_in(css(".kite.green"), "enter")
+  wait(200ms)
+  expect not is_on_rung(tab, ".kite.green", 6) and not is_on_rung(tab, ".kite.green", 12)
+  tab.press_in(css(".kite.red"), "enter")
+  wait(2s)
+  expect is_on_rung(tab, ".kite.red", 17) and is_on_rung(tab, ".kite.green", 14)
+}
+
+test "for someone who wants less motion, a kite goes straight to its rung" {
+  tab = open_tab("/")
+  tab.set_reduced_motion(true)
+  tab.click(css(".kite.green"))
+  wait(100ms)
+  expect is_on_rung(tab, ".kite.green", 12)
 }

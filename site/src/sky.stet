@@ -4,32 +4,13 @@ import ./harmony
 import ./kite { KiteShape, KiteString }
 import ./ladder { Ladder }
 import ./paper { kite_name, paper_of }
+import ./picture { lean_of, place_of }
 import ./scenery { Scenery }
-import ./stage { Point, Stage, columns_of, picture_size, top_step }
+import ./stage { Point }
 import ./ties { lead }
 
-var window_size = Window.size()
-
-task follow_window {
-  loop {
-    await Window.wait_for(["resize"])
-    @window_size = Window.size()
-  }
-}
-
 live rig = game.flight.rig
-live size = picture_size(@window_size.0, @window_size.1)
-
-live stage = Stage {
-  width: @size.x,
-  height: @size.y,
-  top: F64(top_step(@rig, game.puzzle.goal.notes)),
-  columns: @rig.size(),
-}
-
-fn place_of(kite: Int) -> Point {
-  Point { x: @stage.x(F64(columns_of(@rig.ties)[kite])), y: @stage.y(F64(@rig.heights[kite])) }
-}
+live stage = picture.stage
 
 pub view Sky() {
   <div class="stage">
@@ -67,7 +48,7 @@ view Strings() {
 view Kite(kite: Int, height: Int, place: Point) {
   <g
     class="kite {paper_of(kite).name}"
-    transform="translate({place.x} {place.y})"
+    transform="translate({place.x} {place.y}) rotate({lean_of(kite)})"
     role="button"
     tabindex="0"
     aria-label={describe(kite)}

@@ -44,7 +44,10 @@ fn Stage.first_column(self) -> F64 {
 
 fn Stage.column_width(self) -> F64 { (@width - 12.0 - @first_column()) / F64(@columns) }
 
-pub fn Stage.x(self, column: F64) -> F64 { @first_column() + (column + 0.5) * @column_width() }
+// `across` runs from 0 at the start of the first column to 1 at the end of the last.
+pub fn Stage.x(self, across: F64) -> F64 {
+  @first_column() + across * F64(@columns) * @column_width()
+}
 
 pub fn Stage.kite_scale(self) -> F64 { (@column_width() / 100.0).clamp(0.66, 1.3) }
 

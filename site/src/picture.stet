@@ -1,0 +1,63 @@
+// What the picture shows in this frame, as it follows the game and the window.
+import ./game
+import ./motion { Motion, Pose, Spot }
+import ./stage { Point, Stage, columns_of, picture_size, top_step }
+
+live pose = pose_now()
+var motion = Motion(@pose)
+
+var window_size = Window.size()
+live size = picture_size(@window_size.0, @window_size.1)
+
+pub live stage = Stage {
+  width: @size.x,
+  height: @size.y,
+  top: @motion.top.at,
+  columns: @pose.kites.size,
+}
+
+fn pose_now() -> Pose {
+  rig = game.flight.rig
+  columns = columns_of(rig.ties)
+  Pose {
+    kites: List.filled_by(rig.size(), kite => Spot {
+      across: (F64(columns[kite]) + 0.5) / F64(rig.size()),
+      height: F64(rig.heights[kite]),
+    }),
+    top: F64(top_step(rig, game.puzzle.goal.notes)),
+  }
+}
+
+pub fn place_of(kite: Int) -> Point {
+  body = @motion.body(kite)
+  Point {
+    x: @stage.x(body.across.at) + 30.0 * @stage.kite_scale() * body.bow(),
+    y: @stage.y(body.height.at),
+  }
+}
+
+pub fn lean_of(kite: Int) -> F64 { @motion.body(kite).lean() }
+
+task follow_pose {
+  run while @motion != Motion(@pose)
+
+  var last_frame = await Window.next_frame()
+  loop {
+    now = await Window.next_frame()
+    if Window.matches_media("(prefers-reduced-motion: reduce)") {
+      @motion = Motion(@pose)
+    } else {
+      // A hidden tab gets no frames, so a long gap counts as a short one.
+      @motion.advance(@pose, min(now - last_frame, 50.0) / 1000.0)
+    }
+
+    last_frame = now
+  }
+}
+
+task follow_window {
+  loop {
+    await Window.wait_for(["resize"])
+    @window_size = Window.size()
+  }
+}
