@@ -1,9 +1,11 @@
 import test_tabs { css, open_tab, wait }
+import ./flutes { Speaker }
 import ./reading {
-  chords, intervals, is_on_rung, met_notes, notes, pick, stars, status, swing_count, target_notes,
+  FakeSpeaker, chords, intervals, is_on_rung, met_notes, notes, pick, stars, status, swing_count,
+  target_notes,
 }
 
-with test_tabs
+with test_tabs, Speaker = FakeSpeaker {}
 
 test "each kite flies level with its rung, and the ladder marks the target" {
   tab = open_tab("/")

@@ -29,7 +29,13 @@ h1 { font-size: 1.35rem; font-weight: 600; line-height: 1.25; color: inherit }
 }
 
 .chords strong { font: 600 1.25rem/1.15 var(--font-heading) }
+.chord { padding: 0.3rem; border-radius: 0.8rem; color: inherit; text-align: center }
+.chord:hover { background: rgb(255 255 255 / 0.1) }
+.chord :global(svg) { width: 0.8em; height: 0.8em; margin-left: 0.5em; fill: currentColor; vertical-align: -0.05em }
 .wanted { color: var(--gold) }
+
+nav { display: flex; gap: 0.2rem; justify-content: end }
+nav button { color: inherit }
 
 footer {
   grid-row: 3;
@@ -67,5 +73,5 @@ footer {
   footer { grid-template-rows: 3.7rem 3.2rem; margin-bottom: 0.5rem; padding-inline: 0.7rem }
   [role="status"] { font-size: 0.9rem }
   .controls { gap: 0 }
-  .controls button { min-width: 2.6rem; padding-inline: 0.5rem }
+  button { min-width: 2.6rem; padding-inline: 0.5rem }
 }

@@ -4,6 +4,8 @@ import ./advice
 import ./game
 import ./harmony
 import ./puzzle { most_stars }
+import ./rig { Height }
+import ./sound
 
 pub view TopBar() {
   <header>
@@ -12,17 +14,34 @@ pub view TopBar() {
       <p class="title">{game.puzzle.title}</p>
     </hgroup>
     <div class="chords">
-      <p class="now" aria-live="polite">
-        <small>"In the sky"</small>
-        <strong>{harmony.chord_label(game.flight.rig.heights)}</strong>
-      </p>
+      <Chord label="In the sky" heights={game.flight.rig.heights}/>
       <Icon name={if game.is_solved { icons.equal } else { icons.arrow_right }}/>
-      <p class="wanted">
-        <small>"Target"</small>
-        <strong>{harmony.chord_label(game.puzzle.goal.notes)}</strong>
-      </p>
+      <Chord class="wanted" label="Target" heights={game.puzzle.goal.notes}/>
     </div>
+    <nav>
+      <Tool
+        label={if sound.is_muted { "Unmute" } else { "Mute" }}
+        icon={if sound.is_muted { icons.volume_x } else { icons.volume_2 }}
+        on.click={sound.set_muted(not sound.is_muted)}
+      />
+    </nav>
   </header>
+}
+
+// Asking to hear a chord turns the sound on.
+view Chord(label: Str, heights: List<Height>, ...button) {
+  <button
+    class="chord plain"
+    aria-label="{label}: {harmony.chord_label(heights)}. Listen"
+    on.click={
+      sound.set_muted(false)
+      sound.spell_out(heights)
+    }
+    ...
+  >
+    <small>{label}<Icon name={icons.play}/></small>
+    <strong>{harmony.chord_label(heights)}</strong>
+  </button>
 }
 
 pub view Dock() {

@@ -4,13 +4,19 @@ import ./stage { Point }
 // This is the leaf shape of a Vietnamese diều sáo, 100 units wide and centered on its note.
 const wing = "M -50 6 Q -32 -14 0 -14 Q 32 -14 50 6 Q 30 7 18 11 Q 0 16 -18 11 Q -30 7 -50 6 Z"
 
-pub view KiteShape(note: Str, scale: F64) {
+pub view KiteShape(note: Str, scale: F64, is_humming: Bool) {
   <g transform="scale({scale})">
     <g class="sway">
       <g class="tail">
         <path class="streamer" d="M 0 22 q 12 10 6 20 t 14 20 M 0 22 q 20 4 20 16 t 18 12"/>
         <path class="paper" d="M 0 13 C -20 16 -16 32 0 22 C 16 32 20 16 0 13 Z"/>
       </g>
+      if is_humming {
+        <path
+          class="hum"
+          d="M -23 -29 q -5 7 0 14 M -30 -33 q -8 11 0 20 M 23 -29 q 5 7 0 14 M 30 -33 q 8 11 0 20"
+        />
+      }
       <path class="spar" d="M 0 -12 V -30"/>
       <rect class="flute" x="-17" y="-21" width="34" height="6" rx="3"/>
       <rect class="flute" x="-12" y="-26.5" width="24" height="5" rx="2.5"/>

@@ -6,6 +6,7 @@ text { text-anchor: middle; dominant-baseline: central; font-size: 12px }
 .rung { stroke: var(--bamboo); stroke-width: 3 }
 .rung.sharp { stroke: #6b5226 }
 .guide { stroke: white; opacity: 0.08 }
+.lit { stroke: white; stroke-width: 14; opacity: 0.4 }
 .label { fill: var(--cream); stroke: rgb(13 27 36 / 0.4); stroke-width: 2.5; paint-order: stroke }
 .bead { fill: var(--paper); stroke: var(--ink); stroke-width: 1.2; transition: cx 0.5s, cy 0.5s }
 

@@ -4,7 +4,8 @@ import ./paper { paper_of }
 import ./rig { Height }
 import ./stage { Stage }
 
-pub view Ladder(stage: Stage, heights: [Height], target: [Height]) {
+// `lit` has the notes that are being played to the listener.
+pub view Ladder(stage: Stage, heights: [Height], target: [Height], lit: [Height]) {
   live top = stage.top.round().to_int_clamped(1, 1000)
   live half_width = if stage.is_narrow() { 9.0 } else { 15.0 }
 
@@ -16,6 +17,7 @@ pub view Ladder(stage: Stage, heights: [Height], target: [Height]) {
           class.sharp={not harmony.is_white_key(height)}
           d="M {-@half_width} 0 H {@half_width}"
         />
+        if lit.has(height) { <path class="lit" d="M 0 0 H {2.0 * stage.width}"/> }
         if target.has(height) {
           <TargetLine
             height={height}

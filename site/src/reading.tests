@@ -1,5 +1,15 @@
 // Helpers that read the picture back, as a player would.
 import test_tabs { BrowserTab, css, wait }
+import ./flutes { Speaker }
+
+// A test hears the page by looking at the calls that were made to this.
+pub data FakeSpeaker {}
+
+pub FakeSpeaker is Speaker {
+  fn wake(self) {}
+  fn hum(self, _frequencies: [F64]) {}
+  fn pluck(self, _frequencies: [F64]) {}
+}
 
 // The notes on the kites, starting with the white one.
 pub fn notes(tab: BrowserTab) -> List<Text> { tab.texts(css(".kite .note")) }

@@ -1,4 +1,5 @@
 // The picture: the ladder, the strings and the kites.
+import icons { Icon }
 import ./game
 import ./harmony
 import ./kite { KiteShape, KiteString }
@@ -6,6 +7,7 @@ import ./ladder { Ladder }
 import ./paper { kite_name, paper_of }
 import ./picture { lean_of, place_of }
 import ./scenery { Scenery }
+import ./sound
 import ./stage { Point }
 import ./ties { lead }
 
@@ -21,12 +23,23 @@ pub view Sky() {
       aria-label="The kites"
     >
       <Scenery stage={@stage} hour={game.puzzle.hour}/>
-      <Ladder stage={@stage} heights={@rig.heights} target={game.puzzle.goal.notes}/>
+      <Ladder
+        stage={@stage}
+        heights={@rig.heights}
+        target={game.puzzle.goal.notes}
+        lit={sound.spelled else []}
+      />
       <Strings/>
       for kite, height in @rig.heights key kite {
         <Kite kite={kite} height={height} place={place_of(kite)}/>
       }
     </svg>
+    if not sound.is_awake and not sound.is_muted {
+      <button class="invitation primary" on.click={sound.wake()}>
+        <Icon name={icons.wind}/>
+        "Hear the kites hum"
+      </button>
+    }
   </div>
 }
 
@@ -61,7 +74,11 @@ view Kite(kite: Int, height: Int, place: Point) {
       rx={48.0 * @stage.kite_scale() + 4.0}
       ry={34.0 * @stage.kite_scale() + 4.0}
     />
-    <KiteShape note={harmony.note_name(height)} scale={@stage.kite_scale()}/>
+    <KiteShape
+      note={harmony.note_name(height)}
+      scale={@stage.kite_scale()}
+      is_humming={sound.is_on and sound.spelled is none}
+    />
   </g>
 }
 

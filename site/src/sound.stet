@@ -1,0 +1,78 @@
+// Decides what should be heard, and keeps the speaker up to date.
+import storage
+import ./flutes { Speaker }
+import ./game
+import ./harmony
+import ./rig { Height }
+
+// Nothing can sound until the player has pressed something.
+pub var is_awake = false
+var is_in_view = Window.is_visible()
+
+live muting = storage.slot("muted", false)
+pub live is_muted = @muting.value
+pub live is_on = @is_awake and @is_in_view and not @is_muted
+
+// While a chord is being spelled out, these notes sound in place of the kites.
+pub var spelled: List<Height>? = none
+
+live heights = (@spelled else game.flight.rig.heights).map(height => F64(height))
+live frequencies: List<F64> = if @is_on { @heights.map(harmony.frequency) } else { [] }
+
+pub fn wake() {
+  Speaker.wake()
+  @is_awake = true
+}
+
+pub fn set_muted(is_muted: Bool) { @muting.set(is_muted) }
+
+task hum {
+  restart on @frequencies
+
+  Speaker.hum(@frequencies)
+}
+
+// Builds a chord up from its lowest note, with a breath before and after it.
+pub action spell_out(heights: List<Height>) {
+  restart if running
+
+  notes = harmony.notes_of(heights)
+  for count in 0..=notes.size {
+    @spelled = notes[..count]
+    await sleep(350ms)
+  }
+
+  await sleep(1200ms)
+  @spelled = some([])
+  await sleep(350ms)
+  @spelled = none
+}
+
+// Whatever is being spelled out, a player should hear their own move.
+task hear_moves {
+  restart on game.flight
+
+  spell_out.stop()
+  @spelled = none
+}
+
+fn pluck(heights: [Int]) {
+  if @is_on {
+    Speaker.pluck(heights.map(height => harmony.frequency(F64(height))))
+  }
+}
+
+task celebrate {
+  run while game.is_solved
+
+  // This gives the kites time to arrive.
+  await sleep(500ms)
+  pluck(game.puzzle.goal.notes.map(note => note + harmony.octave))
+}
+
+task follow_visibility {
+  loop {
+    await Window.wait_for(["visibilitychange"])
+    @is_in_view = Window.is_visible()
+  }
+}
