@@ -9,6 +9,11 @@ pub fn message() -> Text {
   goal = game.puzzle.goal
   if game.is_solved { return praise(goal, game.flight.swings()) }
   if game.notice is some(:refused(refusal)) { return explain(refusal) }
+  if game.mode == :choosing_branch { return "Retie which branch? Pick the kite at its head." }
+  if game.mode is :choosing_parent(head) {
+    return "Tie {kite_name(head)} to which kite? Pick one that has a ring round it."
+  }
+
   if harmony.has_same_letters(game.flight.rig.heights, goal.notes) {
     return "That's the right chord, but not at the right heights. Match the golden lines."
   }
@@ -29,7 +34,8 @@ fn explain(refusal: Refusal) -> Text {
   match refusal {
     :no_parent => "The white kite is held from the ground, so it stays where it is."
     :would_ground(kite) => "That swing would bring {kite_name(kite)} down in the rice."
-    :bad_knot => "A branch can only be retied to a new kite outside it."
+    :bad_knot =>
+      "A branch needs a new parent that's outside it. Pick a kite that has a ring round it."
     :no_spare => "The spare knot has been used. Undo to get it back."
   }
 }

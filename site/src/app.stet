@@ -7,7 +7,7 @@ import ./sound
 with Speaker = WebSpeaker {}
 
 view Page() {
-  <main class="field dark" on.click={sound.wake()} on.keydown={sound.wake()}>
+  <main class="field dark" on.pointerup={sound.wake()} on.keydown={sound.wake()}>
     <TopBar/>
     <Sky/>
     <Dock/>

@@ -55,6 +55,8 @@ footer {
 .count { margin-right: auto; line-height: 1.2; white-space: nowrap }
 .controls button { min-height: 2.6rem; white-space: nowrap }
 
+.retie[aria-pressed="true"] { background: var(--cream); color: var(--ink) }
+
 .stars { margin-right: 0.5rem; color: rgb(255 255 255 / 0.22); letter-spacing: 0.1em; white-space: nowrap }
 .earned { color: var(--gold) }
 [role="status"] .stars { font-size: 1.25rem }

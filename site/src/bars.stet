@@ -57,6 +57,15 @@ pub view Dock() {
         <strong>{game.flight.swings().with_noun("swing", "swings")}</strong>
         <small>"par {game.puzzle.goal.par}"</small>
       </p>
+      <button
+        class="retie"
+        aria-pressed={game.mode != :swinging}
+        disabled={not game.can_retie}
+        on.click={game.toggle_retie()}
+      >
+        <Icon name={icons.spline}/>
+        if game.flight.has_spare() { "Retie" } else { "Retied" }
+      </button>
       <Tool
         label="Undo"
         icon={icons.undo_2}

@@ -7,7 +7,7 @@ pub type Flight { pub readonly start: Rig, pub readonly rig: Rig, pub readonly m
   // No kite is ever gained or lost.
   claim @rig.size() == @start.size()
 
-pub fn Flight.new(start: Rig) -> Flight { Flight { start, rig: start, moves: [] } }
+pub fn Flight.new(take start: Rig) -> Flight { Flight { start: copy start, rig: start, moves: [] } }
 
 pub fn swings_in(moves: [Move]) -> Int { moves.count(move => move is :swing(_)) }
 

@@ -14,4 +14,6 @@
 .strings { pointer-events: none }
 .kite { cursor: pointer; outline: none; -webkit-tap-highlight-color: transparent }
 .reach { fill: transparent; stroke-width: 2.5 }
-.kite:focus-visible .reach { stroke: white }
+.offered .reach { fill: rgb(255 255 255 / 0.16); stroke: white; stroke-dasharray: 3 6; stroke-linecap: round }
+.kite:focus-visible .reach { stroke: white; stroke-dasharray: none }
+.untied { opacity: 0.3 }

@@ -1,6 +1,7 @@
 // The picture: the ladder, the strings and the kites.
 import icons { Icon }
 import ./game
+import ./hands
 import ./harmony
 import ./kite { KiteShape, KiteString }
 import ./ladder { Ladder }
@@ -47,7 +48,7 @@ view Strings() {
   <g class="strings" aria-hidden="true">
     <g class="white"><KiteString from={@stage.hand()} to={place_of(lead)} steps={none}/></g>
     for kite in 1..@rig.size() {
-      <g class="string {paper_of(kite).name}">
+      <g class="string {paper_of(kite).name}" class.untied={game.mode == :choosing_parent(kite)}>
         <KiteString
           from={place_of(@rig.ties.parent(kite))}
           to={place_of(kite)}
@@ -62,12 +63,13 @@ view Kite(kite: Int, height: Int, place: Point) {
   <g
     class="kite {paper_of(kite).name}"
     transform="translate({place.x} {place.y}) rotate({lean_of(kite)})"
+    class.offered={is_offered(kite)}
     role="button"
     tabindex="0"
     aria-label={describe(kite)}
-    on.click={game.make(:swing(kite))}
-    on.keydown.enter={game.make(:swing(kite))}
-    on.keydown.space.prevent={game.make(:swing(kite))}
+    on.click={hands.pick(kite)}
+    on.keydown.enter={hands.pick(kite)}
+    on.keydown.space.prevent={hands.pick(kite)}
   >
     <ellipse
       class="reach"
@@ -80,6 +82,15 @@ view Kite(kite: Int, height: Int, place: Point) {
       is_humming={sound.is_on and sound.spelled is none}
     />
   </g>
+}
+
+// Whether this kite is one of the choices in a retie.
+fn is_offered(kite: Int) -> Bool {
+  match game.mode {
+    :swinging => false
+    :choosing_branch => kite != lead
+    :choosing_parent(head) => @rig.ties.can_retie(head, kite)
+  }
 }
 
 // This gives a screen reader what the picture gives the eye.

@@ -24,7 +24,10 @@ pub fn wake() {
   @is_awake = true
 }
 
-pub fn set_muted(is_muted: Bool) { @muting.set(is_muted) }
+pub fn set_muted(is_muted: Bool) {
+  @muting.set(is_muted)
+  wake()
+}
 
 task hum {
   restart on @frequencies
@@ -61,6 +64,10 @@ fn pluck(heights: [Int]) {
     Speaker.pluck(heights.map(height => harmony.frequency(F64(height))))
   }
 }
+
+// These are for a move that's refused, and for a knot that's pulled tight.
+pub fn thud() { pluck([-11, -12]) }
+pub fn twang(from: Height, to: Height) { pluck([from, to]) }
 
 task celebrate {
   run while game.is_solved

@@ -1,0 +1,55 @@
+// Page tests of the spare retie.
+import test_tabs { BrowserTab, css, open_tab }
+import ./flutes { Speaker }
+import ./reading { FakeSpeaker, intervals, notes, pick, status, swing_count }
+
+with test_tabs, Speaker = FakeSpeaker {}
+
+fn offered(tab: BrowserTab) -> List<Text> { tab.texts(css(".kite.offered .note")) }
+
+test "a retie moves no kite and isn't a swing, and the kite then swings about its new parent" {
+  tab = open_tab("/")
+  tab.click("Retie")
+  expect offered(tab) == ["E♭4", "C4"]
+  pick(tab, ["green"])
+  expect offered(tab) == ["G4"]
+  expect status(tab) == "Tie the green kite to which kite? Pick one that has a ring round it."
+  pick(tab, ["white"])
+  expect notes(tab) == ["G4", "E♭4", "C4"] and intervals(tab) == ["4", "7"]
+  expect swing_count(tab) == "0 swings" and offered(tab).is_empty()
+  pick(tab, ["green"])
+  expect notes(tab) == ["G4", "E♭4", "D5"]
+}
+
+test "there's only one, until it's undone" {
+  tab = open_tab("/")
+  tab.click("Retie")
+  pick(tab, ["green", "white"])
+  expect tab.is_disabled("Retied")
+  tab.click("Undo")
+  expect tab.is_enabled("Retie") and intervals(tab) == ["4", "3"]
+}
+
+test "a wrong pick is explained, and the retie goes on" {
+  tab = open_tab("/")
+  tab.click("Retie")
+  pick(tab, ["white"])
+  expect status(tab).starts_with("The white kite is held")
+  pick(tab, ["red", "green"])
+  expect status(tab).starts_with("A branch needs a new parent") and intervals(tab) == ["4", "3"]
+
+  // Picking the branch again lets go of it.
+  pick(tab, ["red", "green", "white"])
+  expect intervals(tab) == ["4", "7"]
+}
+
+test "a retie that's half chosen is dropped by its button, by Undo or by Start over" {
+  tab = open_tab("/")
+  pick(tab, ["green"])
+  tab.click("Retie")
+  pick(tab, ["green"])
+  tab.click(each("Retie", "Undo", "Start over"))
+  expect offered(tab).is_empty()
+  pick(tab, ["red"])
+  expect notes(tab)[1] == "B4" and intervals(tab) == ["4", "3"]
+}
