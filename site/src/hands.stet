@@ -1,6 +1,98 @@
-// Turns what the player does to a kite into moves.
+// Turns what the player does to a kite into moves. They can tap it, or drag it across its parent.
+import ./fold
 import ./game
+import ./rig { Rig }
 import ./sound
+
+// A press that moves further than this many pixels is a drag.
+const tap_slop = 10.0
+
+// A kite that's let go before this much of its swing falls back.
+const tipping_point = 0.34
+
+// `rig` is the sky as it was at the press. `folded` is none until the press becomes a drag.
+data Grip { kite: Int, pointer: Int, from_y: F64, rig: Rig, folded: F64? = none }
+
+var grip: Grip? = none
+var pointed_at: Int? = none
+
+// A browser ends a drag with a click, which mustn't be taken for a tap.
+var was_dragged = false
+
+// A key can change the sky in the middle of a drag, and the grip then counts for nothing.
+live held = if @grip is some(grip) and grip.rig == game.flight.rig and can_swing(grip.kite) {
+  @grip
+} else {
+  none
+}
+
+// The kite whose swing is being previewed.
+pub live aimed_at = if (@held?.kite else @pointed_at) is some(kite) and can_swing(kite) {
+  some(kite)
+} else {
+  none
+}
+
+// The kites' heights as they're seen and heard.
+pub live heights = if @held is some(grip) {
+  fold.heights(grip.rig, grip.kite, grip.folded else 0.0)
+} else {
+  game.flight.rig.heights.map(height => F64(height))
+}
+
+fn can_swing(kite: Int) -> Bool {
+  game.mode == :swinging and not game.is_solved and game.flight.rig.ties.has_parent(kite)
+}
+
+pub fn point_at(kite: Int) { @pointed_at = kite }
+
+pub fn leave(kite: Int) {
+  if @pointed_at == kite { @pointed_at = none }
+}
+
+pub fn press(kite: Int, event: PointerEvent) {
+  if event.button != 0 or @held is not none { return }
+
+  @was_dragged = false
+  @grip = Grip { kite, pointer: event.id, from_y: event.client_y, rig: game.flight.rig }
+}
+
+pub fn drag(event: PointerEvent, pixels_per_step: F64) {
+  last = @held else return
+  pulled = last.from_y - event.client_y
+  if event.id != last.pointer or (last.folded is none and pulled.abs() < tap_slop) { return }
+
+  @was_dragged = true
+  @grip = Grip { ..last, folded: fold.amount_for(last.rig, last.kite, pulled / pixels_per_step) }
+}
+
+pub fn release(event: PointerEvent) {
+  if @grip?.pointer != event.id { return }
+
+  if @held is some(grip) and (grip.folded else 0.0) >= tipping_point {
+    pick_and_look_away(grip.kite)
+  }
+
+  @grip = none
+}
+
+// Lets go without swinging.
+pub fn drop() {
+  if @grip is not none { @was_dragged = true }
+  @grip = none
+  @pointed_at = none
+}
+
+pub fn click(kite: Int, event: PointerEvent) {
+  // A screen reader's click has no count, and no press before it.
+  if not @was_dragged or event.click_count == 0 { pick_and_look_away(kite) }
+}
+
+// The preview of a refused swing stays, to show what went wrong.
+fn pick_and_look_away(kite: Int) {
+  pick(kite)
+  @pointed_at = if game.notice is some(:refused(_)) { some(kite) } else { none }
+}
 
 pub fn pick(kite: Int) {
   sound.wake()

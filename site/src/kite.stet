@@ -2,7 +2,7 @@
 import ./stage { Point }
 
 // This is the leaf shape of a Vietnamese diều sáo, 100 units wide and centered on its note.
-const wing = "M -50 6 Q -32 -14 0 -14 Q 32 -14 50 6 Q 30 7 18 11 Q 0 16 -18 11 Q -30 7 -50 6 Z"
+pub const wing = "M -50 6 Q -32 -14 0 -14 Q 32 -14 50 6 Q 30 7 18 11 Q 0 16 -18 11 Q -30 7 -50 6 Z"
 
 pub view KiteShape(note: Str, scale: F64, is_humming: Bool) {
   <g transform="scale({scale})">

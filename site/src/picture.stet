@@ -1,5 +1,6 @@
 // What the picture shows in this frame, as it follows the game and the window.
 import ./game
+import ./hands
 import ./motion { Motion, Pose, Spot }
 import ./stage { Point, Stage, columns_of, picture_size, top_step }
 
@@ -22,7 +23,7 @@ fn pose_now() -> Pose {
   Pose {
     kites: List.filled_by(rig.size(), kite => Spot {
       across: (F64(columns[kite]) + 0.5) / F64(rig.size()),
-      height: F64(rig.heights[kite]),
+      height: hands.heights[kite],
     }),
     top: F64(top_step(rig, game.puzzle.goal.notes)),
   }

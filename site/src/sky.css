@@ -1,5 +1,5 @@
 .stage { position: relative; grid-row: 2 }
-.stage > svg { position: absolute; inset: 0; width: 100%; height: 100%; overflow: visible; user-select: none }
+.stage > svg { position: absolute; inset: 0; width: 100%; height: 100%; overflow: visible; user-select: none; touch-action: pinch-zoom }
 
 .invitation { position: absolute; bottom: 0.5rem; left: 50%; translate: -50%; border-radius: 2rem; white-space: nowrap; box-shadow: 0 2px 14px rgb(0 0 0 / 0.3) }
 

@@ -7,6 +7,7 @@ import ./kite { KiteShape, KiteString }
 import ./ladder { Ladder }
 import ./paper { kite_name, paper_of }
 import ./picture { lean_of, place_of }
+import ./preview { Preview }
 import ./scenery { Scenery }
 import ./sound
 import ./stage { Point }
@@ -22,6 +23,9 @@ pub view Sky() {
       preserveAspectRatio="xMidYMax meet"
       role="group"
       aria-label="The kites"
+      on.pointermove={hands.drag(event, @stage.pixels_per_step(event.width, event.height))}
+      on.pointerup={hands.release(event)}
+      on.pointercancel={hands.drop()}
     >
       <Scenery stage={@stage} hour={game.puzzle.hour}/>
       <Ladder
@@ -30,6 +34,7 @@ pub view Sky() {
         target={game.puzzle.goal.notes}
         lit={sound.spelled else []}
       />
+      if hands.aimed_at is some(head) { <Preview rig={@rig} head={head}/> }
       <Strings/>
       for kite, height in @rig.heights key kite {
         <Kite kite={kite} height={height} place={place_of(kite)}/>
@@ -67,9 +72,16 @@ view Kite(kite: Int, height: Int, place: Point) {
     role="button"
     tabindex="0"
     aria-label={describe(kite)}
-    on.click={hands.pick(kite)}
-    on.keydown.enter={hands.pick(kite)}
-    on.keydown.space.prevent={hands.pick(kite)}
+    on.pointerenter={if not event.touch { hands.point_at(kite) }}
+    on.pointerleave={if not event.touch { hands.leave(kite) }}
+    on.focus={hands.point_at(kite)}
+    on.blur={hands.leave(kite)}
+    on.pointerdown={hands.press(kite, event)}
+    // With this handler, the kite keeps the pointer while it's dragged.
+    on.pointermove={}
+    on.click={hands.click(kite, event)}
+    on.keydown.enter={if not event.repeat { hands.pick(kite) }}
+    on.keydown.space.prevent={if not event.repeat { hands.pick(kite) }}
   >
     <ellipse
       class="reach"

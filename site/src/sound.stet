@@ -2,6 +2,7 @@
 import storage
 import ./flutes { Speaker }
 import ./game
+import ./hands
 import ./harmony
 import ./rig { Height }
 
@@ -16,7 +17,7 @@ pub live is_on = @is_awake and @is_in_view and not @is_muted
 // While a chord is being spelled out, these notes sound in place of the kites.
 pub var spelled: List<Height>? = none
 
-live heights = (@spelled else game.flight.rig.heights).map(height => F64(height))
+live heights = if @spelled is some(notes) { notes.map(note => F64(note)) } else { hands.heights }
 live frequencies: List<F64> = if @is_on { @heights.map(harmony.frequency) } else { [] }
 
 pub fn wake() {

@@ -28,6 +28,11 @@ pub fn Stage.step(self) -> F64 { (@ground() - headroom) / @top }
 
 pub fn Stage.y(self, height: F64) -> F64 { @ground() - height * @step() }
 
+// The picture is scaled to fit a box of this many pixels.
+pub fn Stage.pixels_per_step(self, width: F64, height: F64) -> F64 {
+  @step() * min(width / @width, height / @height)
+}
+
 // The middle of the ladder.
 pub fn Stage.ladder(self) -> F64 {
   if @is_narrow() { 56.0 } else { 92.0 }

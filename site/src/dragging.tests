@@ -1,0 +1,80 @@
+// Page tests of previewing a swing, and of dragging a kite.
+import test_tabs { BrowserTab, css, open_tab, wait }
+import ./flutes { Speaker }
+import ./reading { FakeSpeaker, is_on_rung, notes, pick, place_of, swing_count }
+
+with test_tabs, Speaker = FakeSpeaker {}
+
+const picture = css(".stage > svg")
+
+// The point in the green kite's column that's level with a rung.
+fn green_at(tab: BrowserTab, height: Int) -> (F64, F64) {
+  (place_of(tab, ".kite.green").0, place_of(tab, ".ladder > g:nth-of-type({height})").1)
+}
+
+// The green kite starts on step 6, and would swing to 12.
+fn drag_green_to(tab: BrowserTab, height: Int) {
+  (x, from) = green_at(tab, 6)
+  tab.point_at(picture, x, from)
+  tab.pointer_down()
+  tab.point_at(picture, x, green_at(tab, height).1)
+  wait(2s)
+}
+
+test "pointing at a kite outlines where its branch would land, and moves nothing" {
+  tab = open_tab("/")
+  tab.hover(css(".kite.red"))
+  expect tab.texts(css(".outline")) == ["B4", "D5"] and notes(tab) == ["G4", "E♭4", "C4"]
+  expect is_on_rung(tab, ".outline.red", 17) and is_on_rung(tab, ".outline.green", 20)
+  tab.hover(css(".kite.white"))
+  expect tab.count(css(".outline")) == 0
+  tab.focus(css(".kite.green"))
+  expect tab.texts(css(".outline")) == ["F♯4"]
+}
+
+test "a kite follows a drag, and swings once when it's let go" {
+  tab = open_tab("/")
+  drag_green_to(tab, 10)
+  expect place_of(tab, ".kite.green").1.is_near(green_at(tab, 10).1, 1.0)
+  expect swing_count(tab) == "0 swings"
+  tab.pointer_up()
+  wait(2s)
+  expect is_on_rung(tab, ".kite.green", 12) and swing_count(tab) == "1 swing"
+
+  // The next tap isn't mistaken for the end of that drag.
+  pick(tab, ["green"])
+  expect swing_count(tab) == "2 swings"
+}
+
+test "a kite that's dragged only a little, or the wrong way, falls back" {
+  tab = open_tab("/")
+  drag_green_to(tab, each(7, 2))
+  tab.pointer_up()
+  wait(2s)
+  expect is_on_rung(tab, ".kite.green", 6) and swing_count(tab) == "0 swings"
+}
+
+test "a drag counts for nothing if a key changes the sky meanwhile" {
+  tab = open_tab("/")
+  drag_green_to(tab, 11)
+  tab.press("enter")
+  tab.pointer_up()
+  expect swing_count(tab) == "1 swing"
+}
+
+test "a finger can tap or drag, and an interrupted drag swings nothing" {
+  tab = open_tab("/")
+  (x, y) = green_at(tab, 6)
+  tab.finger_down(picture, x, y)
+  tab.finger_move(picture, x, green_at(tab, 11).1)
+  tab.cancel_touch()
+  wait(2s)
+  expect is_on_rung(tab, ".kite.green", 6) and swing_count(tab) == "0 swings"
+
+  tab.finger_down(picture, x, y)
+  tab.finger_move(picture, x, green_at(tab, 11).1)
+  tab.finger_up()
+  wait(2s)
+  tab.tap(css(".kite.red"))
+  expect notes(tab) == ["G4", "B4", "A♭4"] and swing_count(tab) == "2 swings"
+}
