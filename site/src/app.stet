@@ -1,5 +1,6 @@
 // Chords on a Kite String. README.md says how the files fit together.
 import ./bars { Dock, TopBar }
+import ./chooser { Chooser }
 import ./flutes { Speaker, WebSpeaker }
 import ./sky { Sky }
 import ./sound
@@ -7,9 +8,12 @@ import ./sound
 with Speaker = WebSpeaker {}
 
 view Page() {
+  var is_choosing = false
+
   <main class="field dark" on.pointerup={sound.wake()} on.keydown={sound.wake()}>
-    <TopBar/>
+    <TopBar on.choose={@is_choosing = true}/>
     <Sky/>
     <Dock/>
+    if @is_choosing { <Chooser on.close={@is_choosing = false}/> }
   </main>
 }

@@ -55,6 +55,8 @@ footer {
 .count { margin-right: auto; line-height: 1.2; white-space: nowrap }
 .controls button { min-height: 2.6rem; white-space: nowrap }
 
+.main { min-width: 6.6rem; margin-left: 0.4rem }
+.retie { border: 1px solid rgb(255 255 255 / 0.35); background: rgb(255 255 255 / 0.1) }
 .retie[aria-pressed="true"] { background: var(--cream); color: var(--ink) }
 
 .stars { margin-right: 0.5rem; color: rgb(255 255 255 / 0.22); letter-spacing: 0.1em; white-space: nowrap }

@@ -3,15 +3,16 @@ import icons { Icon }
 import ./advice
 import ./game
 import ./harmony
+import ./outing
 import ./puzzle { most_stars }
 import ./rig { Height }
 import ./sound
 
-pub view TopBar() {
+pub view TopBar(on.choose) {
   <header>
     <hgroup>
       <h1>"Chords on a Kite String"</h1>
-      <p class="title">{game.puzzle.title}</p>
+      <p class="title">"{outing.number}. {game.puzzle.title}"</p>
     </hgroup>
     <div class="chords">
       <Chord label="In the sky" heights={game.flight.rig.heights}/>
@@ -19,6 +20,7 @@ pub view TopBar() {
       <Chord class="wanted" label="Target" heights={game.puzzle.goal.notes}/>
     </div>
     <nav>
+      <Tool label="Puzzles" icon={icons.layout_grid} on.click={on.choose()}/>
       <Tool
         label={if sound.is_muted { "Unmute" } else { "Mute" }}
         icon={if sound.is_muted { icons.volume_x } else { icons.volume_2 }}
@@ -57,15 +59,6 @@ pub view Dock() {
         <strong>{game.flight.swings().with_noun("swing", "swings")}</strong>
         <small>"par {game.puzzle.goal.par}"</small>
       </p>
-      <button
-        class="retie"
-        aria-pressed={game.mode != :swinging}
-        disabled={not game.can_retie}
-        on.click={game.toggle_retie()}
-      >
-        <Icon name={icons.spline}/>
-        if game.flight.has_spare() { "Retie" } else { "Retied" }
-      </button>
       <Tool
         label="Undo"
         icon={icons.undo_2}
@@ -79,8 +72,27 @@ pub view Dock() {
         disabled={game.flight.moves.is_empty()}
         on.click={game.start_over()}
       />
+      if game.is_solved {
+        <button class="main primary" on.click={outing.go_on()}>
+          "Next" <Icon name={icons.arrow_right}/>
+        </button>
+      } else {
+        <RetieButton/>
+      }
     </div>
   </footer>
+}
+
+view RetieButton() {
+  <button
+    class="main retie"
+    aria-pressed={game.mode != :swinging}
+    disabled={not game.can_retie}
+    on.click={game.toggle_retie()}
+  >
+    <Icon name={icons.spline}/>
+    if game.flight.has_spare() { "Retie" } else { "Retied" }
+  </button>
 }
 
 // On a phone, only its icon shows.

@@ -2,8 +2,14 @@
 import ./puzzle { Goal, Puzzle }
 import ./rig { Rig }
 
+pub type Number = Int where 1 <= it <= puzzles.size
+
+pub const numbers: List<Number> = List.filled_by(puzzles.size, i => Number(i + 1))
+
+pub fn puzzle(number: Number) -> Puzzle { puzzles[number - 1] }
+
 // Saved scores go by a puzzle's place in this list, so add new ones at the end.
-pub const puzzles: List<Puzzle> = [
+const puzzles: List<Puzzle> = [
   Puzzle {
     title: "Upside down",
     advice: "Tap the red kite. It swings across its parent, and the kite beyond it flips too.",

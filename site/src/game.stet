@@ -3,6 +3,7 @@ import extra/undo
 import ./day
 import ./flight { Flight }
 import ./harmony
+import ./outing
 import ./puzzle { Puzzle }
 import ./rig { Move, Refusal }
 
@@ -12,8 +13,8 @@ pub type Mode = swinging | choosing_branch | choosing_parent(head: Int)
 // Something to tell the player, which lasts until they next do anything.
 pub type Notice = refused(Refusal)
 
-pub var puzzle: Puzzle = day.puzzles[0]
-pub var flight = Flight(day.puzzles[0].start)
+pub var puzzle: Puzzle = day.puzzle(outing.number)
+pub var flight = Flight(@puzzle.start)
 pub var mode = Mode.swinging
 pub var notice: Notice? = none
 var history = undo.History<Flight>.new()
@@ -22,6 +23,15 @@ pub live is_solved = harmony.is_match(@flight.rig.heights, @puzzle.goal.notes)
 pub live can_undo = @history.can_undo()
 pub live can_redo = @history.can_redo()
 pub live can_retie = @flight.has_spare() and not @is_solved
+
+task follow_outing {
+  restart on outing.number
+
+  cancel()
+  @history.clear()
+  @puzzle = day.puzzle(outing.number)
+  @flight = Flight(@puzzle.start)
+}
 
 // Once the chord is found the kites hold it, so that a stray tap can't spoil the result.
 pub fn pick(kite: Int) {
@@ -44,6 +54,7 @@ fn make(move: Move) {
   }
 
   @mode = :swinging
+  if @is_solved { outing.record(@flight.swings()) }
 }
 
 pub fn toggle_retie() {

@@ -26,6 +26,8 @@ live held = if @grip is some(grip) and grip.rig == game.flight.rig and can_swing
   none
 }
 
+pub live is_holding = @held is not none
+
 // The kite whose swing is being previewed.
 pub live aimed_at = if (@held?.kite else @pointed_at) is some(kite) and can_swing(kite) {
   some(kite)
@@ -51,7 +53,7 @@ pub fn leave(kite: Int) {
 }
 
 pub fn press(kite: Int, event: PointerEvent) {
-  if event.button != 0 or @held is not none { return }
+  if event.button != 0 or @is_holding { return }
 
   @was_dragged = false
   @grip = Grip { kite, pointer: event.id, from_y: event.client_y, rig: game.flight.rig }

@@ -52,3 +52,5 @@ pub fn pick(tab: BrowserTab, colors: [Str]) {
     wait(2s)
   }
 }
+
+pub fn title(tab: BrowserTab) -> Text { tab.texts(css(".title")).join("") }

@@ -23,7 +23,11 @@ pub view Sky() {
       preserveAspectRatio="xMidYMax meet"
       role="group"
       aria-label="The kites"
-      on.pointermove={hands.drag(event, @stage.pixels_per_step(event.width, event.height))}
+      on.pointermove={
+        if hands.is_holding {
+          hands.drag(event, @stage.pixels_per_step(event.width, event.height))
+        }
+      }
       on.pointerup={hands.release(event)}
       on.pointercancel={hands.drop()}
     >

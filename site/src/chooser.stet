@@ -1,0 +1,47 @@
+// The dialog that lists the puzzles.
+import icons { Icon }
+import widgets/dialog
+import ./bars { Stars }
+import ./day
+import ./harmony
+import ./outing
+import ./puzzle { Hour, most_stars }
+
+pub view Chooser(on.close) {
+  live earned = day.numbers.sum(number => outing.scores.stars(number))
+
+  <dialog.Dialog class="chooser" aria-label="Puzzles" on.close={on.close()}>
+    <header>
+      <hgroup>
+        <h2>"A day in the field"</h2>
+        <p class="total">"{@earned} of {most_stars * day.numbers.size} stars"</p>
+      </hgroup>
+      <button class="ghost icon" aria-label="Close" on.click={on.close()}>
+        <Icon name={icons.x}/>
+      </button>
+    </header>
+    for hour in Hour.all {
+      <h3>{hour.label}</h3>
+      <div class="tiles {hour.name}">
+        for number in day.numbers if day.puzzle(number).hour == hour {
+          <Tile number={number} on.pick={on.close()}/>
+        }
+      </div>
+    }
+  </dialog.Dialog>
+}
+
+view Tile(number: day.Number, on.pick) {
+  live puzzle = day.puzzle(number)
+
+  <a
+    class="tile"
+    href={outing.address_of(number)}
+    aria-current={if outing.number == number { "page" }}
+    on.click={on.pick()}
+  >
+    <strong>"{number}. {@puzzle.title}"</strong>
+    <small>{harmony.chord_label(@puzzle.goal.notes)}</small>
+    <Stars count={outing.scores.stars(number)}/>
+  </a>
+}

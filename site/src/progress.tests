@@ -1,0 +1,73 @@
+// Page tests of going from puzzle to puzzle, and of the scores that are kept.
+import test_tabs { BrowserTab, css, open_blank_tab, open_tab }
+import ./reading { notes, pick, stars, status, swing_count, title }
+
+// These use the real speaker, since a page that's being left can't reach a fake one.
+with test_tabs
+
+fn total_stars(tab: BrowserTab) -> Text {
+  tab.click("Puzzles")
+  total = tab.texts(css(".total")).join("")
+  tab.click("Close")
+  total
+}
+
+test "Next opens the next puzzle afresh, and Back returns" {
+  tab = open_tab("/")
+  pick(tab, ["red"])
+  tab.click("Next")
+  expect title(tab) == "2. Only in part" and notes(tab) == ["G4", "D5", "B4", "E4"]
+  expect swing_count(tab) == "0 swings" and tab.is_disabled("Undo")
+  tab.back()
+  expect title(tab) == "1. Upside down" and notes(tab) == ["G4", "E♭4", "C4"]
+}
+
+test "the best result is kept, and a later visit starts at the first unsolved puzzle" {
+  tab = open_tab("/")
+  expect total_stars(tab) == "0 of 48 stars"
+  pick(tab, ["green", "red", "green"])
+  expect total_stars(tab) == "2 of 48 stars"
+  tab.click("Start over")
+  pick(tab, ["red"])
+  tab.click("Start over")
+  pick(tab, ["green", "green", "green", "red", "green"])
+  expect stars(tab) == 1 and total_stars(tab) == "3 of 48 stars"
+
+  tab.visit("/")
+  expect title(tab) == "2. Only in part"
+  tab.click("Puzzles")
+  expect tab.count(css(".tile[href='?puzzle=1'] .earned")) == 3
+  expect tab.count(css(".tile .earned")) == 3
+}
+
+test "choosing a puzzle drops a retie that was half chosen" {
+  tab = open_tab("/?puzzle=16")
+  tab.click("Retie")
+  pick(tab, ["pink"])
+  tab.click("Puzzles")
+  tab.click(css(".tile", showing: "Twice turned"))
+  expect title(tab) == "3. Twice turned" and tab.count(css(".offered, dialog")) == 0
+}
+
+test "a swing that would ground a kite is refused, shown and not counted" {
+  tab = open_tab("/?puzzle=4")
+  pick(tab, ["green"])
+  expect status(tab) == "That swing would bring the violet kite down in the rice."
+  expect tab.texts(css(".outline")) == ["A3", "✕"]
+  expect notes(tab) == ["C4", "G4", "E♭4", "B♭4"] and swing_count(tab) == "0 swings"
+  pick(tab, ["violet", "green"])
+  expect status(tab) == "A minor 7 in 2 swings, the fewest possible."
+}
+
+test "two kites may hum one of the target's notes" {
+  tab = open_tab("/?puzzle=5")
+  pick(tab, ["red", "orange"])
+  expect notes(tab) == ["G4", "D5", "B4", "A4", "D5"] and stars(tab) == 3
+}
+
+test "a bad address or damaged scores still give a puzzle" {
+  tab = open_blank_tab()
+  tab.store(:local, "scores", "[1, 2")
+  tab.visit(each("/?puzzle=0", "/?puzzle=17", "/?puzzle=kite"))
+  expect title(tab) == "1. Upside down"
+}
