@@ -8,12 +8,13 @@ import ./rig { Refusal }
 pub fn message() -> Text {
   goal = game.puzzle.goal
   if game.is_solved { return praise(goal, game.flight.swings()) }
-  if game.notice is some(:refused(refusal)) { return explain(refusal) }
+  if game.refusal is some(refusal) { return explain(refusal) }
   if game.mode == :choosing_branch { return "Retie which branch? Pick the kite at its head." }
   if game.mode is :choosing_parent(head) {
     return "Tie {kite_name(head)} to which kite? Pick one that has a ring round it."
   }
 
+  if game.hint is some(hint) { return suggest(hint) }
   if harmony.has_same_letters(game.flight.rig.heights, goal.notes) {
     return "That's the right chord, but not at the right heights. Match the golden lines."
   }
@@ -27,6 +28,17 @@ fn praise(goal: Goal, swings: Int) -> Text {
     "{found}, the fewest possible."
   } else {
     "{found}. It can be done in {goal.par}."
+  }
+}
+
+fn suggest(hint: game.Hint) -> Text {
+  :next(move, swings_left) =
+    hint else return "No swings reach the target from this knot. Undo the retie, or start over."
+
+  to_go = "You're {swings_left.with_noun("swing", "swings")} away."
+  match move {
+    :swing(kite) => "Swing {kite_name(kite)}. {to_go}"
+    :retie(kite, parent) => "Press Retie, and tie {kite_name(kite)} to {kite_name(parent)}. {to_go}"
   }
 }
 

@@ -48,7 +48,7 @@ view Chord(label: Str, heights: List<Height>, ...button) {
 
 pub view Dock() {
   <footer>
-    <p role="status" class.alarm={game.notice is some(:refused(_))}>
+    <p role="status" class.alarm={game.refusal is not none}>
       if game.is_solved {
         <Stars count={game.puzzle.goal.stars_for(game.flight.swings())}/>
       }
@@ -77,6 +77,7 @@ pub view Dock() {
           "Next" <Icon name={icons.arrow_right}/>
         </button>
       } else {
+        <Tool label="Hint" icon={icons.lightbulb} on.click={game.ask_for_hint()}/>
         <RetieButton/>
       }
     </div>

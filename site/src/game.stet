@@ -1,22 +1,25 @@
 // The puzzle that's being played, and what the player can do to it.
 import extra/undo
 import ./day
-import ./flight { Flight }
+import ./flight { Flight, swings_in }
 import ./harmony
 import ./outing
 import ./puzzle { Puzzle }
 import ./rig { Move, Refusal }
+import ./solver
 
 // What picking a kite will do. A retie takes two picks.
 pub type Mode = swinging | choosing_branch | choosing_parent(head: Int)
 
-// Something to tell the player, which lasts until they next do anything.
-pub type Notice = refused(Refusal)
+pub type Hint = next(move: Move, swings_left: Int) | out_of_reach
 
 pub var puzzle: Puzzle = day.puzzle(outing.number)
 pub var flight = Flight(@puzzle.start)
 pub var mode = Mode.swinging
-pub var notice: Notice? = none
+
+// A refusal is shown until the player does anything else, and a hint until the sky changes.
+pub var refusal: Refusal? = none
+pub var hint: Hint? = none
 var history = undo.History<Flight>.new()
 
 pub live is_solved = harmony.is_match(@flight.rig.heights, @puzzle.goal.notes)
@@ -37,35 +40,45 @@ task follow_outing {
 pub fn pick(kite: Int) {
   if @is_solved { return }
 
-  @notice = none
+  @refusal = none
   match @mode {
     :swinging => make(:swing(kite))
     :choosing_branch if @flight.rig.ties.has_parent(kite) => @mode = :choosing_parent(kite)
-    :choosing_branch => @notice = :refused(:no_parent)
+    :choosing_branch => @refusal = :no_parent
     :choosing_parent(head) if head == kite => @mode = :choosing_branch
     :choosing_parent(head) => make(:retie(head, kite))
   }
 }
 
 fn make(move: Move) {
-  @history.change(edit @flight, flight => flight.make(move)) catch refusal {
-    @notice = :refused(refusal)
+  @history.change(edit @flight, flight => flight.make(move)) catch reason {
+    @refusal = reason
     return
   }
 
-  @mode = :swinging
+  cancel()
   if @is_solved { outing.record(@flight.swings()) }
 }
 
 pub fn toggle_retie() {
-  @notice = none
+  @refusal = none
   @mode = if @mode == :swinging and @can_retie { :choosing_branch } else { :swinging }
 }
 
 // Drops a retie that's half chosen, and whatever was being said.
 pub fn cancel() {
   @mode = :swinging
-  @notice = none
+  @refusal = none
+  @hint = none
+}
+
+pub fn ask_for_hint() {
+  cancel()
+  if solver.solve(@flight, @puzzle.goal.notes) is some(moves) {
+    @hint = moves.first().map(move => Hint.next(move, swings_in(moves)))
+  } else {
+    @hint = :out_of_reach
+  }
 }
 
 pub fn take_back() {

@@ -93,7 +93,7 @@ pub fn click(kite: Int, event: PointerEvent) {
 // The preview of a refused swing stays, to show what went wrong.
 fn pick_and_look_away(kite: Int) {
   pick(kite)
-  @pointed_at = if game.notice is some(:refused(_)) { some(kite) } else { none }
+  @pointed_at = if game.refusal is not none { some(kite) } else { none }
 }
 
 pub fn pick(kite: Int) {
@@ -102,7 +102,7 @@ pub fn pick(kite: Int) {
   game.pick(kite)
 
   rig = game.flight.rig
-  if game.notice is some(:refused(_)) {
+  if game.refusal is not none {
     sound.thud()
   } else if had_spare and game.flight.moves.last() is some(:retie(head, parent)) {
     sound.twang(rig.heights[head], rig.heights[parent])

@@ -73,6 +73,7 @@ view Kite(kite: Int, height: Int, place: Point) {
     class="kite {paper_of(kite).name}"
     transform="translate({place.x} {place.y}) rotate({lean_of(kite)})"
     class.offered={is_offered(kite)}
+    class.hinted={hinted_kite() == kite}
     role="button"
     tabindex="0"
     aria-label={describe(kite)}
@@ -106,6 +107,17 @@ fn is_offered(kite: Int) -> Bool {
     :swinging => false
     :choosing_branch => kite != lead
     :choosing_parent(head) => @rig.ties.can_retie(head, kite)
+  }
+}
+
+// The kite to pick next, for a player who's following a hint.
+fn hinted_kite() -> Int? {
+  :next(move, _) = try game.hint else return none
+  match (move, game.mode) {
+    (:swing(kite), :swinging) => kite
+    (:retie(kite, parent), :choosing_parent(head)) => if head == kite { parent } else { none }
+    (:retie(kite, _), _) => kite
+    else => none
   }
 }
 

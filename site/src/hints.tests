@@ -1,0 +1,44 @@
+// Page tests of the hints.
+import test_tabs { css, open_tab }
+import ./day
+import ./flutes { Speaker }
+import ./reading { FakeSpeaker, pick, stars, status }
+
+with test_tabs, Speaker = FakeSpeaker {}
+
+test "a hint names and rings the next kite, from wherever the player has got to" {
+  tab = open_tab("/?puzzle=4")
+  tab.click("Hint")
+  expect status(tab) == "Swing the violet kite. You're 2 swings away."
+  expect tab.texts(css(".hinted .note")) == ["B♭4"]
+  pick(tab, ["violet"])
+  expect tab.count(css(".hinted")) == 0 and status(tab).starts_with("No kite may touch")
+  tab.click("Hint")
+  expect status(tab) == "Swing the green kite. You're 1 swing away."
+}
+
+test "a hint says when the spare knot has been wasted" {
+  tab = open_tab("/?puzzle=9")
+  tab.click("Hint")
+  expect status(tab) == "Press Retie, and tie the violet kite to the red kite. You're 1 swing away."
+  tab.click("Retie")
+  pick(tab, ["red", "violet"])
+  tab.click("Hint")
+  expect status(tab) == "No swings reach the target from this knot. Undo the retie, or start over."
+}
+
+test "following the hints solves every puzzle at par" {
+  set_time_limit(120s)
+  tab = open_tab("/?puzzle={each(1..=day.numbers.size)}")
+  while stars(tab) == 0 {
+    tab.click("Hint")
+    if status(tab).starts_with("Press Retie") {
+      tab.click("Retie")
+      tab.press_in(css(".hinted"), "enter")
+    }
+
+    tab.press_in(css(".hinted"), "enter")
+  }
+
+  expect stars(tab) == 3
+}
