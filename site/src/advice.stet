@@ -1,4 +1,5 @@
 // The sentence in the dock, which says what just happened or what to try.
+import ./flight { Flight }
 import ./game
 import ./harmony
 import ./paper { kite_name }
@@ -7,6 +8,7 @@ import ./rig { Refusal }
 
 pub fn message() -> Text {
   goal = game.puzzle.goal
+  if game.replay.running { return progression(game.flight) }
   if game.is_solved { return praise(goal, game.flight.swings()) }
   if game.refusal is some(refusal) { return explain(refusal) }
   if game.mode == :choosing_branch { return "Retie which branch? Pick the kite at its head." }
@@ -29,6 +31,18 @@ fn praise(goal: Goal, swings: Int) -> Text {
   } else {
     "{found}. It can be done in {goal.par}."
   }
+}
+
+// Names the first chord, and the one after each swing.
+fn progression(flight: Flight) -> Text {
+  var chords = List<Text>()
+  for i, stage in flight.stages() {
+    if i == 0 or flight.moves[i - 1] is :swing(_) { chords.push(harmony.chord_label(stage.heights)) }
+  }
+
+  // A long flight wouldn't fit in the dock.
+  if chords.size > 6 { return "{chords[..2].join(" → ")} → … → {chords[chords.size - 2..].join(" → ")}" }
+  chords.join(" → ")
 }
 
 fn suggest(hint: game.Hint) -> Text {

@@ -85,3 +85,35 @@ test "for someone who wants less motion, a kite goes straight to its rung" {
   wait(100ms)
   expect is_on_rung(tab, ".kite.green", 12)
 }
+
+test "a solution plays back chord by chord, and the result stands" {
+  tab = open_tab("/?puzzle=4")
+  pick(tab, ["violet", "green"])
+  tab.click("Play it back")
+  expect status(tab) == "C minor 7 → A♭ major 7 → A minor 7"
+  for chord in ["C minor 7", "A♭ major 7", "A minor 7"] {
+    expect chords(tab)[0] == chord and swing_count(tab) == "2 swings"
+    wait(1450ms)
+  }
+
+  expect status(tab) == "A minor 7 in 2 swings, the fewest possible."
+}
+
+test "a long progression is shortened, and a retie adds no chord to it" {
+  tab = open_tab("/?puzzle=9")
+  tab.click("Retie")
+  for color in ["violet", "red", "green", "green", "green", "green", "green", "green", "violet"] {
+    tab.press_in(css(".kite.{color}"), "enter")
+  }
+
+  tab.click("Play it back")
+  expect status(tab) == "C minor 7 → A♭ major 7 → … → C minor 7 → E♭ major 7"
+}
+
+test "Undo stops a playback" {
+  tab = open_tab("/?puzzle=4")
+  pick(tab, ["violet", "green"])
+  tab.click("Play it back")
+  tab.click("Undo")
+  always(() => chords(tab)[0] == "A♭ major 7", () => wait(5s))
+}

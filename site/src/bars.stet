@@ -15,8 +15,8 @@ pub view TopBar(on.choose) {
       <p class="title">"{outing.number}. {game.puzzle.title}"</p>
     </hgroup>
     <div class="chords">
-      <Chord label="In the sky" heights={game.flight.rig.heights}/>
-      <Icon name={if game.is_solved { icons.equal } else { icons.arrow_right }}/>
+      <Chord label="In the sky" heights={game.rig.heights}/>
+      <Icon name={if game.rig == game.flight.rig and game.is_solved { icons.equal } else { icons.arrow_right }}/>
       <Chord class="wanted" label="Target" heights={game.puzzle.goal.notes}/>
     </div>
     <nav>
@@ -73,6 +73,7 @@ pub view Dock() {
         on.click={game.start_over()}
       />
       if game.is_solved {
+        <Tool label="Play it back" icon={icons.music} on.click={game.replay()}/>
         <button class="main primary" on.click={outing.go_on()}>
           "Next" <Icon name={icons.arrow_right}/>
         </button>

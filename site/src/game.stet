@@ -5,7 +5,7 @@ import ./flight { Flight, swings_in }
 import ./harmony
 import ./outing
 import ./puzzle { Puzzle }
-import ./rig { Move, Refusal }
+import ./rig { Move, Refusal, Rig }
 import ./solver
 
 // What picking a kite will do. A retie takes two picks.
@@ -21,6 +21,12 @@ pub var mode = Mode.swinging
 pub var refusal: Refusal? = none
 pub var hint: Hint? = none
 var history = undo.History<Flight>.new()
+
+// While a solution is being played back, this is the stage that it has reached.
+var replayed: Rig? = none
+
+// The kites as they're seen and heard.
+pub live rig: Rig = @replayed else @flight.rig
 
 pub live is_solved = harmony.is_match(@flight.rig.heights, @puzzle.goal.notes)
 pub live can_undo = @history.can_undo()
@@ -65,11 +71,13 @@ pub fn toggle_retie() {
   @mode = if @mode == :swinging and @can_retie { :choosing_branch } else { :swinging }
 }
 
-// Drops a retie that's half chosen, and whatever was being said.
+// Drops a retie that's half chosen, and whatever was being said or played back.
 pub fn cancel() {
   @mode = :swinging
   @refusal = none
   @hint = none
+  replay.stop()
+  @replayed = none
 }
 
 pub fn ask_for_hint() {
@@ -79,6 +87,18 @@ pub fn ask_for_hint() {
   } else {
     @hint = :out_of_reach
   }
+}
+
+// A solution is a chord progression, and this plays it from the start.
+pub action replay() {
+  restart if running
+
+  for stage in @flight.stages() {
+    @replayed = stage
+    await sleep(1400ms)
+  }
+
+  @replayed = none
 }
 
 pub fn take_back() {

@@ -39,7 +39,7 @@ pub live aimed_at = if (@held?.kite else @pointed_at) is some(kite) and can_swin
 pub live heights = if @held is some(grip) {
   fold.heights(grip.rig, grip.kite, grip.folded else 0.0)
 } else {
-  game.flight.rig.heights.map(height => F64(height))
+  game.rig.heights.map(height => F64(height))
 }
 
 fn can_swing(kite: Int) -> Bool {

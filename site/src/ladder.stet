@@ -10,7 +10,8 @@ pub view Ladder(stage: Stage, heights: [Height], target: [Height], lit: [Height]
   live half_width = if stage.is_narrow() { 9.0 } else { 15.0 }
 
   <g class="ladder" transform="translate({stage.ladder()} 0)" aria-hidden="true">
-    for height in 1..=@top {
+    for step in 1..=@top {
+      height = Height(step)
       <g transform="translate(0 {stage.y(F64(height))})">
         <path
           class="rung"

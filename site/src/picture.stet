@@ -18,7 +18,7 @@ pub live stage = Stage {
 }
 
 fn pose_now() -> Pose {
-  rig = game.flight.rig
+  rig = game.rig
   columns = columns_of(rig.ties)
   Pose {
     kites: List.filled_by(rig.size(), kite => Spot {

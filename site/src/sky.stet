@@ -1,5 +1,6 @@
 // The picture: the ladder, the strings and the kites.
 import icons { Icon }
+import ./egrets { Egrets }
 import ./game
 import ./hands
 import ./harmony
@@ -13,7 +14,7 @@ import ./sound
 import ./stage { Point }
 import ./ties { lead }
 
-live rig = game.flight.rig
+live rig = game.rig
 live stage = picture.stage
 
 pub view Sky() {
@@ -32,6 +33,7 @@ pub view Sky() {
       on.pointercancel={hands.drop()}
     >
       <Scenery stage={@stage} hour={game.puzzle.hour}/>
+      if game.is_solved { <Egrets stage={@stage}/> }
       <Ladder
         stage={@stage}
         heights={@rig.heights}

@@ -54,7 +54,7 @@ pub action spell_out(heights: List<Height>) {
 
 // Whatever is being spelled out, a player should hear their own move.
 task hear_moves {
-  restart on game.flight
+  restart on game.rig
 
   spell_out.stop()
   @spelled = none
