@@ -1,0 +1,27 @@
+import ./paper { most_kites }
+
+test "a wild puzzle ends on a named chord, and takes just its par" (seed: Seed) {
+  puzzle = wild_puzzle(seed)
+  expect puzzle.start.size() <= most_kites and harmony.chord_name(puzzle.goal.notes) is not none
+
+  var flight = Flight(puzzle.start)
+  for move in solver.solve(Flight(puzzle.start), puzzle.goal.notes) else [] { flight.make(move) }
+  expect harmony.notes_of(flight.rig.heights) == puzzle.goal.notes
+  expect flight.swings() == puzzle.goal.par >= 3
+}
+
+test "a free sky starts on a named chord" (seed: Seed) {
+  rig = free_sky(seed)
+  expect rig.size() <= most_kites and harmony.chord_name(rig.heights) is not none
+}
+
+test "there's no goal in a chord that's sounding already, or that's out of reach" {
+  rig = Rig.of(8, [(0, 11)])
+  expect goal_for(rig, [8, 5, 5]) == Goal { notes: [5, 8], par: 1 }
+  expect goal_for(rig, [8, 11]) is none and goal_for(rig, [8, 12]) is none
+}
+
+test "different seeds seldom give the same kites" {
+  starts = Set.of(List.filled_by(200, i => wild_puzzle(Seed(i + 1)).start))
+  expect starts.size >= 190
+}
