@@ -37,11 +37,16 @@ fn praise(goal: Goal, swings: Int) -> Text {
 fn progression(flight: Flight) -> Text {
   var chords = List<Text>()
   for i, stage in flight.stages() {
-    if i == 0 or flight.moves[i - 1] is :swing(_) { chords.push(harmony.chord_label(stage.heights)) }
+    if i == 0 or flight.moves[i - 1] is :swing(_) {
+      chords.push(harmony.chord_label(stage.heights))
+    }
   }
 
   // A long flight wouldn't fit in the dock.
-  if chords.size > 6 { return "{chords[..2].join(" → ")} → … → {chords[chords.size - 2..].join(" → ")}" }
+  if chords.size > 6 {
+    return "{chords[..2].join(" → ")} → … → {chords[chords.size - 2..].join(" → ")}"
+  }
+
   chords.join(" → ")
 }
 

@@ -1,9 +1,10 @@
 // Chords on a Kite String. README.md says how the files fit together.
-import ./bars { Dock, TopBar }
 import ./chooser { Chooser }
+import ./dock { Dock }
 import ./flutes { Speaker, WebSpeaker }
 import ./sky { Sky }
 import ./sound
+import ./top_bar { TopBar }
 
 with Speaker = WebSpeaker {}
 

@@ -1,7 +1,7 @@
 // The dialog that lists the puzzles.
 import icons { Icon }
 import widgets/dialog
-import ./bars { Stars }
+import ./controls { Stars }
 import ./day
 import ./harmony
 import ./outing

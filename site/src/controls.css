@@ -1,0 +1,10 @@
+button { min-height: 2.6rem; white-space: nowrap }
+button:enabled { color: inherit }
+
+.stars { color: rgb(255 255 255 / 0.22); letter-spacing: 0.1em; white-space: nowrap }
+.earned { color: var(--gold) }
+
+@media (max-width: 1150px) {
+  button { min-width: 2.3rem; padding-inline: 0.4rem }
+  .words { display: none }
+}

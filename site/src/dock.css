@@ -1,0 +1,40 @@
+footer {
+  z-index: 1;
+  display: grid;
+  grid-template: 2.9rem 3.4rem / minmax(0, 1fr);
+  width: min(100% - 1rem, 54rem);
+  margin: 0 auto 0.7rem;
+  padding: 0.2rem 1.1rem;
+  border-radius: 1.2rem;
+  background: rgb(13 27 36 / 0.86);
+}
+
+[role="status"] {
+  display: flex;
+  gap: 0.6rem;
+  justify-content: center;
+  align-items: center;
+  margin: 0;
+  border-bottom: 1px solid rgb(255 255 255 / 0.12);
+  line-height: 1.25;
+  text-align: center;
+}
+
+[role="status"] :global(.stars) { font-size: 1.3rem }
+.alarm { color: #ffb4a8 }
+
+.controls { display: flex; gap: 0.3rem; align-items: center }
+.count { margin: 0 auto 0 0; line-height: 1.2; white-space: nowrap }
+.count small { display: block; font-size: 0.72rem; letter-spacing: 0.08em; text-transform: uppercase }
+
+.main { min-width: 6.6rem; margin-left: 0.4rem }
+.retie { border: 1px solid rgb(255 255 255 / 0.35); background: rgb(255 255 255 / 0.1) }
+.retie[aria-pressed="true"] { background: var(--cream); color: var(--ink) }
+
+@media (max-width: 699px) {
+  footer { grid-template-rows: 3.7rem 3.4rem; margin-bottom: 0.5rem; padding-inline: 0.7rem }
+  [role="status"] { font-size: 0.9rem }
+  .controls { gap: 0 }
+  .count { font-size: 0.9rem }
+  .main { min-width: 0; padding-inline: 0.6rem }
+}

@@ -1,0 +1,57 @@
+// The dock below the picture, which has the advice, the count and the controls.
+import icons { Icon }
+import ./advice
+import ./controls { Stars, Tool }
+import ./game
+import ./outing
+
+pub view Dock() {
+  <footer>
+    <p role="status" class.alarm={game.refusal is not none}>
+      if game.is_solved {
+        <Stars count={game.puzzle.goal.stars_for(game.flight.swings())}/>
+      }
+      {advice.message()}
+    </p>
+    <div class="controls">
+      <p class="count">
+        <strong>{game.flight.swings().with_noun("swing", "swings")}</strong>
+        <small>"par {game.puzzle.goal.par}"</small>
+      </p>
+      <Tool
+        label="Undo"
+        icon={icons.undo_2}
+        disabled={not game.can_undo}
+        on.click={game.take_back()}
+      />
+      <Tool label="Redo" icon={icons.redo_2} disabled={not game.can_redo} on.click={game.redo()}/>
+      <Tool
+        label="Start over"
+        icon={icons.rotate_ccw}
+        disabled={game.flight.moves.is_empty()}
+        on.click={game.start_over()}
+      />
+      if game.is_solved {
+        <Tool label="Play it back" icon={icons.music} on.click={game.replay()}/>
+        <button class="main primary" on.click={outing.go_on()}>
+          "Next" <Icon name={icons.arrow_right}/>
+        </button>
+      } else {
+        <Tool label="Hint" icon={icons.lightbulb} on.click={game.ask_for_hint()}/>
+        <RetieButton/>
+      }
+    </div>
+  </footer>
+}
+
+view RetieButton() {
+  <button
+    class="main retie"
+    aria-pressed={game.mode != :swinging}
+    disabled={not game.can_retie}
+    on.click={game.toggle_retie()}
+  >
+    <Icon name={icons.spline}/>
+    if game.flight.has_spare() { "Retie" } else { "Retied" }
+  </button>
+}

@@ -1,0 +1,44 @@
+header {
+  z-index: 1;
+  display: grid;
+  grid-template-columns: 1fr auto 1fr;
+  gap: 0.5rem 1rem;
+  align-items: center;
+  width: min(100%, 110rem);
+  margin-inline: auto;
+  padding: 0.9rem 1.5rem 0.4rem;
+}
+
+h1 { margin: 0; font-size: 1.35rem; font-weight: 600; line-height: 1.25; color: inherit }
+.title { margin: 0; color: inherit; opacity: 0.9 }
+nav { display: flex; justify-content: end }
+
+.chords {
+  display: grid;
+  grid-template-columns: 11.5rem auto 11.5rem;
+  gap: 0.3rem;
+  align-items: center;
+  height: 3.9rem;
+  padding-inline: 0.4rem;
+  border-radius: 1.2rem;
+  background: var(--panel);
+}
+
+.chord { display: block; padding: 0.3rem; border-radius: 0.8rem; color: inherit; text-align: center }
+.chord:hover { background: rgb(255 255 255 / 0.1) }
+.chord small { display: block; color: inherit; font-size: 0.72rem; letter-spacing: 0.08em; text-transform: uppercase }
+.chord strong { display: block; font: 600 1.2rem/1.1 var(--font-heading) }
+.chord :global(svg) { width: 0.8em; height: 0.8em; margin-left: 0.5em; fill: currentColor; vertical-align: -0.05em }
+.wanted { color: var(--gold) }
+
+@media (max-width: 1000px) {
+  h1 { font-size: 1rem }
+  .title { font-size: 0.85rem }
+  .chords { grid-template-columns: 9rem auto 9rem; height: 3.4rem }
+  .chord strong { font-size: 1rem }
+}
+
+@media (max-width: 699px) {
+  header { grid-template-columns: 1fr auto; padding: 0.6rem 0.6rem 0.2rem }
+  .chords { grid-area: 2 / 1 / 3 / 3; grid-template-columns: 1fr auto 1fr }
+}
