@@ -31,3 +31,5 @@
   overflow: clip;
   color: var(--cream);
 }
+
+.field .toasts { --toasts-inset: 5.5rem 1rem auto auto }

@@ -7,9 +7,8 @@ import ./puzzle { Goal }
 import ./rig { Refusal }
 
 pub fn message() -> Text {
-  goal = game.puzzle.goal
   if game.replay.running { return progression(game.flight) }
-  if game.is_solved { return praise(goal, game.flight.swings()) }
+  if game.is_solved and game.puzzle.goal is some(goal) { return praise(goal, game.flight.swings()) }
   if game.refusal is some(refusal) { return explain(refusal) }
   if game.mode == :choosing_branch { return "Retie which branch? Pick the kite at its head." }
   if game.mode is :choosing_parent(head) {
@@ -17,7 +16,7 @@ pub fn message() -> Text {
   }
 
   if game.hint is some(hint) { return suggest(hint) }
-  if harmony.has_same_letters(game.flight.rig.heights, goal.notes) {
+  if harmony.has_same_letters(game.flight.rig.heights, game.puzzle.target()) {
     return "That's the right chord, but not at the right heights. Match the golden lines."
   }
 

@@ -1,4 +1,5 @@
 // Chords on a Kite String. README.md says how the files fit together.
+import widgets/toasts
 import ./chooser { Chooser }
 import ./dock { Dock }
 import ./flutes { Speaker, WebSpeaker }
@@ -16,5 +17,6 @@ view Page() {
     <Sky/>
     <Dock/>
     if @is_choosing { <Chooser on.close={@is_choosing = false}/> }
+    <toasts.ToastList/>
   </main>
 }

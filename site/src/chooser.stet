@@ -4,7 +4,7 @@ import widgets/dialog
 import ./controls { Stars }
 import ./day
 import ./harmony
-import ./outing
+import ./outing { Outing }
 import ./puzzle { Hour, most_stars }
 
 pub view Chooser(on.close) {
@@ -28,6 +28,29 @@ pub view Chooser(on.close) {
         }
       </div>
     }
+    <h3>"Any time"</h3>
+    <div class="tiles endless">
+      <button
+        class="tile plain"
+        on.click={
+          outing.go_wild()
+          on.close()
+        }
+      >
+        <strong>"Wild wind"</strong>
+        <small>"A new puzzle every time"</small>
+      </button>
+      <button
+        class="tile plain"
+        on.click={
+          outing.go_free()
+          on.close()
+        }
+      >
+        <strong>"Free flight"</strong>
+        <small>"Find a chord you like, and challenge a friend to reach it"</small>
+      </button>
+    </div>
   </dialog.Dialog>
 }
 
@@ -36,12 +59,12 @@ view Tile(number: day.Number, on.pick) {
 
   <a
     class="tile"
-    href={outing.address_of(number)}
-    aria-current={if outing.number == number { "page" }}
+    href={Outing.daily(number).address()}
+    aria-current={if outing.current == :daily(number) { "page" }}
     on.click={on.pick()}
   >
     <strong>"{number}. {@puzzle.title}"</strong>
-    <small>{harmony.chord_label(@puzzle.goal.notes)}</small>
+    <small>{harmony.chord_label(@puzzle.target())}</small>
     <Stars count={outing.scores.stars(number)}/>
   </a>
 }

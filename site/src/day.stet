@@ -8,6 +8,8 @@ pub const numbers: List<Number> = List.filled_by(puzzles.size, i => Number(i + 1
 
 pub fn puzzle(number: Number) -> Puzzle { puzzles[number - 1] }
 
+pub fn goal(number: Number) -> Goal { puzzle(number).goal else panic("a puzzle has no goal") }
+
 // Saved scores go by a puzzle's place in this list, so add new ones at the end.
 const puzzles: List<Puzzle> = [
   Puzzle {

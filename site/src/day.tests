@@ -5,8 +5,8 @@ import ./solver
 test "each puzzle's par is the fewest swings that solve it" {
   set_time_limit(120s)
   for puzzle in puzzles {
-    moves = solver.solve(Flight(puzzle.start), puzzle.goal.notes) else panic("it has no solution")
-    expect (puzzle.title, swings_in(moves)) == (puzzle.title, puzzle.goal.par)
+    moves = solver.solve(Flight(puzzle.start), puzzle.target()) else panic("it has no solution")
+    expect (puzzle.title, some(swings_in(moves))) == (puzzle.title, puzzle.goal?.par)
 
     // The spare knot is taught at dusk, and mustn't be needed before then.
     expect moves.any(move => move is :retie(_, _)) == (puzzle.hour is :dusk | :night)
@@ -16,9 +16,9 @@ test "each puzzle's par is the fewest swings that solve it" {
 test "each puzzle goes from one named chord to another" {
   for puzzle in puzzles {
     from = harmony.chord_name(puzzle.start.heights)
-    to = harmony.chord_name(puzzle.goal.notes)
+    to = harmony.chord_name(puzzle.target())
     expect from is not none and to is not none and from != to
-    expect puzzle.goal.notes == harmony.notes_of(puzzle.goal.notes)
+    expect puzzle.target() == harmony.notes_of(puzzle.target())
   }
 }
 
@@ -26,7 +26,7 @@ test "each puzzle goes from one named chord to another" {
 fn swings_without_spare(puzzle: Puzzle) -> Int? {
   var rigs: List<Rig> = [puzzle.start]
   for swings in 0..=5 {
-    if rigs.any(rig => harmony.is_match(rig.heights, puzzle.goal.notes)) { return swings }
+    if rigs.any(rig => harmony.is_match(rig.heights, puzzle.target())) { return swings }
     rigs = rigs.flat_map(rig => solver.swings(rig).filter_map(move => rig.after(move)))
   }
 

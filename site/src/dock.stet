@@ -8,15 +8,15 @@ import ./outing
 pub view Dock() {
   <footer>
     <p role="status" class.alarm={game.refusal is not none}>
-      if game.is_solved {
-        <Stars count={game.puzzle.goal.stars_for(game.flight.swings())}/>
+      if game.is_solved and game.puzzle.goal is some(goal) {
+        <Stars count={goal.stars_for(game.flight.swings())}/>
       }
       {advice.message()}
     </p>
     <div class="controls">
       <p class="count">
         <strong>{game.flight.swings().with_noun("swing", "swings")}</strong>
-        <small>"par {game.puzzle.goal.par}"</small>
+        if game.puzzle.goal is some(goal) { <small>"par {goal.par}"</small> }
       </p>
       <Tool
         label="Undo"
@@ -31,13 +31,21 @@ pub view Dock() {
         disabled={game.flight.moves.is_empty()}
         on.click={game.start_over()}
       />
+      if game.is_solved or game.puzzle.goal is none {
+        <Tool
+          label="Play it back"
+          icon={icons.music}
+          disabled={game.flight.swings() == 0}
+          on.click={game.replay()}
+        />
+      } else {
+        <Tool label="Hint" icon={icons.lightbulb} on.click={game.ask_for_hint()}/>
+      }
       if game.is_solved {
-        <Tool label="Play it back" icon={icons.music} on.click={game.replay()}/>
         <button class="main primary" on.click={outing.go_on()}>
           "Next" <Icon name={icons.arrow_right}/>
         </button>
       } else {
-        <Tool label="Hint" icon={icons.lightbulb} on.click={game.ask_for_hint()}/>
         <RetieButton/>
       }
     </div>

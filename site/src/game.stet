@@ -1,6 +1,5 @@
 // The puzzle that's being played, and what the player can do to it.
 import extra/undo
-import ./day
 import ./flight { Flight, swings_in }
 import ./harmony
 import ./outing
@@ -13,7 +12,7 @@ pub type Mode = swinging | choosing_branch | choosing_parent(head: Int)
 
 pub type Hint = next(move: Move, swings_left: Int) | out_of_reach
 
-pub var puzzle: Puzzle = day.puzzle(outing.number)
+pub var puzzle: Puzzle = outing.current.puzzle()
 pub var flight = Flight(@puzzle.start)
 pub var mode = Mode.swinging
 
@@ -28,22 +27,25 @@ var replayed: Rig? = none
 // The kites as they're seen and heard.
 pub live rig: Rig = @replayed else @flight.rig
 
-pub live is_solved = harmony.is_match(@flight.rig.heights, @puzzle.goal.notes)
+pub live is_solved = harmony.is_match(@flight.rig.heights, @puzzle.target())
 pub live can_undo = @history.can_undo()
 pub live can_redo = @history.can_redo()
-pub live can_retie = @flight.has_spare() and not @is_solved
+pub live can_move = not @is_solved and not replay.running
+pub live can_retie = @flight.has_spare() and @can_move
 
 task follow_outing {
-  restart on outing.number
+  restart on outing.current
 
   cancel()
   @history.clear()
-  @puzzle = day.puzzle(outing.number)
+  @puzzle = outing.current.puzzle()
   @flight = Flight(@puzzle.start)
 }
 
-// Once the chord is found the kites hold it, so that a stray tap can't spoil the result.
 pub fn pick(kite: Int) {
+  if replay.running { return cancel() }
+
+  // Once the chord is found the kites hold it, so that a stray tap can't spoil the result.
   if @is_solved { return }
 
   @refusal = none
@@ -82,7 +84,7 @@ pub fn cancel() {
 
 pub fn ask_for_hint() {
   cancel()
-  if solver.solve(@flight, @puzzle.goal.notes) is some(moves) {
+  if solver.solve(@flight, @puzzle.target()) is some(moves) {
     @hint = moves.first().map(move => Hint.next(move, swings_in(moves)))
   } else {
     @hint = :out_of_reach
@@ -93,6 +95,8 @@ pub fn ask_for_hint() {
 pub action replay() {
   restart if running
 
+  @mode = :swinging
+  @refusal = none
   for stage in @flight.stages() {
     @replayed = stage
     await sleep(1400ms)

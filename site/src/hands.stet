@@ -43,7 +43,7 @@ pub live heights = if @held is some(grip) {
 }
 
 fn can_swing(kite: Int) -> Bool {
-  game.mode == :swinging and not game.is_solved and game.flight.rig.ties.has_parent(kite)
+  game.mode == :swinging and game.can_move and game.flight.rig.ties.has_parent(kite)
 }
 
 pub fn point_at(kite: Int) { @pointed_at = kite }

@@ -2,7 +2,7 @@
 import test_tabs { css, open_tab }
 import ./day
 import ./flutes { Speaker }
-import ./reading { FakeSpeaker, pick, stars, status }
+import ./reading { FakeSpeaker, pick, solve_by_hints, stars, status }
 
 with test_tabs, Speaker = FakeSpeaker {}
 
@@ -30,15 +30,6 @@ test "a hint says when the spare knot has been wasted" {
 test "following the hints solves every puzzle at par" {
   set_time_limit(120s)
   tab = open_tab("/?puzzle={each(1..=day.numbers.size)}")
-  while stars(tab) == 0 {
-    tab.click("Hint")
-    if status(tab).starts_with("Press Retie") {
-      tab.click("Retie")
-      tab.press_in(css(".hinted"), "enter")
-    }
-
-    tab.press_in(css(".hinted"), "enter")
-  }
-
+  solve_by_hints(tab)
   expect stars(tab) == 3
 }

@@ -1,31 +1,87 @@
 // Which puzzle is open, which the page's address says, and how the player has done on each.
 import router
 import storage
+import widgets/toasts
 import ./day
+import ./puzzle { Puzzle }
+import ./rig { Height }
 import ./scores { Scores }
+import ./wind { Seed }
+
+pub type Outing = daily(day.Number) | wild(Seed) | free(Seed) | challenge(Seed, List<Height>)
 
 live saved = storage.slot("scores", Scores {})
 pub live scores = @saved.value
 
-pub var number: day.Number = asked_number() else @scores.first_unsolved()
+pub var current: Outing = asked() else :daily(@scores.first_unsolved())
 
-pub fn address_of(number: day.Number) -> Href { "?puzzle={number}" }
+pub fn Outing.address(self) -> Href {
+  match self {
+    :daily(number) => "?puzzle={number}"
+    :wild(seed) => "?wind={seed}"
+    :free(seed) => "?free={seed}"
+    :challenge(seed, notes) => "?challenge={seed}&chord={notes.map(note => "{note}").join("-")}"
+  }
+}
+
+pub fn Outing.puzzle(self) -> Puzzle {
+  match self {
+    :daily(number) => Puzzle { ..day.puzzle(number), title: "{number}. {day.puzzle(number).title}" }
+    :wild(seed) => wind.wild_puzzle(seed)
+    :free(seed) => wind.free_flight(seed)
+    :challenge(seed, notes) => wind.challenge(seed, notes) else panic("it was never checked")
+  }
+}
+
+// Returns none unless the address leads to something that can be played.
+fn asked() -> Outing? {
+  if number_in("puzzle") is some(number) { return :daily(try day.Number.of(number)) }
+  if number_in("wind") is some(seed) { return :wild(try Seed.of(seed)) }
+  if number_in("free") is some(seed) { return :free(try Seed.of(seed)) }
+
+  seed = try Seed.of(try number_in("challenge"))
+  var notes = List<Height>()
+  for note in (try router.query("chord")).split('-') {
+    notes.push(try Height.of(try note.to_int()))
+  }
+
+  if wind.challenge(seed, notes) is none { none } else { :challenge(seed, notes) }
+}
+
+fn number_in(name: Str) -> Int? { (try router.query(name)).to_int() }
 
 task follow_address {
   restart on router.url
 
-  if asked_number() is some(number) {
-    @number = number
-  } else {
-    router.replace(address_of(@number))
+  if asked() is some(outing) {
+    @current = outing
+    return
+  }
+
+  if ["puzzle", "wind", "free", "challenge"].any(name => router.query(name) is not none) {
+    toasts.show("That link doesn't lead to a puzzle, so here's another.", kind: :warning)
+  }
+
+  router.replace(@current.address())
+}
+
+fn any_seed() -> Seed { Seed(1 + Random.below(wind.last_seed)) }
+
+pub fn go_wild() { router.push(Outing.wild(any_seed()).address()) }
+
+pub fn go_free() { router.push(Outing.free(any_seed()).address()) }
+
+// After the day's last puzzle, the wild ones begin. A friend's visitor is led into the day.
+pub fn go_on() {
+  match @current {
+    :daily(number) if day.Number.of(number + 1) is some(next) =>
+      router.push(Outing.daily(next).address())
+    :challenge(_, _) => router.push(Outing.daily(@scores.first_unsolved()).address())
+    else => go_wild()
   }
 }
 
-fn asked_number() -> day.Number? { day.Number.of(try (try router.query("puzzle")).to_int()) }
-
-pub fn go_on() { router.push(address_of(day.Number.of(@number + 1) else 1)) }
-
 pub fn record(swings: Int) {
-  solved = @number
-  @saved.change(it => it.record(solved, swings))
+  :daily(number) = copy @current else return
+  @saved.change(it => it.record(number, swings))
 }

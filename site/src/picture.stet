@@ -25,7 +25,7 @@ fn pose_now() -> Pose {
       across: (F64(columns[kite]) + 0.5) / F64(rig.size()),
       height: hands.heights[kite],
     }),
-    top: F64(top_step(rig, game.puzzle.goal.notes)),
+    top: F64(top_step(rig, game.puzzle.target())),
   }
 }
 

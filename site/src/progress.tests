@@ -70,4 +70,5 @@ test "a bad address or damaged scores still give a puzzle" {
   tab.store(:local, "scores", "[1, 2")
   tab.visit(each("/?puzzle=0", "/?puzzle=17", "/?puzzle=kite"))
   expect title(tab) == "1. Upside down"
+  expect tab.is_visible("That link doesn't lead to a puzzle, so here's another.")
 }

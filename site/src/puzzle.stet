@@ -10,7 +10,10 @@ pub table Hour | label: Str {
 // `par` is the fewest swings that reach the notes, with the spare retie if that helps.
 pub data Goal { notes: List<Height>, par: Int }
 
-pub data Puzzle { title: Text, advice: Text, hour: Hour, start: Rig, goal: Goal }
+// Free flight has no goal.
+pub data Puzzle { title: Text, advice: Text, hour: Hour, start: Rig, goal: Goal? }
+
+pub fn Puzzle.target(self) -> List<Height> { @goal?.notes else [] }
 
 pub const most_stars = 3
 

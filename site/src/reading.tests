@@ -54,3 +54,15 @@ pub fn pick(tab: BrowserTab, colors: [Str]) {
 }
 
 pub fn title(tab: BrowserTab) -> Text { tab.texts(css(".title")).join("") }
+
+pub fn solve_by_hints(tab: BrowserTab) {
+  while stars(tab) == 0 {
+    tab.press_in("Hint", "enter")
+    if status(tab).starts_with("Press Retie") {
+      tab.press_in("Retie", "enter")
+      tab.press_in(css(".hinted"), "enter")
+    }
+
+    tab.press_in(css(".hinted"), "enter")
+  }
+}

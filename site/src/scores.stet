@@ -15,7 +15,7 @@ pub fn Scores.record(edit self, number: Int, swings: Int) {
 
 pub fn Scores.stars(self, number: day.Number) -> Int {
   swings = @fewest.get(number) else return 0
-  day.puzzle(number).goal.stars_for(swings)
+  day.goal(number).stars_for(swings)
 }
 
 pub fn Scores.first_unsolved(self) -> day.Number {

@@ -37,7 +37,7 @@ pub view Sky() {
       <Ladder
         stage={@stage}
         heights={@rig.heights}
-        target={game.puzzle.goal.notes}
+        target={game.puzzle.target()}
         lit={sound.spelled else []}
       />
       if hands.aimed_at is some(head) { <Preview rig={@rig} head={head}/> }

@@ -75,7 +75,7 @@ task celebrate {
 
   // This gives the kites time to arrive.
   await sleep(500ms)
-  pluck(game.puzzle.goal.notes.map(note => note + harmony.octave))
+  pluck(game.puzzle.target().map(note => note + harmony.octave))
 }
 
 task follow_visibility {

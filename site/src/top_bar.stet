@@ -1,9 +1,12 @@
 // The bar above the picture, which names the puzzle and the chords.
+import browser
 import icons { Icon }
+import router
+import widgets/toasts
 import ./controls { Tool }
 import ./game
 import ./harmony
-import ./outing
+import ./outing { Outing }
 import ./rig { Height }
 import ./sound
 
@@ -11,7 +14,7 @@ pub view TopBar(on.choose) {
   <header>
     <hgroup>
       <h1>"Chords on a Kite String"</h1>
-      <p class="title">"{outing.number}. {game.puzzle.title}"</p>
+      <p class="title">{game.puzzle.title}</p>
     </hgroup>
     <div class="chords">
       <Chord label="In the sky" heights={game.rig.heights}/>
@@ -24,7 +27,14 @@ pub view TopBar(on.choose) {
           }
         }
       />
-      <Chord class="wanted" label="Target" heights={game.puzzle.goal.notes}/>
+      if game.puzzle.goal is some(goal) {
+        <Chord class="wanted" label="Target" heights={goal.notes}/>
+      } else {
+        <button class="chord plain wanted" aria-label="Challenge a friend" on.click={share()}>
+          <small>"Copy a link"</small>
+          <strong>"Challenge a friend"</strong>
+        </button>
+      }
     </div>
     <nav>
       <Tool label="Puzzles" icon={icons.layout_grid} on.click={on.choose()}/>
@@ -35,6 +45,25 @@ pub view TopBar(on.choose) {
       />
     </nav>
   </header>
+}
+
+// Makes a puzzle of the way from a free flight's first chord to the one that's sounding.
+action share() {
+  skip if running
+
+  :free(seed) = copy outing.current else return
+  notes = harmony.notes_of(game.rig.heights)
+  if harmony.is_match(notes, game.flight.start.heights) {
+    return toasts.show("Swing to a new chord first. That will be your friend's target.")
+  }
+
+  address = Outing.challenge(seed, notes).address()
+  if await Clipboard.write("{window.origin}{window.location.pathname}{address}") {
+    toasts.show("Link copied. Its target is {harmony.chord_label(notes)}.", kind: :success)
+  } else {
+    router.push(address)
+    toasts.show("The link couldn't be copied, so here's the challenge. Send this page's address.")
+  }
 }
 
 // Asking to hear a chord turns the sound on.

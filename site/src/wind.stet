@@ -7,7 +7,8 @@ import ./rig { Height, Rig }
 import ./solver
 import ./stage { top_step }
 
-pub type Seed = Int where 1 <= it <= 999_999
+pub const last_seed = 999_999
+pub type Seed = Int where 1 <= it <= last_seed
 
 // Chords that sound well on flutes, as the steps from the bass to each note.
 const voicings: List<List<Int>> = [
@@ -28,8 +29,28 @@ const basses: List<Int> = [1, 3, 4, 6, 8]
 const longest_string = 7
 const tallest_ladder = 30
 
-// A sky to play in, with no target.
-pub fn free_sky(seed: Seed) -> Rig {
+pub fn free_flight(seed: Seed) -> Puzzle {
+  Puzzle {
+    title: "Free flight",
+    advice: "There's no target. Swing until you like what you hear, then challenge a friend to find it.",
+    hour: hour_of(seed),
+    start: free_sky(seed),
+    goal: none,
+  }
+}
+
+// A chord that someone reached in a free flight. Returns none if they can't have.
+pub fn challenge(seed: Seed, notes: [Height]) -> Puzzle? {
+  free = free_flight(seed)
+  Puzzle {
+    ..free,
+    title: "A friend's challenge",
+    advice: "Someone found this chord with these kites. Tap a kite to swing it, and fill the golden lines.",
+    goal: try goal_for(free.start, notes),
+  }
+}
+
+fn free_sky(seed: Seed) -> Rig {
   var rng = random.new(seed)
   loop {
     rig = tie_chord(edit rng) else continue
@@ -61,10 +82,10 @@ pub fn wild_puzzle(seed: Seed) -> Puzzle {
 // Notes that are one step apart are harsh to start on.
 fn has_clash(rig: Rig) -> Bool { rig.heights.any(height => rig.heights.has(height + 1)) }
 
-pub fn hour_of(seed: Seed) -> Hour { Hour.all[seed % Hour.all.size] }
+fn hour_of(seed: Seed) -> Hour { Hour.all[seed % Hour.all.size] }
 
 // Returns none if the notes are out of reach, or are sounding already.
-pub fn goal_for(start: Rig, notes: [Height]) -> Goal? {
+fn goal_for(start: Rig, notes: [Height]) -> Goal? {
   par = swings_in(try solver.solve(Flight(start), notes))
   if par == 0 { none } else { Goal { notes: harmony.notes_of(notes), par } }
 }

@@ -2,12 +2,12 @@ import ./paper { most_kites }
 
 test "a wild puzzle ends on a named chord, and takes just its par" (seed: Seed) {
   puzzle = wild_puzzle(seed)
-  expect puzzle.start.size() <= most_kites and harmony.chord_name(puzzle.goal.notes) is not none
+  expect puzzle.start.size() <= most_kites and harmony.chord_name(puzzle.target()) is not none
 
   var flight = Flight(puzzle.start)
-  for move in solver.solve(Flight(puzzle.start), puzzle.goal.notes) else [] { flight.make(move) }
-  expect harmony.notes_of(flight.rig.heights) == puzzle.goal.notes
-  expect flight.swings() == puzzle.goal.par >= 3
+  for move in solver.solve(Flight(puzzle.start), puzzle.target()) else [] { flight.make(move) }
+  expect harmony.notes_of(flight.rig.heights) == puzzle.target()
+  expect puzzle.goal?.par == flight.swings() and flight.swings() >= 3
 }
 
 test "a free sky starts on a named chord" (seed: Seed) {
