@@ -1,22 +1,29 @@
 // Chords on a Kite String. README.md says how the files fit together.
 import widgets/toasts
+import widgets/tooltips
 import ./chooser { Chooser }
 import ./dock { Dock }
 import ./flutes { Speaker, WebSpeaker }
+import ./help { Help }
+import ./keys
 import ./sky { Sky }
 import ./sound
 import ./top_bar { TopBar }
 
 with Speaker = WebSpeaker {}
 
-view Page() {
-  var is_choosing = false
+type Dialog = chooser | help
 
-  <main class="field dark" on.pointerup={sound.wake()} on.keydown={sound.wake()}>
-    <TopBar on.choose={@is_choosing = true}/>
+view Page() {
+  var open: Dialog? = none
+
+  <main class="field dark" on.pointerup={sound.wake()} on.keydown={keys.press(event)}>
+    <TopBar on.choose={@open = :chooser} on.help={@open = :help}/>
     <Sky/>
     <Dock/>
-    if @is_choosing { <Chooser on.close={@is_choosing = false}/> }
+    if @open == :chooser { <Chooser on.close={@open = none}/> }
+    if @open == :help { <Help on.close={@open = none}/> }
     <toasts.ToastList/>
+    <tooltips.Tooltips/>
   </main>
 }

@@ -1,6 +1,3 @@
-.chooser { width: min(54rem, 100% - 1rem); max-width: none }
-header { display: flex; justify-content: space-between; align-items: start }
-h2, p { margin: 0 }
 h3 { margin: 0.9rem 0 0.35rem; font-size: 1rem }
 
 .tiles { display: grid; grid-template-columns: repeat(4, 1fr); gap: 0.5rem; margin: 0 }

@@ -1,7 +1,5 @@
 // The dialog that lists the puzzles.
-import icons { Icon }
-import widgets/dialog
-import ./controls { Stars }
+import ./controls { Panel, Stars }
 import ./day
 import ./harmony
 import ./outing { Outing }
@@ -10,16 +8,11 @@ import ./puzzle { Hour, most_stars }
 pub view Chooser(on.close) {
   live earned = day.numbers.sum(number => outing.scores.stars(number))
 
-  <dialog.Dialog class="chooser" aria-label="Puzzles" on.close={on.close()}>
-    <header>
-      <hgroup>
-        <h2>"A day in the field"</h2>
-        <p class="total">"{@earned} of {most_stars * day.numbers.size} stars"</p>
-      </hgroup>
-      <button class="ghost icon" aria-label="Close" on.click={on.close()}>
-        <Icon name={icons.x}/>
-      </button>
-    </header>
+  <Panel
+    title="A day in the field"
+    subtitle="{@earned} of {most_stars * day.numbers.size} stars"
+    on.close={on.close()}
+  >
     for hour in Hour.all {
       <h3>{hour.label}</h3>
       <div class="tiles {hour.name}">
@@ -51,7 +44,7 @@ pub view Chooser(on.close) {
         <small>"Find a chord you like, and challenge a friend to reach it"</small>
       </button>
     </div>
-  </dialog.Dialog>
+  </Panel>
 }
 
 view Tile(number: day.Number, on.pick) {

@@ -4,6 +4,11 @@ button:enabled { color: inherit }
 .stars { color: rgb(255 255 255 / 0.22); letter-spacing: 0.1em; white-space: nowrap }
 .earned { color: var(--gold) }
 
+.panel { width: min(54rem, 100% - 1rem); max-width: none; background: #10202b }
+header { display: flex; justify-content: space-between; align-items: start }
+h2 { margin: 0; font-size: 1.4rem }
+.subtitle { margin: 0 }
+
 @media (max-width: 1150px) {
   button { min-width: 2.3rem; padding-inline: 0.4rem }
   .words { display: none }

@@ -62,6 +62,15 @@ test "a drag counts for nothing if a key changes the sky meanwhile" {
   expect swing_count(tab) == "1 swing"
 }
 
+test "Escape lets go of a drag" {
+  tab = open_tab("/")
+  drag_green_to(tab, 11)
+  tab.press("escape")
+  tab.pointer_up()
+  wait(2s)
+  expect is_on_rung(tab, ".kite.green", 6) and swing_count(tab) == "0 swings"
+}
+
 test "a finger can tap or drag, and an interrupted drag swings nothing" {
   tab = open_tab("/")
   (x, y) = green_at(tab, 6)

@@ -7,7 +7,7 @@ with test_tabs
 
 fn total_stars(tab: BrowserTab) -> Text {
   tab.click("Puzzles")
-  total = tab.texts(css(".total")).join("")
+  total = tab.texts(css(".subtitle")).join("")
   tab.click("Close")
   total
 }

@@ -36,11 +36,16 @@ task hum {
   Speaker.hum(@frequencies)
 }
 
+// Asking to hear a chord turns the sound on.
+pub fn listen_to(heights: [Height]) {
+  set_muted(false)
+  spell_out(harmony.notes_of(heights))
+}
+
 // Builds a chord up from its lowest note, with a breath before and after it.
-pub action spell_out(heights: List<Height>) {
+action spell_out(notes: List<Height>) {
   restart if running
 
-  notes = harmony.notes_of(heights)
   for count in 0..=notes.size {
     @spelled = notes[..count]
     await sleep(350ms)

@@ -10,7 +10,7 @@ import ./outing { Outing }
 import ./rig { Height }
 import ./sound
 
-pub view TopBar(on.choose) {
+pub view TopBar(on.choose, on.help) {
   <header>
     <hgroup>
       <h1>"Chords on a Kite String"</h1>
@@ -43,6 +43,7 @@ pub view TopBar(on.choose) {
         icon={if sound.is_muted { icons.volume_x } else { icons.volume_2 }}
         on.click={sound.set_muted(not sound.is_muted)}
       />
+      <Tool label="Help" icon={icons.circle_question_mark} on.click={on.help()}/>
     </nav>
   </header>
 }
@@ -66,15 +67,11 @@ action share() {
   }
 }
 
-// Asking to hear a chord turns the sound on.
 view Chord(label: Str, heights: List<Height>, ...button) {
   <button
     class="chord plain"
     aria-label="{label}: {harmony.chord_label(heights)}. Listen"
-    on.click={
-      sound.set_muted(false)
-      sound.spell_out(heights)
-    }
+    on.click={sound.listen_to(heights)}
     ...
   >
     <small>{label}<Icon name={icons.play}/></small>

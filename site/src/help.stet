@@ -1,0 +1,38 @@
+// The dialog that explains the game.
+import widgets/shortcuts
+import ./controls { Panel }
+import ./keys
+
+pub view Help(on.close) {
+  <Panel title="How to play" on.close={on.close()}>
+    <div class="help">
+      <div>
+        <p>
+          "Each kite hums the note of its height, and each rung of the ladder is one semitone. "
+          "Put a kite on every golden line, and none anywhere else, in as few swings as you can."
+        </p>
+        <h3>"Swing"</h3>
+        <p>
+          "Tap a kite, or drag it across its parent, which is the kite that it's tied to. It lands "
+          "just as far away on the other side, and every kite beyond it flips too. Point at a kite, "
+          "or hold it, to see where they'd land. A swing that would ground any kite is refused."
+        </p>
+        <h3>"Retie"</h3>
+        <p>
+          "Once in each puzzle, you may tie a branch to another kite. That moves nothing and isn't "
+          "counted as a swing, but it gives the branch a new kite to swing across."
+        </p>
+        <h3>"Stars"</h3>
+        <p>
+          "Par is the fewest swings possible, and earns three stars. Up to two more earn two. Only "
+          "the notes matter, so any kite may hum any of them, and several may share one."
+        </p>
+      </div>
+      <div class="keys">
+        <h3>"Keys"</h3>
+        <p>"Tab goes from kite to kite, and Enter picks one."</p>
+        <shortcuts.Sheet commands={keys.commands}/>
+      </div>
+    </div>
+  </Panel>
+}

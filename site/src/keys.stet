@@ -1,0 +1,46 @@
+// The keyboard's shortcuts. The same list is shown in the help.
+import widgets/shortcuts { Command, Listener }
+import ./game
+import ./hands
+import ./outing
+import ./sound
+
+pub type Order = undo | redo | retie | cancel | hint | target | mute | next
+
+pub const commands: List<Command<Order>> = [
+  Command { id: :undo, label: "Undo", keys: "z" },
+  Command { id: :redo, label: "Redo", keys: "y" },
+  Command { id: :retie, label: "Retie", keys: "r" },
+  Command { id: :cancel, label: "Cancel a retie or a drag", keys: "escape" },
+  Command { id: :hint, label: "Hint", keys: "h" },
+  Command { id: :target, label: "Hear the target", keys: "t" },
+  Command { id: :mute, label: "Mute or unmute", keys: "m" },
+  Command { id: :next, label: "Next, once it's solved", keys: "n" },
+]
+
+// People try these without being told.
+const habits: List<Command<Order>> = [
+  Command { id: :undo, label: "Undo", keys: "mod+z" },
+  Command { id: :redo, label: "Redo", keys: "mod+shift+z" },
+]
+
+var listener = Listener()
+
+pub fn press(event: KeyEvent) {
+  sound.wake()
+  order = @listener.press(event, commands + habits) else return
+  has_target = game.puzzle.goal is not none
+  match order {
+    :undo => game.take_back()
+    :redo => game.redo()
+    :retie => game.toggle_retie()
+    :cancel => {
+      hands.drop()
+      game.cancel()
+    }
+    :hint => if has_target { game.ask_for_hint() }
+    :target => if has_target { sound.listen_to(game.puzzle.target()) }
+    :mute => sound.set_muted(not sound.is_muted)
+    :next => if game.is_solved { outing.go_on() }
+  }
+}
