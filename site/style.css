@@ -10,7 +10,6 @@
   --ink: #1d2430;
   --gold: #ffd257;
   --bamboo: #e3cb8b;
-  --alarm: #ff6b5e;
   --panel: rgb(13 27 36 / 0.72);
 }
 
@@ -26,10 +25,10 @@
 .field {
   position: relative;
   display: grid;
-  grid-template: auto minmax(360px, 1fr) auto / minmax(0, 1fr);
+  grid-template: auto minmax(220px, 1fr) auto / minmax(0, 1fr);
   min-height: 100dvh;
   overflow: clip;
   color: var(--cream);
 }
 
-.field .toasts { --toasts-inset: 5.5rem 1rem auto auto }
+.field .toasts { --toasts-inset: 7.5rem 1rem auto auto }

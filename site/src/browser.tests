@@ -1,5 +1,5 @@
 // Tests in a real browser, with the real speaker.
-import test_tabs { open_tab, wait }
+import test_tabs { css, open_tab, wait }
 import ./reading { pick, stars }
 
 with test_tabs
@@ -11,4 +11,24 @@ test "Web Audio accepts everything that the flutes ask of it" {
   pick(tab, ["white", "red"])
   tab.click("Mute")
   expect stars(tab) == 3
+}
+
+test "every kite and control fits the window, on a phone either way up and on a desktop" {
+  (width, height) = each((320, 568), (390, 800), (667, 375), (844, 390), (768, 1024), (1920, 1080))
+  tab = open_tab("/?puzzle=16")
+  tab.resize(width, height)
+  wait(1s)
+  dock = tab.bounding_box(css("footer"))
+  bar = tab.bounding_box(css(".chords"))
+  expect not tab.overflows_horizontally(css("html, footer"))
+  expect dock.y + dock.height <= F64(height)
+  for note in tab.bounding_boxes(css(".kite .note, .target rect")) {
+    expect note.x >= 0.0 and note.x + note.width <= F64(width)
+    expect note.y >= bar.y + bar.height and note.y + note.height <= dock.y
+  }
+}
+
+test "clicking and typing at random breaks nothing" {
+  set_time_limit(120s)
+  open_tab(each("/?puzzle=11", "/?free=7")).run_random_steps(60)
 }

@@ -9,7 +9,7 @@ h3 { margin: 0.9rem 0 0.35rem; font-size: 1rem }
 
 .tile {
   display: grid;
-  align-content: space-between;
+  grid-template-rows: 1fr;
   justify-content: start;
   text-align: start;
   padding: 0.5rem 0.7rem 0.4rem;

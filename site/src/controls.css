@@ -6,7 +6,7 @@ button:enabled { color: inherit }
 
 .panel { width: min(54rem, 100% - 1rem); max-width: none; background: #10202b }
 header { display: flex; justify-content: space-between; align-items: start }
-h2 { margin: 0; font-size: 1.4rem }
+h2 { margin: 0; font: 600 1.5rem var(--font-heading) }
 .subtitle { margin: 0 }
 
 @media (max-width: 1150px) {

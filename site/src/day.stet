@@ -14,7 +14,7 @@ pub fn goal(number: Number) -> Goal { puzzle(number).goal else panic("a puzzle h
 const puzzles: List<Puzzle> = [
   Puzzle {
     title: "Upside down",
-    advice: "Tap the red kite. It swings across its parent, and the kite beyond it flips too.",
+    advice: "Get a kite onto each golden line. Tap the red one to swing it, and the kite beyond it flips too.",
     hour: :morning,
     start: Rig.of(13, [(0, 9), (1, 6)]),
     goal: Goal { notes: [13, 17, 20], par: 1 },

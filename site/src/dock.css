@@ -38,3 +38,14 @@ footer {
   .count { font-size: 0.9rem }
   .main { min-width: 0; padding-inline: 0.6rem }
 }
+
+@media (max-width: 359px) {
+  .main :global(svg) { display: none }
+}
+
+/* This is a phone on its side. */
+@media (max-height: 500px) and (min-width: 560px) {
+  footer { grid-template: 3.3rem / 1fr auto; gap: 1rem; margin-bottom: 0.3rem }
+  [role="status"] { border: none; font-size: 0.8rem; line-height: 1.1 }
+  .count { margin-right: 0.5rem }
+}

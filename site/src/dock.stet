@@ -20,11 +20,18 @@ pub view Dock() {
       </p>
       <Tool
         label="Undo"
+        data-tip-keys="Z"
         icon={icons.undo_2}
         disabled={not game.can_undo}
         on.click={game.take_back()}
       />
-      <Tool label="Redo" icon={icons.redo_2} disabled={not game.can_redo} on.click={game.redo()}/>
+      <Tool
+        label="Redo"
+        data-tip-keys="Y"
+        icon={icons.redo_2}
+        disabled={not game.can_redo}
+        on.click={game.redo()}
+      />
       <Tool
         label="Start over"
         icon={icons.rotate_ccw}
@@ -39,7 +46,7 @@ pub view Dock() {
           on.click={game.replay()}
         />
       } else {
-        <Tool label="Hint" icon={icons.lightbulb} on.click={game.ask_for_hint()}/>
+        <Tool label="Hint" data-tip-keys="H" icon={icons.lightbulb} on.click={game.ask_for_hint()}/>
       }
       if game.is_solved {
         <button class="main primary" on.click={outing.go_on()}>
@@ -55,6 +62,8 @@ pub view Dock() {
 view RetieButton() {
   <button
     class="main retie"
+    data-tip="Tie one branch to another kite. You have one spare knot."
+    data-tip-keys="R"
     aria-pressed={game.mode != :swinging}
     disabled={not game.can_retie}
     on.click={game.toggle_retie()}

@@ -15,7 +15,7 @@ pub view Help(on.close) {
         <p>
           "Tap a kite, or drag it across its parent, which is the kite that it's tied to. It lands "
           "just as far away on the other side, and every kite beyond it flips too. Point at a kite, "
-          "or hold it, to see where they'd land. A swing that would ground any kite is refused."
+          "or start to drag it, to see where they'd land. A swing that would ground any kite is refused."
         </p>
         <h3>"Retie"</h3>
         <p>

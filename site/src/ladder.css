@@ -11,11 +11,12 @@ text { text-anchor: middle; dominant-baseline: central; font-size: 12px }
 .bead { fill: var(--paper); stroke: var(--ink); stroke-width: 1.2; transition: cx 0.5s, cy 0.5s }
 
 .target * { transition: opacity 0.5s, fill 0.5s }
-.target .line { stroke: var(--gold); stroke-width: 2; stroke-dasharray: 7 9 }
+.target .line { stroke: var(--gold); stroke-width: 2.2; stroke-dasharray: 7 9 }
+.target .edge { stroke: #4a3200; stroke-width: 4.6; stroke-dasharray: 7 9; opacity: 0.4 }
 .target .glow { stroke: var(--gold); stroke-width: 11; opacity: 0 }
 .target rect { fill: var(--ink); stroke: var(--gold); stroke-width: 1.5 }
 .target text { fill: var(--gold); font-weight: 700 }
-.met .line { stroke-dasharray: none }
+.met .line, .met .edge { stroke-dasharray: none }
 .met .glow { opacity: 0.22 }
 .met rect { fill: var(--gold) }
 .met text { fill: var(--ink) }

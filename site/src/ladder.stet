@@ -58,6 +58,7 @@ fn has_label(height: Int, step: F64, target: [Height]) -> Bool {
 view TargetLine(height: Int, from: F64, to: F64, is_met: Bool) {
   <g class="target" class.met={is_met}>
     <path class="glow" d="M {from} 0 H {to}"/>
+    <path class="edge" d="M {from} 0 H {to}"/>
     <path class="line" d="M {from} 0 H {to}"/>
     <rect x={from - 43.0} y="-9" width="38" height="18" rx="9"/>
     <text x={from - 24.0}>{harmony.note_name(height)}</text>

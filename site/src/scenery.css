@@ -1,25 +1,25 @@
 .morning {
-  --zenith: #1f6391; --midair: #559cba; --horizon: #f7dcae; --light: #fff2c9; --sun-height: -112px;
+  --zenith: #1f6391; --midair: #559cba; --horizon: #f7dcae; --light: #fff2c9;
   --far: #7aa6b2; --near: #4f8790; --trees: #2f6559;
   --paddy: #8dbb5a; --water: #cfe2c4; --close: #5c9a45; --rice: #3d7a3a; --clouds: 0.17;
 }
 
 .afternoon {
-  --zenith: #144f9c; --midair: #3b88c9; --horizon: #b6e0ea; --light: #fffbe6; --sun-height: -440px;
+  --zenith: #144f9c; --midair: #3b88c9; --horizon: #b6e0ea; --light: #fffbe6;
   --far: #6aa3c0; --near: #3f8580; --trees: #236041;
   --paddy: #b5c24c; --water: #a5d5e2; --close: #7fa334; --rice: #5a7f26; --clouds: 0.24;
 }
 
 .dusk {
-  --zenith: #262358; --midair: #8a477c; --horizon: #fb9c5b; --light: #ffcf8f; --sun-height: -78px;
+  --zenith: #262358; --midair: #8a477c; --horizon: #fb9c5b; --light: #ffcf8f;
   --far: #97587a; --near: #5f3b66; --trees: #33264a;
   --paddy: #6c6a3e; --water: #e39a68; --close: #424a33; --rice: #2a3326; --clouds: 0.09;
 }
 
 .night {
-  --zenith: #060b22; --midair: #122450; --horizon: #35587f; --light: #dfe9ff; --sun-height: -400px;
+  --zenith: #060b22; --midair: #122450; --horizon: #35587f; --light: #dfe9ff;
   --far: #223c63; --near: #172b4b; --trees: #0c1b2e;
-  --paddy: #21454a; --water: #4d7396; --close: #153238; --rice: #0c2226; --clouds: 0.04;
+  --paddy: #2b565b; --water: #4d7396; --close: #1b3e44; --rice: #0c2226; --clouds: 0.04;
 }
 
 .scenery { pointer-events: none }
@@ -29,7 +29,6 @@ stop, path, rect, circle, g { transition: stop-color 1.5s, fill 1.5s, stroke 1.5
 .midair { stop-color: var(--midair) }
 .horizon { stop-color: var(--horizon) }
 .light { stop-color: var(--light) }
-.sun { translate: 0 var(--sun-height) }
 .disc { fill: var(--light); opacity: 0.85 }
 .cloud { fill: white; opacity: var(--clouds) }
 .star { fill: white; opacity: 0.7 }
@@ -45,9 +44,9 @@ stop, path, rect, circle, g { transition: stop-color 1.5s, fill 1.5s, stroke 1.5
 .close { fill: var(--close) }
 .rice { fill: none; stroke: var(--rice); stroke-width: 1.3; stroke-linecap: round; opacity: 0.6 }
 
-.flyer { fill: #232a33 }
-.night .flyer { fill: #070d16 }
-.limb { fill: none; stroke: #232a33; stroke-linecap: round; stroke-linejoin: round }
+.flyer { color: #232a33; fill: currentColor }
+.night .flyer { color: #04070d }
+.limb { fill: none; stroke: currentColor; stroke-linecap: round; stroke-linejoin: round }
 .horn { fill: #d9d0b8 }
 .hat { fill: var(--bamboo) }
 .shirt { fill: #c9513f }

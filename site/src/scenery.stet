@@ -59,7 +59,7 @@ pub view Scenery(stage: Stage, hour: Hour) {
     transform="translate({stage.width / 2.0} {stage.ground()})"
     aria-hidden="true"
   >
-    <Heavens width={stage.width} height={stage.ground()}/>
+    <Heavens width={stage.width} height={stage.ground()} hour={hour}/>
     <path class="far" d={far_hills}/>
     <path class="near" d={near_hills}/>
     <path class="trees" d={trees}/>
@@ -76,12 +76,21 @@ pub view Scenery(stage: Stage, hour: Hour) {
       }
     </g>
     <g transform="translate({stage.hand().x - stage.width / 2.0} {stage.hand().y - stage.ground()})">
-      <Flyer/>
+      <Flyer size={stage.flyer_scale()}/>
     </g>
   </g>
 }
 
-view Heavens(width: F64, height: F64) {
+fn sun_height(hour: Hour, sky_height: F64) -> F64 {
+  match hour {
+    :morning => 112.0
+    :afternoon => 0.8 * sky_height
+    :dusk => 88.0
+    :night => 0.68 * sky_height
+  }
+}
+
+view Heavens(width: F64, height: F64, hour: Hour) {
   <defs>
     <linearGradient
       id="air"
@@ -107,7 +116,7 @@ view Heavens(width: F64, height: F64) {
     }
   </g>
   <g transform="translate({width * 0.27} 0)">
-    <g class="sun">
+    <g class="sun" style.translate="0 {-sun_height(hour, height)}px">
       <circle r="190" fill="url(#halo)"/>
       <circle class="disc" r="34"/>
     </g>
@@ -154,8 +163,8 @@ view RiceRows(top: F64, size: F64, rows: Int) {
 }
 
 // A child on a water buffalo, drawn from the hand that holds the line.
-view Flyer() {
-  <g class="flyer">
+view Flyer(size: F64) {
+  <g class="flyer" transform="scale({size})">
     <path d="M -62 30 Q -52 19 -34 23 Q -16 17 -2 26 L 12 27 L 27 42 Q 24 50 16 47 L 4 44 Q 0 52 -6 54 L -5 70 H -11 L -15 56 L -19 70 H -24 L -23 56 Q -36 59 -46 54 L -46 70 H -52 L -54 56 L -59 70 H -65 Q -62 56 -65 46 Q -67 36 -62 30 Z"/>
     <path class="limb" d="M -63 32 Q -73 40 -70 55" stroke-width="2"/>
     <path class="horn" d="M 13 29 Q -6 28 -3 11 Q 0 23 15 24 Q 24 21 21 10 Q 31 24 17 30 Z"/>

@@ -18,3 +18,7 @@
 .hinted .reach { fill: rgb(255 210 87 / 0.3); stroke: var(--gold); stroke-width: 4 }
 .kite:focus-visible .reach { stroke: white; stroke-dasharray: none }
 .untied { opacity: 0.3 }
+
+@media (max-width: 699px) {
+  .invitation { left: auto; right: 0.8rem; translate: none }
+}

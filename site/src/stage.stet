@@ -11,13 +11,18 @@ pub data Point { x: F64, y: F64 }
 const foreground = 52.0
 const headroom = 22.0
 
-// Fits the picture to a window, less about what the bars take. On a large screen the picture is
-// magnified, and on a small one it keeps its size so that its labels can be read.
+// Fits the picture to what the bars leave of a window. It's magnified on a large screen, and only
+// shrunk on a very short one, so that its labels can be read.
 pub fn picture_size(window_width: Int, window_height: Int) -> Point {
-  bars = if window_width < 700 { 280 } else { 200 }
-  height = F64(max(window_height - bars, 360))
-  zoom = max(height / 620.0, 1.0)
+  height = F64(max(window_height - bars_height(window_width, window_height), 220))
+  zoom = height / height.clamp(360.0, 620.0)
   Point { x: (F64(window_width) / zoom).clamp(340.0, 1240.0).round(), y: (height / zoom).round() }
+}
+
+// This follows the style sheets roughly. If it's out, the picture is only a little smaller.
+fn bars_height(window_width: Int, window_height: Int) -> Int {
+  if window_height <= 500 and window_width >= 560 { return 125 }
+  if window_width < 700 { 250 } else { 200 }
 }
 
 pub fn Stage.is_narrow(self) -> Bool { @width < 700.0 }
@@ -38,9 +43,14 @@ pub fn Stage.ladder(self) -> F64 {
   if @is_narrow() { 56.0 } else { 92.0 }
 }
 
+pub fn Stage.flyer_scale(self) -> F64 {
+  if @is_narrow() { 0.62 } else { 1.0 }
+}
+
 // The hand that holds the line.
 pub fn Stage.hand(self) -> Point {
-  Point { x: @ladder() + (if @is_narrow() { 62.0 } else { 112.0 }), y: @ground() - 24.0 }
+  if @is_narrow() { return Point { x: @ladder() + 44.0, y: @ground() - 4.0 } }
+  Point { x: @ladder() + 112.0, y: @ground() - 24.0 }
 }
 
 fn Stage.first_column(self) -> F64 {

@@ -42,3 +42,9 @@ nav { display: flex; justify-content: end }
   header { grid-template-columns: 1fr auto; padding: 0.6rem 0.6rem 0.2rem }
   .chords { grid-area: 2 / 1 / 3 / 3; grid-template-columns: 1fr auto 1fr }
 }
+
+/* This is a phone on its side. */
+@media (max-height: 500px) and (min-width: 560px) {
+  header { grid-template-columns: 1fr auto 1fr; padding: 0.3rem 0.8rem }
+  .chords { grid-area: auto; grid-template-columns: 9rem auto 9rem; height: 3rem }
+}
