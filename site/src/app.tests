@@ -1,8 +1,8 @@
 import test_tabs { css, open_tab, wait }
 import ./flutes { Speaker }
 import ./reading {
-  FakeSpeaker, chords, intervals, is_on_rung, met_notes, notes, pick, stars, status, swing_count,
-  target_notes,
+  FakeSpeaker, chords, intervals, is_on_rung, met_notes, notes, pick, place_of, stars, status,
+  swing_count, target_notes,
 }
 
 with test_tabs, Speaker = FakeSpeaker {}
@@ -16,6 +16,15 @@ test "each kite flies level with its rung, and the ladder marks the target" {
   expect intervals(tab) == ["4", "3"]
   expect target_notes(tab) == ["G4", "B4", "D5"]
   expect met_notes(tab) == ["G4"]
+}
+
+test "each string runs from a kite's parent to the kite" {
+  tab = open_tab("/?puzzle=2")
+  for (kite, parent) in [("red", "white"), ("green", "white"), ("violet", "green")] {
+    (from, to) = (place_of(tab, ".kite.{parent}"), place_of(tab, ".kite.{kite}"))
+    path = tab.attribute(css(".string.{kite} .cord"), "d") else ""
+    expect path.starts_with("M {from.0} {from.1} ") and path.ends_with(" {to.0} {to.1}")
+  }
 }
 
 test "swinging the red kite turns C minor into G major" {

@@ -30,16 +30,15 @@ pub view KiteShape(note: Str, scale: F64, is_humming: Bool) {
   <text class="note" y="1" font-size={max(14.0 * scale, 11.0)}>{note}</text>
 }
 
-// A string sags a little under its own weight. `steps` is the interval that it spans.
-pub view KiteString(from: Point, to: Point, steps: Int?) {
-  live sag = min((to.x - from.x).abs() * 0.12, 24.0)
+// `steps` is the interval that the string spans.
+pub view KiteString(from: Point, to: Point, sag: F64, steps: Int?) {
   live middle = Point { x: (from.x + to.x) / 2.0, y: (from.y + to.y) / 2.0 }
-  live curve = "M {from.x} {from.y} Q {@middle.x} {@middle.y + @sag} {to.x} {to.y}"
+  live curve = "M {from.x} {from.y} Q {@middle.x} {@middle.y + 2.0 * sag} {to.x} {to.y}"
 
   <path class="shadow" d={@curve}/>
   <path class="cord" d={@curve}/>
   if steps is some(count) {
-    <g class="interval" transform="translate({@middle.x} {@middle.y + @sag / 2.0})">
+    <g class="interval" transform="translate({@middle.x} {@middle.y + sag})">
       <circle r="9.5"/>
       <text>{count}</text>
     </g>

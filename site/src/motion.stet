@@ -2,11 +2,11 @@
 // spring, so a branch folds through its pivot as one piece, and a swing can interrupt another.
 
 // Where things belong. `across` runs from 0 to 1, and the others are in steps.
-pub data Spot { across: F64, height: F64 }
+pub data Spot { across: F64, height: F64, sag: F64 = 0.0 }
 pub data Pose { kites: List<Spot>, top: F64 }
 
 pub data Spring { at: F64, speed: F64 = 0.0 }
-pub data Body { across: Spring, height: Spring }
+pub data Body { across: Spring, height: Spring, sag: Spring }
 pub type Motion { kites: List<Body>, pub readonly top: Spring }
 
 const stiffness = 90.0
@@ -24,6 +24,7 @@ pub fn Motion.new(pose: Pose) -> Motion {
     kites: pose.kites.map(spot => Body {
       across: Spring { at: spot.across },
       height: Spring { at: spot.height },
+      sag: Spring { at: spot.sag },
     }),
     top: Spring { at: pose.top },
   }
@@ -37,6 +38,7 @@ pub fn Motion.advance(edit self, pose: Pose, seconds: F64) {
   for kite, spot in pose.kites {
     @kites[kite].across.pull(spot.across, seconds)
     @kites[kite].height.pull(spot.height, seconds)
+    @kites[kite].sag.pull(spot.sag, seconds)
   }
 
   @top.pull(pose.top, seconds)

@@ -2,7 +2,9 @@
 import ./game
 import ./hands
 import ./motion { Motion, Pose, Spot }
+import ./slack
 import ./stage { Point, Stage, columns_of, picture_size, top_step }
+import ./ties { lead }
 
 live pose = pose_now()
 var motion = Motion(@pose)
@@ -24,6 +26,7 @@ fn pose_now() -> Pose {
     kites: List.filled_by(rig.size(), kite => Spot {
       across: (F64(columns[kite]) + 0.5) / F64(rig.size()),
       height: hands.heights[kite],
+      sag: if kite == lead { 0.4 } else { slack.sag_of(rig, columns, kite) },
     }),
     top: F64(top_step(rig, game.puzzle.target())),
   }
@@ -36,6 +39,9 @@ pub fn place_of(kite: Int) -> Point {
     y: @stage.y(body.height.at),
   }
 }
+
+// How far the middle of the string that leads to this kite hangs down.
+pub fn sag_of(kite: Int) -> F64 { @motion.body(kite).sag.at * @stage.step() }
 
 pub fn lean_of(kite: Int) -> F64 { @motion.body(kite).lean() }
 

@@ -7,7 +7,7 @@ import ./harmony
 import ./kite { KiteShape, KiteString }
 import ./ladder { Ladder }
 import ./paper { kite_name, paper_of }
-import ./picture { lean_of, place_of }
+import ./picture { lean_of, place_of, sag_of }
 import ./preview { Preview }
 import ./scenery { Scenery }
 import ./sound
@@ -57,12 +57,15 @@ pub view Sky() {
 
 view Strings() {
   <g class="strings" aria-hidden="true">
-    <g class="white"><KiteString from={@stage.hand()} to={place_of(lead)} steps={none}/></g>
+    <g class="white">
+      <KiteString from={@stage.hand()} to={place_of(lead)} sag={sag_of(lead)} steps={none}/>
+    </g>
     for kite in 1..@rig.size() {
       <g class="string {paper_of(kite).name}" class.untied={game.mode == :choosing_parent(kite)}>
         <KiteString
           from={place_of(@rig.ties.parent(kite))}
           to={place_of(kite)}
+          sag={sag_of(kite)}
           steps={@rig.rise(kite).abs()}
         />
       </g>
