@@ -66,6 +66,7 @@ fn explain(refusal: Refusal) -> Text {
     :would_ground(kite) => "That swing would bring {kite_name(kite)} down in the rice."
     :bad_knot =>
       "A branch needs a new parent that's outside it. Pick a kite that has a ring round it."
+    :nowhere_to_tie => "That branch has no other kite to go to. Pick one that has a ring round it."
     :no_spare => "The spare knot has been used. Undo to get it back."
   }
 }

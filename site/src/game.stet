@@ -6,6 +6,7 @@ import ./outing
 import ./puzzle { Puzzle }
 import ./rig { Move, Refusal, Rig }
 import ./solver
+import ./ties { lead }
 
 // What picking a kite will do. A retie takes two picks.
 pub type Mode = swinging | choosing_branch | choosing_parent(head: Int)
@@ -51,8 +52,9 @@ pub fn pick(kite: Int) {
   @refusal = none
   match @mode {
     :swinging => make(:swing(kite))
-    :choosing_branch if @flight.rig.ties.has_parent(kite) => @mode = :choosing_parent(kite)
-    :choosing_branch => @refusal = :no_parent
+    :choosing_branch if kite == lead => @refusal = :no_parent
+    :choosing_branch if not @rig.ties.can_retie_anywhere(kite) => @refusal = :nowhere_to_tie
+    :choosing_branch => @mode = :choosing_parent(kite)
     :choosing_parent(head) if head == kite => @mode = :choosing_branch
     :choosing_parent(head) => make(:retie(head, kite))
   }

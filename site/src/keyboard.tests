@@ -18,7 +18,7 @@ test "Undo and Redo have keys" {
 test "R begins a retie, and Escape drops it" {
   tab = open_tab("/")
   tab.press("r")
-  expect tab.count(css(".offered")) == 2
+  expect tab.count(css(".offered")) == 1
   tab.press("escape")
   expect tab.count(css(".offered")) == 0
 }

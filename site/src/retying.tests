@@ -10,7 +10,7 @@ fn offered(tab: BrowserTab) -> List<Text> { tab.texts(css(".kite.offered .note")
 test "a retie moves no kite and isn't a swing, and the kite then swings about its new parent" {
   tab = open_tab("/")
   tab.click("Retie")
-  expect offered(tab) == ["E♭4", "C4"]
+  expect offered(tab) == ["C4"]
   pick(tab, ["green"])
   expect offered(tab) == ["G4"]
   expect status(tab) == "Tie the green kite to which kite? Pick one that has a ring round it."
@@ -31,16 +31,24 @@ test "there's only one, until it's undone" {
 }
 
 test "a wrong pick is explained, and the retie goes on" {
-  tab = open_tab("/")
+  tab = open_tab("/?puzzle=2")
   tab.click("Retie")
   pick(tab, ["white"])
   expect status(tab).starts_with("The white kite is held")
-  pick(tab, ["red", "green"])
-  expect status(tab).starts_with("A branch needs a new parent") and intervals(tab) == ["4", "3"]
+  pick(tab, ["green", "violet"])
+  expect status(tab).starts_with("A branch needs a new parent")
+    and intervals(tab) == ["7", "4", "7"]
 
   // Picking the branch again lets go of it.
-  pick(tab, ["red", "green", "white"])
-  expect intervals(tab) == ["4", "7"]
+  pick(tab, ["green", "violet", "red"])
+  expect intervals(tab) == ["7", "4", "10"]
+}
+
+test "a branch that has nowhere to go can't be chosen" {
+  tab = open_tab("/")
+  tab.click("Retie")
+  pick(tab, ["red"])
+  expect status(tab).starts_with("That branch has no other kite") and offered(tab) == ["C4"]
 }
 
 test "a retie that's half chosen is dropped by its button, by Undo or by Start over" {

@@ -12,6 +12,7 @@ pub type Refusal =
   // It holds a kite that would have come down.
   | would_ground(kite: Int)
   | bad_knot
+  | nowhere_to_tie
   | no_spare
 
 pub type Rig { pub readonly ties: Ties, pub readonly heights: List<Height> }

@@ -110,7 +110,7 @@ view Kite(kite: Int, height: Int, place: Point) {
 fn is_offered(kite: Int) -> Bool {
   match game.mode {
     :swinging => false
-    :choosing_branch => kite != lead
+    :choosing_branch => @rig.ties.can_retie_anywhere(kite)
     :choosing_parent(head) => @rig.ties.can_retie(head, kite)
   }
 }

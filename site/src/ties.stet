@@ -68,6 +68,15 @@ pub fn Ties.can_retie(self, head: Int, parent: Int) -> Bool {
   @has_parent(head) and @has(parent) and parent != @parent(head) and not @is_in_branch(parent, head)
 }
 
+// A branch that holds every kite but its own parent has nowhere else to go.
+pub fn Ties.can_retie_anywhere(self, head: Int) -> Bool {
+  for parent in 0..@size() {
+    if @can_retie(head, parent) { return true }
+  }
+
+  false
+}
+
 pub fn Ties.retied(self, head: Int, parent: Int) -> Ties {
   require @can_retie(head, parent)
   claim result.size() == @size() and result.parent(head) == parent
