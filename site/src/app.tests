@@ -38,6 +38,16 @@ test "swinging the red kite turns C minor into G major" {
   expect status(tab) == "G major in 1 swing, the fewest possible." and stars(tab) == 3
 }
 
+test "the ladder names its rungs, and has a bead on each kite's" {
+  tab = open_tab("/")
+  pick(tab, ["green"])
+  expect tab.texts(css(".ladder > g:nth-of-type(6) .label")) == ["C4"]
+  for (color, height) in [("white", 13), ("red", 9), ("green", 12)] {
+    rung = place_of(tab, ".ladder > g:nth-of-type({height})")
+    expect tab.attribute(css(".bead.{color}"), "cy") == "{rung.1}"
+  }
+}
+
 test "a longer way earns fewer stars, and the kites then hold the chord" {
   tab = open_tab("/")
   pick(tab, ["green"])

@@ -49,14 +49,14 @@ const puzzles: List<Puzzle> = [
   },
   Puzzle {
     title: "The long train",
-    advice: "Each kite here carries all those after it. Work outward from the white one.",
+    advice: "Each kite here carries all those after it. Watch where the last one would land.",
     hour: :afternoon,
     start: Rig.of(8, [(0, 6), (1, 11), (2, 13), (3, 18)]),
     goal: Goal { notes: [8, 10, 12, 15, 17], par: 3 },
   },
   Puzzle {
     title: "Three branches",
-    advice: "A kite that's on a golden line may still have to give up its place.",
+    advice: "Three branches leave the white kite, and no swing in one disturbs another.",
     hour: :afternoon,
     start: Rig.of(13, [(0, 8), (0, 20), (0, 16), (1, 3), (3, 11)]),
     goal: Goal { notes: [6, 8, 13, 16, 21], par: 3 },
@@ -112,7 +112,7 @@ const puzzles: List<Puzzle> = [
   },
   Puzzle {
     title: "The frogs fall quiet",
-    advice: "Bring all seven kites down close to the water.",
+    advice: "Bring the high kites down, without dropping any in the water.",
     hour: :night,
     start: Rig.of(11, [(0, 14), (0, 6), (1, 18), (2, 1), (3, 23), (3, 21)]),
     goal: Goal { notes: [1, 4, 8, 11, 13, 16], par: 4 },

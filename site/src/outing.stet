@@ -71,14 +71,20 @@ pub fn go_wild() { router.push(Outing.wild(any_seed()).address()) }
 
 pub fn go_free() { router.push(Outing.free(any_seed()).address()) }
 
-// After the day's last puzzle, the wild ones begin. A friend's visitor is led into the day.
+// Someone who came by a friend's link is led into the day's puzzles.
 pub fn go_on() {
   match @current {
-    :daily(number) if day.Number.of(number + 1) is some(next) =>
-      router.push(Outing.daily(next).address())
+    :daily(number) => go_past(number)
     :challenge(_, _) => router.push(Outing.daily(@scores.first_unsolved()).address())
-    else => go_wild()
+    :wild(_) | :free(_) => go_wild()
   }
+}
+
+fn go_past(number: day.Number) {
+  if day.Number.of(number + 1) is some(next) { return router.push(Outing.daily(next).address()) }
+
+  toasts.show("That was the day's last puzzle. From here on, the wind makes them up.")
+  go_wild()
 }
 
 pub fn record(swings: Int) {

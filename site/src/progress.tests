@@ -1,6 +1,6 @@
 // Page tests of going from puzzle to puzzle, and of the scores that are kept.
 import test_tabs { BrowserTab, css, open_blank_tab, open_tab }
-import ./reading { notes, pick, stars, status, swing_count, title }
+import ./reading { chords, notes, pick, solve_by_hints, stars, status, swing_count, title }
 
 // These use the real speaker, since a page that's being left can't reach a fake one.
 with test_tabs
@@ -20,6 +20,14 @@ test "Next opens the next puzzle afresh, and Back returns" {
   expect swing_count(tab) == "0 swings" and tab.is_disabled("Undo")
   tab.back()
   expect title(tab) == "1. Upside down" and notes(tab) == ["G4", "E♭4", "C4"]
+}
+
+test "the wild wind follows the day's last puzzle" {
+  tab = open_tab("/?puzzle=16")
+  solve_by_hints(tab)
+  tab.click("Next")
+  expect title(tab).starts_with("Wild wind")
+  expect tab.is_visible("That was the day's last puzzle. From here on, the wind makes them up.")
 }
 
 test "the best result is kept, and a later visit starts at the first unsolved puzzle" {
@@ -63,6 +71,14 @@ test "two kites may hum one of the target's notes" {
   tab = open_tab("/?puzzle=5")
   pick(tab, ["red", "orange"])
   expect notes(tab) == ["G4", "D5", "B4", "A4", "D5"] and stars(tab) == 3
+}
+
+test "the right chord in the wrong octaves isn't the target, and the page says why" {
+  tab = open_tab("/?puzzle=7")
+  tab.click("Retie")
+  pick(tab, ["red", "blue", "red", "blue"])
+  expect chords(tab) == ["C minor 9", "C minor 9"] and stars(tab) == 0
+  expect status(tab).starts_with("That's the right chord, but not at the right heights.")
 }
 
 test "a bad address or damaged scores still give a puzzle" {
