@@ -35,8 +35,8 @@ It's written in Stet, whose pages are experimental. It has only been tried in Ch
 
 ## What's proved
 
-These hold for any string of kites, and for every move that runs to its end. One could only fail to
-if a height were too large for an Int, and none on the page comes near that.
+These hold for any string of kites. They say nothing of a move that overflows an Int, but no height
+on the page comes near that.
 
 - Every kite is a whole number of steps above the ground, and at least one.
 - A swing mirrors the kite and all those beyond it about its parent. It moves no other kite and
@@ -47,7 +47,8 @@ if a height were too large for an Int, and none on the page comes near that.
 - The string is always one tree, with no loop and no loose branch. A retie changes one kite's parent
   and no height, and an attempt has at most one retie.
 - A target is met just when the notes sounding are its notes, whichever kites hum them.
-- Three stars are given just for reaching par. Recording a result never loses or worsens another.
+- A solution at par earns three stars, and a longer one earns one or two. Recording a result never
+  loses a best result or makes one worse.
 
 ## What's only tested
 

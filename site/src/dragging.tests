@@ -34,9 +34,13 @@ test "pointing at a kite outlines where its branch would land, and moves nothing
 
 test "a kite follows a drag, and swings once when it's let go" {
   tab = open_tab("/")
+  tab.click("Hear the kites hum")
   drag_green_to(tab, 10)
   expect place_of(tab, ".kite.green").1.is_near(green_at(tab, 10).1, 1.0)
   expect swing_count(tab) == "0 swings"
+
+  // Its flute has slid up to the E that it's level with.
+  expect Speaker.hum.calls.last() is some(call) and call.args.frequencies[2].is_near(329.6, 1.0)
   tab.pointer_up()
   wait(2s)
   expect is_on_rung(tab, ".kite.green", 12) and swing_count(tab) == "1 swing"
@@ -86,4 +90,17 @@ test "a finger can tap or drag, and an interrupted drag swings nothing" {
   wait(2s)
   tab.tap(css(".kite.red"))
   expect notes(tab) == ["G4", "B4", "A♭4"] and swing_count(tab) == "2 swings"
+}
+
+test "a second finger doesn't pull the kite that the first is holding" {
+  tab = open_tab("/")
+  (x, y) = green_at(tab, 6)
+  tab.finger_down(picture, x, y)
+  tab.finger_down(picture, x - 100.0, y - 200.0, finger: 2)
+  tab.finger_move(picture, x - 100.0, y - 205.0, finger: 2)
+  wait(1s)
+  expect is_on_rung(tab, ".kite.green", 6)
+  tab.finger_up(finger: 2)
+  tab.finger_up()
+  expect swing_count(tab) == "0 swings"
 }

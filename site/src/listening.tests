@@ -74,3 +74,12 @@ test "a hidden tab is silent" {
   tab.show()
   expect humming() == ["392", "311", "262"]
 }
+
+test "a refusal thuds, and a retie plucks the two ends of its string" {
+  tab = open_tab("/")
+  pick(tab, ["white"])
+  tab.click("Retie")
+  pick(tab, ["green", "white"])
+  expect Speaker.pluck.calls.map(call => in_hertz(call.args.frequencies))
+    == [["98", "92"], ["262", "392"]]
+}

@@ -46,6 +46,8 @@ test "the best result is kept, and a later visit starts at the first unsolved pu
   tab.click("Puzzles")
   expect tab.count(css(".tile[href='?puzzle=1'] .earned")) == 3
   expect tab.count(css(".tile .earned")) == 3
+  expect tab.texts(css(".morning .tile small"))
+    == ["G major", "E♭ major 7", "G major 7", "A minor 7"]
 }
 
 test "choosing a puzzle drops a retie that was half chosen" {
