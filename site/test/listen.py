@@ -1,0 +1,128 @@
+#!/usr/bin/env python3
+"""Plays the built page with its real speaker, and measures the sound that comes out."""
+import cmath
+import math
+import os
+import pathlib
+import sys
+
+sys.dont_write_bytecode = True
+from chromium import open_tab
+
+RATE = 48000
+WINDOW = 16384  # About a third of a second.
+LETTERS = "C C♯ D E♭ E F F♯ G A♭ A B♭ B".split()
+
+# Levels are fractions of full scale. A semitone is 100 cents, and the flutes waver by 4.
+RINGING = 0.03  # One flute's overtones are all quieter than this.
+AUDIBLE = 0.015
+MURMUR = 0.005
+SILENT = 0.0005
+IN_TUNE_CENTS = 10
+
+
+def hertz(note):
+    semitones_from_a4 = LETTERS.index(note[:-1]) - 9 + 12 * (int(note[-1]) - 4)
+    return 440 * 2 ** (semitones_from_a4 / 12)
+
+
+def fourier(samples):
+    if len(samples) == 1:
+        return samples
+    even, odd = fourier(samples[::2]), fourier(samples[1::2])
+    turned = [x * cmath.exp(-2j * math.pi * k / len(samples)) for k, x in enumerate(odd)]
+    return [a + b for a, b in zip(even, turned)] + [a - b for a, b in zip(even, turned)]
+
+
+def tones_in(samples):
+    """The frequency and the level of each peak in the spectrum."""
+    hann = [x * math.sin(math.pi * i / WINDOW) ** 2 for i, x in enumerate(samples)]
+    logs = [math.log(4 * abs(x) / WINDOW + 1e-12) for x in fourier(hann)[: WINDOW // 2]]
+    for place, (below, peak, above) in enumerate(zip(logs, logs[1:], logs[2:]), start=1):
+        if below < peak >= above:
+            # A parabola through the three finds a top that's between two of them.
+            shift = (below - above) / (2 * (below - 2 * peak + above))
+            yield (place + shift) * RATE / WINDOW, math.exp(peak - (below - above) * shift / 4)
+
+
+def is_near(frequency, wanted, cents):
+    return abs(1200 * math.log2(frequency / wanted)) <= cents
+
+
+class Player:
+    def __init__(self, tab):
+        self.tab = tab
+        recorder = pathlib.Path(__file__).with_name("recorder.js").read_text()
+        tab.call("Page.addScriptToEvaluateOnNewDocument", source=recorder)
+
+    def visit(self, address):
+        self.tab.visit(address)
+        self.press(".invitation")
+
+    def press(self, *selectors):
+        for selector in selectors:
+            self.tab.run(f"press(`{selector}`)")
+
+    def pick(self, colors):
+        self.press(*(f".kite.{color}" for color in colors.split()))
+
+    def record(self, seconds):
+        return self.tab.run(f"recorder.play({seconds}, {WINDOW})")
+
+    def hears(self, notes, after=1.5, least=AUDIBLE, above="C0"):
+        """Each note is in tune and this loud. Nothing else is, apart from their overtones."""
+        samples = self.record(after)
+        assert max(map(abs, samples)) < 1, "the sound is clipped"
+        tones = [round(f, 1) for f, level in tones_in(samples) if level >= least and f > hertz(above)]
+        for note in notes.split():
+            is_heard = any(is_near(tone, hertz(note), IN_TUNE_CENTS) for tone in tones)
+            assert is_heard, f"{note}, at {hertz(note):.1f} Hz, isn't among {tones}"
+
+        allowed = [hertz(note) * n for note in notes.split() for n in (1, 2, 3)]
+        for tone in tones:
+            assert any(is_near(tone, other, 50) for other in allowed), f"{tone} Hz isn't in {notes}"
+
+    def hears_nothing(self, after):
+        assert max(map(abs, self.record(after))) < SILENT, "it isn't silent"
+
+
+def each_kite_hums_its_height_until_muted(player):
+    player.visit("/?puzzle=1")
+    player.hears("G4 E♭4 C4")
+    player.pick("green")
+    player.hears("G4 E♭4 F♯4")
+    player.hears("G4 E♭4 F♯4", after=15, least=MURMUR)
+    player.press("[aria-label=Mute]")
+    player.hears_nothing(after=3)
+    player.press("[aria-label=Undo]", "[aria-label=Unmute]")
+    player.hears("G4 E♭4 C4")
+
+
+def a_solution_rings_out_an_octave_up(player):
+    player.visit("/?puzzle=1")
+    player.record(1)
+    player.pick("red")
+
+    # The page's timers go off in order, so this outlasts the one that starts the ringing.
+    player.tab.run("new Promise(done => setTimeout(done, 1000))")
+    player.hears("G5 B5 D6", after=0.4, least=RINGING, above="E5")
+    player.hears("G4 B4 D5")
+
+
+def seven_flutes_sound_at_once_and_at_any_height(player):
+    player.visit("/?puzzle=16")
+    player.hears("F♯4 C♯4 B♭4 C♯5 E♭4 E♭5 F♯5")
+    player.press(".retie")
+    player.pick("red pink red")
+    player.hears("F♯4 B6 B♭4 C♯5 E♭4 E♭5 F♯5")
+
+    # This has the lowest step. It has six kites, so the seventh flute has to stop.
+    player.press("[aria-label=Puzzles]", "[href='?puzzle=13']")
+    player.hears("D4 G3 F4 B♭3 B♭4 G4", after=3)
+
+
+with open_tab(os.environ["SITE"], time_limit=300) as tab:
+    player = Player(tab)
+    each_kite_hums_its_height_until_muted(player)
+    a_solution_rings_out_an_octave_up(player)
+    seven_flutes_sound_at_once_and_at_any_height(player)
