@@ -114,18 +114,24 @@ fn Band.hum(edit self, frequencies: [F64]) {
   now = @context.current_time
   for i, edit flute in @flutes {
     flute.volume.gain.cancel_scheduled_values(now)
-    if frequencies.get(i) is some(frequency) { flute.play(frequency, now) } else { flute.rest(now) }
+    if frequencies.get(i) is some(frequency) {
+      // Two equal waves can cancel each other out, so a flute that doubles a note plays softly.
+      doubles = frequencies[..i].count(other => other == frequency)
+      flute.play(frequency, strength: 0.25.pow(F64(doubles)), now: now)
+    } else {
+      flute.rest(now)
+    }
   }
 }
 
 // A new chord swells, and then sinks to a murmur that's easy to think over.
-fn Flute.play(edit self, frequency: F64, now: F64) {
+fn Flute.play(edit self, frequency: F64, strength: F64, now: F64) {
   glide = if @is_sounding { 0.09 } else { 0.001 }
   @tone.frequency.set_target_at_time(frequency, now, glide)
   @breath.frequency.set_target_at_time(frequency, now, glide)
 
   // High notes are turned down, since they'd be shrill.
-  loudness = 0.085 * min(440.0 / frequency, 1.2).sqrt()
+  loudness = 0.085 * strength * min(440.0 / frequency, 1.2).sqrt()
   @volume.gain.set_target_at_time(loudness, now, 0.07)
   @volume.gain.set_target_at_time(0.35 * loudness, now + 3.0, 2.0)
   @is_sounding = true

@@ -49,6 +49,10 @@ def is_near(frequency, wanted, cents):
     return abs(1200 * math.log2(frequency / wanted)) <= cents
 
 
+def level_of(note, tones):
+    return max((level for f, level in tones if is_near(f, hertz(note), IN_TUNE_CENTS)), default=0)
+
+
 class Player:
     def __init__(self, tab):
         self.tab = tab
@@ -73,14 +77,14 @@ class Player:
         """Each note is in tune and this loud. Nothing else is, apart from their overtones."""
         samples = self.record(after)
         assert max(map(abs, samples)) < 1, "the sound is clipped"
-        tones = [round(f, 1) for f, level in tones_in(samples) if level >= least and f > hertz(above)]
+        tones = [(f, level) for f, level in tones_in(samples) if level >= least and f > hertz(above)]
+        heard = [round(f, 1) for f, _ in tones]
         for note in notes.split():
-            is_heard = any(is_near(tone, hertz(note), IN_TUNE_CENTS) for tone in tones)
-            assert is_heard, f"{note}, at {hertz(note):.1f} Hz, isn't among {tones}"
+            assert level_of(note, tones) >= least, f"{note}, {hertz(note):.1f} Hz, isn't in {heard}"
 
         allowed = [hertz(note) * n for note in notes.split() for n in (1, 2, 3)]
-        for tone in tones:
-            assert any(is_near(tone, other, 50) for other in allowed), f"{tone} Hz isn't in {notes}"
+        for f in heard:
+            assert any(is_near(f, other, 50) for other in allowed), f"{f} Hz isn't in {notes}"
 
     def hears_nothing(self, after):
         assert max(map(abs, self.record(after))) < SILENT, "it isn't silent"
@@ -121,8 +125,22 @@ def seven_flutes_sound_at_once_and_at_any_height(player):
     player.hears("D4 G3 F4 B♭3 B♭4 G4", after=3)
 
 
+def two_kites_on_one_note_never_cancel_out(player):
+    player.visit("/?puzzle=7")
+
+    # The orange kite joins the white one on G4. How their waves line up depends on when it does.
+    for attempt in range(40):
+        player.record(0.6 + 0.013 * attempt)
+        player.pick("orange")
+        tones = list(tones_in(player.record(1.5)))
+        shared, overtone = level_of("G4", tones), level_of("G5", tones)
+        assert shared > max(AUDIBLE, overtone), f"G4 is at {shared:.4f}, and G5 at {overtone:.4f}"
+        player.press("[aria-label=Undo]")
+
+
 with open_tab(os.environ["SITE"], time_limit=300) as tab:
     player = Player(tab)
     each_kite_hums_its_height_until_muted(player)
     a_solution_rings_out_an_octave_up(player)
     seven_flutes_sound_at_once_and_at_any_height(player)
+    two_kites_on_one_note_never_cancel_out(player)
