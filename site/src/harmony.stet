@@ -18,8 +18,16 @@ pub fn is_match(sounding: [Height], target: [Height]) -> Bool {
 
 // Each note once, from the lowest up.
 pub fn notes_of(heights: [Height]) -> List<Height> {
+  claim every note: Height { result.has(note) == heights.has(note) }
+  claim every i in 1..result.size { result[i - 1] < result[i] }
+
   var notes = List<Height>()
-  for height in heights.sorted() {
+  sorted = heights.sorted()
+  for at, height in sorted {
+    invariant every note: Height { notes.has(note) == sorted[..at].has(note) }
+    invariant every i in 1..notes.size { notes[i - 1] < notes[i] }
+    invariant if notes.size > 0 { at > 0 and notes[notes.size - 1] <= sorted[at - 1] }
+
     if not notes.has(height) { notes.push(height) }
   }
 

@@ -40,6 +40,7 @@ pub fn Rig.add(edit self, parent: Int, height: Height) {
 // How many steps a kite is above its parent, which is negative if it's below.
 pub fn Rig.rise(self, kite: Int) -> Int {
   require @ties.has_parent(kite)
+  claim @heights[@ties.parent(kite)] + result == @heights[kite]
 
   @heights[kite] - @heights[@ties.parent(kite)]
 }
@@ -64,6 +65,11 @@ pub fn Rig.swing(edit self, head: Int) {
     })
 
   claim if fails { identical(self, before) }
+
+  // A refusal names a kite that really would have come down.
+  claim if fails :would_ground(kite) {
+    before.ties.belongs(kite, head) and before.heights[kite] - pivot >= pivot
+  }
 
   // The branch is mirrored about the pivot, and the other kites and all the knots stay as they are.
   claim identical(@ties, before.ties)

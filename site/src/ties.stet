@@ -17,13 +17,21 @@ pub type Ties { pub readonly knots: List<Knot> }
   }
 
 // Makes a string that has only the lead kite.
-pub fn Ties.new() -> Ties { Ties { knots: [Knot { parent: lead, depth: 0 }] } }
+pub fn Ties.new() -> Ties {
+  claim result.knots.size == 1
+
+  Ties { knots: [Knot { parent: lead, depth: 0 }] }
+}
 
 pub fn Ties.size(self) -> Size { @knots.size }
 
 pub fn Ties.has(self, kite: Int) -> Bool { 0 <= kite < @size() }
 
-pub fn Ties.has_parent(self, kite: Int) -> Bool { lead < kite < @size() }
+pub fn Ties.has_parent(self, kite: Int) -> Bool {
+  claim result == (1 <= kite < @knots.size)
+
+  lead < kite < @size()
+}
 
 pub fn Ties.parent(self, kite: Int) -> Int {
   require @has_parent(kite)
@@ -34,6 +42,8 @@ pub fn Ties.parent(self, kite: Int) -> Int {
 // Ties on a new kite, which gets the next number.
 pub fn Ties.add(edit self, parent: Int) {
   require @has(parent)
+  claim @size() == old @size() + 1 and @parent(old @size()) == parent
+  claim every kite in 1..old @size() { @parent(kite) == (old self).parent(kite) }
 
   @knots.push(Knot { parent, depth: @knots[parent].depth + 1 })
 }
@@ -65,11 +75,19 @@ pub fn Ties.is_in_branch(self, kite: Int, head: Int) -> Bool {
 
 // A branch can go to any kite outside it, apart from the one that it's tied to already.
 pub fn Ties.can_retie(self, head: Int, parent: Int) -> Bool {
+  claim result
+    == (1 <= head < @knots.size
+      and 0 <= parent < @knots.size
+      and parent != @knots[head].parent
+      and not @belongs(parent, head))
+
   @has_parent(head) and @has(parent) and parent != @parent(head) and not @is_in_branch(parent, head)
 }
 
 // A branch that holds every kite but its own parent has nowhere else to go.
 pub fn Ties.can_retie_anywhere(self, head: Int) -> Bool {
+  claim result == any parent in 0..@size() { @can_retie(head, parent) }
+
   for parent in 0..@size() {
     if @can_retie(head, parent) { return true }
   }
