@@ -2,21 +2,32 @@
 import ./rig { Move, Refusal, Rig }
 
 pub type Flight { pub readonly start: Rig, pub readonly rig: Rig, pub readonly moves: List<Move> }
+  // The kites are where the moves lead from the start.
+  claim @start.leads_to(@moves, @rig)
   // There's one spare move.
   claim @moves.count(move => move is :retie(_, _)) <= 1
   // No kite is ever gained or lost.
   claim @rig.size() == @start.size()
 
-pub fn Flight.new(take start: Rig) -> Flight { Flight { start: copy start, rig: start, moves: [] } }
+pub fn Flight.new(take start: Rig) -> Flight {
+  claim result.start == old start and result.rig == old start and result.moves.is_empty()
+
+  Flight { start: copy start, rig: start, moves: [] }
+}
 
 pub fn swings_in(moves: [Move]) -> Int { moves.count(move => move is :swing(_)) }
 
 pub fn Flight.swings(self) -> Int { swings_in(@moves) }
 
-pub fn Flight.has_spare(self) -> Bool { @moves.count(move => move is :retie(_, _)) == 0 }
+pub fn Flight.has_spare(self) -> Bool {
+  claim result == every move in @moves { move is :swing(_) }
+
+  @moves.count(move => move is :retie(_, _)) == 0
+}
 
 pub fn Flight.make(edit self, move: Move) {
   spec before = old self
+  claim @start == before.start
 
   // A move that's refused costs nothing, and a retie isn't counted as a swing.
   claim if fails { identical(self, before) } else { @moves == before.moves + [move] }
@@ -36,9 +47,18 @@ pub fn Flight.make(edit self, move: Move) {
 
 // The kites at the start and after each move.
 pub fn Flight.stages(self) -> List<Rig> {
+  claim result.size == @moves.size + 1 and result[0] == @start and result[@moves.size] == @rig
+  claim every i, move in @moves { result[i].becomes(move, result[i + 1]) }
+
   var rig = @start
   var stages: List<Rig> = [rig]
-  for move in @moves {
+  for made, move in @moves {
+    invariant stages.size == made + 1 and stages[0] == @start and stages[made] == rig
+    invariant every i in 0..made { stages[i].becomes(@moves[i], stages[i + 1]) }
+    invariant every end: Rig {
+      if @start.leads_to(@moves[..made], end) { end == rig }
+    }
+
     rig = rig.after(move) else panic("a move that was made is now refused")
     stages.push(rig)
   }

@@ -1,5 +1,5 @@
 // The kites in the sky, and the two moves that change them.
-import ./ties { Ties }
+import ./ties { Ties, parents_decide }
 
 // A height is a whole number of steps above the ground, so no kite can be on it.
 pub type Height = Int where it >= 1
@@ -110,7 +110,51 @@ pub fn Rig.retie(edit self, head: Int, parent: Int) {
   @ties = @ties.retied(head, parent)
 }
 
+// The rules of the game: whether a move is allowed, and leaves the kites as they are in `next`.
+// Every height in a Rig is above the ground, so there's no `next` for a swing that grounds a kite.
+pub spec fn Rig.becomes(self, move: Move, next: Rig) -> Bool {
+  opaque
+
+  claim if result { next.size() == @size() }
+
+  if next.size() != @size() { return false }
+  match move {
+    :swing(head) => @ties.has_parent(head) and next.ties == @ties and every kite in 0..@size() {
+      pivot = @heights[@ties.parent(head)]
+      if @ties.belongs(kite, head) {
+        next.heights[kite] - pivot == pivot - @heights[kite]
+      } else {
+        next.heights[kite] == @heights[kite]
+      }
+    }
+    :retie(head, parent) => @ties.can_retie(head, parent)
+      and next.heights == @heights
+      and every kite in 1..@size() {
+        next.ties.parent(kite) == if kite == head { parent } else { @ties.parent(kite) }
+      }
+  }
+}
+
+proof fn a_move_has_one_outcome(rig: Rig, move: Move, a: Rig, b: Rig) {
+  require rig.becomes(move, a) and rig.becomes(move, b)
+  claim a == b
+
+  parents_decide(a.ties, b.ties)
+}
+
+// Whether these moves are allowed one after another, and leave the kites as they are in `end`.
+pub spec fn Rig.leads_to(self, moves: [Move], end: Rig) -> Bool {
+  decreases moves.size
+
+  last = moves.last() else return end == self
+  any before: Rig {
+    @leads_to(moves[..moves.size - 1], before) and before.becomes(last, end)
+  }
+}
+
 pub fn Rig.make(edit self, move: Move) {
+  claim if succeeds { (old self).becomes(move, self) }
+
   match move {
     :swing(kite) => @swing(kite)
     :retie(kite, parent) => @retie(kite, parent)
@@ -119,8 +163,16 @@ pub fn Rig.make(edit self, move: Move) {
 
 // Returns none if the move is refused.
 pub fn Rig.after(self, move: Move) -> Rig? {
+  claim every next: Rig { @becomes(move, next) == (result == next) }
+
   var next = copy self
   next.make(move) catch _ { return none }
+  prove every other: Rig {
+    if @becomes(move, other) { other == next }
+  } by {
+    a_move_has_one_outcome(self, move, other, next)
+  }
+
   next
 }
 

@@ -9,7 +9,7 @@ pub data Knot { parent: Int, depth: Int }
 // The string is one tree. Every kite's parent is one string nearer the lead kite, so there can be
 // no loop and no loose branch.
 pub type Ties { pub readonly knots: List<Knot> }
-  claim @knots.size > 0 and @knots[lead].depth == 0
+  claim @knots.size > 0 and @knots[lead].parent == lead and @knots[lead].depth == 0
   claim every kite in 1..@knots.size {
     0 <= @knots[kite].parent < @knots.size
       and @knots[kite].depth > 0
@@ -107,4 +107,23 @@ pub fn Ties.retied(self, head: Int, parent: Int) -> Ties {
       depth: @knots[kite].depth + (if @is_in_branch(kite, head) { deeper_by } else { 0 }),
     }),
   }
+}
+
+// The depths follow from the parents, so the parents say all that there is to say about a string.
+pub proof fn parents_decide(a: Ties, b: Ties) {
+  require a.size() == b.size() and every kite in 1..a.size() { a.parent(kite) == b.parent(kite) }
+  claim a == b
+
+  prove every kite in 0..a.size() { a.knots[kite].depth == b.knots[kite].depth } by {
+    parents_decide_depth(a, b, kite)
+  }
+}
+
+proof fn parents_decide_depth(a: Ties, b: Ties, kite: Int) {
+  require a.size() == b.size() and every other in 1..a.size() { a.parent(other) == b.parent(other) }
+  require a.has(kite)
+  decreases a.knots[kite].depth
+  claim a.knots[kite].depth == b.knots[kite].depth
+
+  if kite != lead { parents_decide_depth(a, b, a.parent(kite)) }
 }
