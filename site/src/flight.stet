@@ -25,6 +25,13 @@ pub fn Flight.has_spare(self) -> Bool {
   @moves.count(move => move is :retie(_, _)) == 0
 }
 
+pub spec fn reties_in(moves: [Move]) -> Int { moves.count(move => move is :retie(_, _)) }
+
+// Whether the player may go on with these moves, and they'd leave the kites as they are in `end`.
+pub spec fn Flight.can_go(self, moves: [Move], end: Rig) -> Bool {
+  @rig.leads_to(moves, end) and reties_in(@moves) + reties_in(moves) <= 1
+}
+
 pub fn Flight.make(edit self, move: Move) {
   spec before = old self
   claim @start == before.start

@@ -145,6 +145,8 @@ proof fn a_move_has_one_outcome(rig: Rig, move: Move, a: Rig, b: Rig) {
 // Whether these moves are allowed one after another, and leave the kites as they are in `end`.
 pub spec fn Rig.leads_to(self, moves: [Move], end: Rig) -> Bool {
   decreases moves.size
+  claim if result { end.size() == @size() }
+  claim if result and moves.count(move => move is :retie(_, _)) == 0 { end.ties == @ties }
 
   last = moves.last() else return end == self
   any before: Rig {

@@ -1,7 +1,9 @@
 // Finds the fewest swings to a target. That gives each puzzle its par, and the player a hint.
-import ./flight { Flight }
+import ./flight { Flight, reties_in, swings_in }
 import ./harmony
 import ./rig { Height, Move, Rig }
+
+part proofs/solver
 
 // A way of getting to `rig` from where the search began.
 data Route { rig: Rig, moves: List<Move>, has_spare: Bool }
@@ -9,27 +11,68 @@ data Route { rig: Rig, moves: List<Move>, has_spare: Bool }
 // Returns the moves still to make, or none if the target is out of reach. It only uses the spare
 // retie if that saves a swing.
 pub fn solve(flight: Flight, target: [Height]) -> List<Move>? {
+  // The player can make these moves, and they reach the target.
+  claim if result is some(moves) {
+    any end: Rig {
+      flight.can_go(moves, end) and harmony.is_match(end.heights, target)
+    }
+  }
+
+  // If the player has any way to the target, one is found that has no more swings.
+  claim every other: List<Move> {
+    every end: Rig {
+      if flight.can_go(other, end) and harmony.is_match(end.heights, target) {
+        result is some(moves) and swings_in(moves) <= swings_in(other)
+      }
+    }
+  }
+
+  (all_swings, all_reties) = (swings(flight.rig), reties(flight.rig))
   var seen = Set.of([flight.rig])
   var routes: List<Route> = [Route { rig: flight.rig, moves: [], has_spare: flight.has_spare() }]
+  spec var depth = 0
+  spec var searched = Set<Rig>()
 
   // Each time round, the routes are one swing longer. Those that still have the spare come first.
   while not routes.is_empty() {
+    invariant Search { depth, searched, seen, routes }.is_sound(flight, target)
+
     if routes.first_where(route => harmony.is_match(route.rig.heights, target)) is some(found) {
       return found.moves
     }
 
-    routes += continued(routes.filter(route => route.has_spare), reties(flight.rig), edit seen)
-    routes = continued(routes, swings(flight.rig), edit seen)
+    spec search = Search { depth, searched, seen, routes }
+    retied = continued(routes.filter(route => route.has_spare), all_reties, edit seen)
+    routes += retied
+    proof after_reties(flight, target, search, all_reties, seen, retied)
+
+    spec level = Search { depth, searched, seen, routes }
+    routes = continued(routes, all_swings, edit seen)
+    proof after_swings(flight, target, level, all_swings, seen, routes)
+    spec searched = level.seen
+    spec depth += 1
   }
 
+  proof nothing_is_left(flight, target, Search { depth, searched, seen, routes })
   none
 }
 
 // Tries each move after each route, and keeps those that get somewhere new.
 fn continued(routes: [Route], moves: [Move], edit seen: Set<Rig>) -> List<Route> {
+  claim is_continued(routes, moves, old seen, seen, result)
+
   var longer = List<Route>()
-  for route in routes {
-    for move in moves {
+  for i, route in routes {
+    invariant is_union(seen, old seen, longer)
+    invariant every next in longer { continues(routes, moves, next) }
+    invariant every done in routes[..i] { holds_moves(seen, done.rig, moves) }
+
+    for j, move in moves {
+      invariant is_union(seen, old seen, longer)
+      invariant every next in longer { continues(routes, moves, next) }
+      invariant every done in routes[..i] { holds_moves(seen, done.rig, moves) }
+      invariant holds_moves(seen, route.rig, moves[..j])
+
       rig = route.rig.after(move) else continue
       if seen.has(rig) { continue }
       seen.add(rig)
@@ -42,12 +85,26 @@ fn continued(routes: [Route], moves: [Move], edit seen: Set<Rig>) -> List<Route>
 }
 
 // These two include moves that the rig may refuse.
-pub fn swings(rig: Rig) -> List<Move> { List.filled_by(rig.size() - 1, i => Move.swing(i + 1)) }
+pub fn swings(rig: Rig) -> List<Move> {
+  claim are_the_swings(result, rig.size())
+
+  moves = List.filled_by(rig.size() - 1, i => Move.swing(i + 1))
+  prove every kite in 1..rig.size() { moves[kite - 1] == :swing(kite) }
+  moves
+}
 
 pub fn reties(rig: Rig) -> List<Move> {
+  claim are_the_reties(result, rig.size())
+
   var moves = List<Move>()
   for kite in 1..rig.size() {
-    for parent in 0..rig.size() { moves.push(:retie(kite, parent)) }
+    invariant holds_reties_before(moves, rig.size(), kite, 0)
+
+    for parent in 0..rig.size() {
+      invariant holds_reties_before(moves, rig.size(), kite, parent)
+
+      moves.push(:retie(kite, parent))
+    }
   }
 
   moves
