@@ -61,7 +61,6 @@ pub fn Flight.stages(self) -> List<Rig> {
   var stages: List<Rig> = [rig]
   for made, move in @moves {
     invariant stages.size == made + 1 and stages[0] == @start and stages[made] == rig
-    invariant every i in 0..made { stages[i].becomes(@moves[i], stages[i + 1]) }
     invariant every end: Rig {
       if @start.leads_to(@moves[..made], end) { end == rig }
     }

@@ -25,8 +25,6 @@ pub fn notes_of(heights: [Height]) -> List<Height> {
   sorted = heights.sorted()
   for at, height in sorted {
     invariant every note: Height { notes.has(note) == sorted[..at].has(note) }
-    invariant every i in 1..notes.size { notes[i - 1] < notes[i] }
-    invariant if notes.size > 0 { at > 0 and notes[notes.size - 1] <= sorted[at - 1] }
 
     if not notes.has(height) { notes.push(height) }
   }

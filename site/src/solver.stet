@@ -88,9 +88,7 @@ fn continued(routes: [Route], moves: [Move], edit seen: Set<Rig>) -> List<Route>
 pub fn swings(rig: Rig) -> List<Move> {
   claim are_the_swings(result, rig.size())
 
-  moves = List.filled_by(rig.size() - 1, i => Move.swing(i + 1))
-  prove every kite in 1..rig.size() { moves[kite - 1] == :swing(kite) }
-  moves
+  List.filled_by(rig.size() - 1, i => Move.swing(i + 1))
 }
 
 pub fn reties(rig: Rig) -> List<Move> {
@@ -98,8 +96,6 @@ pub fn reties(rig: Rig) -> List<Move> {
 
   var moves = List<Move>()
   for kite in 1..rig.size() {
-    invariant holds_reties_before(moves, rig.size(), kite, 0)
-
     for parent in 0..rig.size() {
       invariant holds_reties_before(moves, rig.size(), kite, parent)
 

@@ -126,6 +126,7 @@ spec fn Search.is_sound(self, flight: Flight, target: [Height]) -> Bool {
     and holds_swings(@seen, @searched)
 }
 
+// `longer` has a route to each new sky that one of the moves leads to.
 spec fn is_continued(
   routes: [Route],
   moves: [Move],
@@ -138,6 +139,7 @@ spec fn is_continued(
     and every route in routes { holds_moves(seen, route.rig, moves) }
 }
 
+// The first half of a round. A retie moves no kite, so it brings no new chord.
 proof fn after_reties(
   flight: Flight,
   target: [Height],
@@ -159,7 +161,6 @@ proof fn after_reties(
   claim misses(seen, target) and holds_reties(flight, seen)
 
   spared = search.routes.filter(route => route.has_spare)
-  prove are_true(flight, spared, search.depth)
   prove every next in retied {
     next.is_true(flight, search.depth)
       and not may_retie(flight, next.rig)
@@ -177,18 +178,11 @@ proof fn after_reties(
       }
     }
   } by {
-    prove route.has_spare and route.rig.size() == flight.rig.size()
-    prove spared.has(route)
-    if move is :retie(kite, parent) {
-      prove route.rig.ties.can_retie(kite, parent) by { unfold route.rig.becomes(move, next) }
-      prove moves.has(:retie(kite, parent))
-    }
+    if move is :retie(kite, parent) { prove moves.has(:retie(kite, parent)) }
   }
-
-  prove are_true(flight, search.routes + retied, search.depth)
-  prove is_union(seen, search.searched, search.routes + retied)
 }
 
+// The second half, after which all that had been seen has been searched.
 proof fn after_swings(
   flight: Flight,
   target: [Height],
@@ -214,12 +208,6 @@ proof fn after_swings(
         if move is :swing(_) and route.rig.becomes(move, next) { seen.has(next) }
       }
     }
-  } by {
-    prove route.rig.size() == flight.rig.size()
-    if move is :swing(kite) {
-      prove route.rig.ties.has_parent(kite) by { unfold route.rig.becomes(move, next) }
-      prove moves.has(:swing(kite))
-    }
   }
 
   prove every way: List<Move> {
@@ -229,8 +217,6 @@ proof fn after_swings(
   } by {
     holds_the_end(flight, search.depth, search.searched, search.seen, way, end)
   }
-
-  prove holds_swings(seen, search.seen)
 }
 
 proof fn nothing_is_left(flight: Flight, target: [Height], search: Search) {
@@ -251,9 +237,6 @@ proof fn stays_true(flight: Flight, depth: Int, route: Route, move: Move, next: 
   claim if move is :retie(_, _) {
     not may_retie(flight, next.rig) and next.rig.heights == route.rig.heights
   }
-
-  prove next.moves[..next.moves.size - 1] == route.moves
-  prove flight.rig.leads_to(next.moves, next.rig)
 }
 
 proof fn all_stay_true(flight: Flight, depth: Int, routes: [Route], moves: [Move], next: Route) {
@@ -266,7 +249,6 @@ proof fn all_stay_true(flight: Flight, depth: Int, routes: [Route], moves: [Move
       and any route in routes { route.rig.heights == next.rig.heights }
   }
 
-  unfold continues(routes, moves, next)
   if routes.first_where(route => any move in moves { route.becomes(move, next) }) is some(route) {
     if moves.first_where(move => route.becomes(move, next)) is some(move) {
       stays_true(flight, depth, route, move, next)
@@ -293,11 +275,9 @@ proof fn holds_the_end(
 
   if moves.last() is some(last) {
     earlier = moves[..moves.size - 1]
-    prove moves == earlier + [last]
     prove every before: Rig {
       if flight.rig.leads_to(earlier, before) and before.becomes(last, end) { rigs.has(end) }
     } by {
-      prove flight.can_go(earlier, before)
       holds_the_end(flight, depth, searched, rigs, earlier, before)
     }
   }
