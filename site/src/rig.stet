@@ -147,6 +147,7 @@ pub spec fn Rig.leads_to(self, moves: [Move], end: Rig) -> Bool {
   decreases moves.size
   claim if result { end.size() == @size() }
   claim if result and moves.count(move => move is :retie(_, _)) == 0 { end.ties == @ties }
+  claim if result and moves.count(move => move is :swing(_)) == 0 { end.heights == @heights }
 
   last = moves.last() else return end == self
   any before: Rig {

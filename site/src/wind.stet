@@ -41,6 +41,21 @@ pub fn free_flight(seed: Seed) -> Puzzle {
 
 // A chord that someone reached in a free flight. Returns none if they can't have.
 pub fn challenge(seed: Seed, notes: [Height]) -> Puzzle? {
+  claim if result is some(puzzle) {
+    puzzle.goal is some(goal)
+      and harmony.is_match(goal.notes, notes)
+      and goal.has_true_par(puzzle.start)
+  }
+
+  // It starts as the free flight did, and any new chord that can be reached there will do.
+  spec start = free_flight(seed).start
+  claim if result is some(puzzle) { puzzle.start == start }
+  claim every flight: Flight {
+    if flight.start == start and harmony.is_match(flight.rig.heights, notes) {
+      result is not none or harmony.is_match(start.heights, notes)
+    }
+  }
+
   free = free_flight(seed)
   Puzzle {
     ..free,
@@ -61,6 +76,8 @@ fn free_sky(seed: Seed) -> Rig {
 
 // It's made backward from the target, and every move can be reversed, so it can always be solved.
 pub fn wild_puzzle(seed: Seed) -> Puzzle {
+  claim result.goal is some(goal) and goal.par >= 3 and goal.has_true_par(result.start)
+
   var rng = random.new(seed)
   loop {
     solved = tie_chord(edit rng) else continue
@@ -86,6 +103,17 @@ fn hour_of(seed: Seed) -> Hour { Hour.all[seed % Hour.all.size] }
 
 // Returns none if the notes are out of reach, or are sounding already.
 fn goal_for(start: Rig, notes: [Height]) -> Goal? {
+  claim if result is some(goal) {
+    harmony.is_match(goal.notes, notes) and goal.has_true_par(start)
+  }
+
+  // Any new chord that a player can fly to makes a goal.
+  claim every flight: Flight {
+    if flight.start == start and harmony.is_match(flight.rig.heights, notes) {
+      result is not none or harmony.is_match(start.heights, notes)
+    }
+  }
+
   par = swings_in(try solver.solve(Flight(start), notes))
   if par == 0 { none } else { Goal { notes: harmony.notes_of(notes), par } }
 }
