@@ -1,5 +1,6 @@
 import ./flight { Flight, swings_in }
 import ./harmony
+import ./model { Model }
 import ./solver
 
 test "each puzzle's par is the fewest swings that solve it" {
@@ -11,6 +12,13 @@ test "each puzzle's par is the fewest swings that solve it" {
     // The spare knot is taught at dusk, and mustn't be needed before then.
     expect moves.any(move => move is :retie(_, _)) == (puzzle.hour is :dusk | :night)
   }
+}
+
+test "the model finds the same par for each puzzle" {
+  set_time_limit(120s)
+  puzzle = puzzles[each(0..puzzles.size)]
+  expect Model.of(puzzle.start).chords().get(puzzle.target().map(note => Int(note)))
+    == puzzle.goal?.par
 }
 
 test "each puzzle goes from one named chord to another" {

@@ -1,4 +1,4 @@
-import ./flight { swings_in }
+import ./model { Model }
 
 test "a chord that's already sounding takes no moves" {
   expect solve(Flight(Rig.of(8, [(0, 11)])), [8, 11]) == some([])
@@ -14,45 +14,6 @@ test "the spare is used if it's needed, and once it's gone the target may be out
   expect solve(flight, [10, 13, 15]) == some([:retie(2, 1), :swing(2)])
   flight.make(:retie(1, 2))
   expect solve(flight, [10, 13, 15]) is none
-}
-
-// A slow model, which shares no code with the page. It keeps only heights and parents.
-data Model { heights: List<Int>, parents: List<Int>, has_spare: Bool = true }
-
-fn Model.branch(self, head: Int) -> List<Int> {
-  var kites: List<Int> = [head]
-  for _ in @parents {
-    for kite in 1..@parents.size {
-      if kites.has(@parents[kite]) and not kites.has(kite) { kites.push(kite) }
-    }
-  }
-
-  kites
-}
-
-fn Model.swung(self, head: Int) -> Model {
-  var next = copy self
-  pivot = @heights[@parents[head]]
-  for kite in @branch(head) { next.heights[kite] = pivot - (@heights[kite] - pivot) }
-  next
-}
-
-// Tries every sequence of up to `swings` swings, with the retie at every point.
-fn Model.can_reach(self, target: Set<Int>, swings: Int) -> Bool {
-  if @heights.any(height => height <= 0) { return false }
-  if Set.of(@heights) == target { return true }
-  if swings == 0 { return false }
-  for head in 1..@parents.size {
-    if @swung(head).can_reach(target, swings - 1) { return true }
-    for parent in 0..@parents.size {
-      if not @has_spare or @branch(head).has(parent) { continue }
-      var retied = Model { ..self, has_spare: false }
-      retied.parents[head] = parent
-      if retied.can_reach(target, swings) { return true }
-    }
-  }
-
-  false
 }
 
 type Low = Int where 1 <= it <= 12
@@ -85,4 +46,28 @@ test "no shorter way exists than the one that's found" (
   expect Set.of(flight.rig.heights.map(h => Int(h))) == target
   expect model.can_reach(target, swings_in(moves))
   expect moves.is_empty() or not model.can_reach(target, swings_in(moves) - 1)
+}
+
+type AnyKite = Int where 0 <= it <= 6
+type Attempts = List<(AnyKite, AnyKite?)> where it.size <= 6
+
+test "partway through a flight of seven kites, the solver agrees with the model" (
+  attempts: Attempts,
+  choice: u16,
+) {
+  set_time_limit(120s)
+  var flight = Flight(Rig.of(12, [(0, 7), (0, 16), (2, 19), (2, 9), (2, 21), (3, 24)]))
+  for (kite, parent) in attempts {
+    move: Move = if parent is some(other) { :retie(kite, other) } else { :swing(kite) }
+    flight.make(move) catch _ { continue }
+  }
+
+  chords = Model { ..Model.of(flight.rig), has_spare: flight.has_spare() }.chords()
+  chord = chords.keys()[Int(choice) % chords.size]
+
+  // With its top note raised, a chord is usually out of reach.
+  for notes in [chord, chord[..chord.size - 1] + [chord[chord.size - 1] + 1]] {
+    found = solve(flight, notes.map(note => Height(note)))
+    expect found.map(moves => swings_in(moves)) == chords.get(notes)
+  }
 }

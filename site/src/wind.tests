@@ -1,3 +1,4 @@
+import ./model { Model }
 import ./paper { most_kites }
 
 test "a wild puzzle ends on a named chord, and takes just its par" (seed: Seed) {
@@ -8,6 +9,13 @@ test "a wild puzzle ends on a named chord, and takes just its par" (seed: Seed) 
   for move in solver.solve(Flight(puzzle.start), puzzle.target()) else [] { flight.make(move) }
   expect harmony.notes_of(flight.rig.heights) == puzzle.target()
   expect puzzle.goal?.par == flight.swings() and flight.swings() >= 3
+}
+
+test "the model finds the same par for a wild puzzle" (seed: Seed) {
+  set_time_limit(120s)
+  puzzle = wild_puzzle(seed)
+  expect Model.of(puzzle.start).chords().get(puzzle.target().map(note => Int(note)))
+    == puzzle.goal?.par
 }
 
 test "a free sky starts on a named chord" (seed: Seed) {
