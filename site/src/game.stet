@@ -67,7 +67,7 @@ fn make(move: Move) {
   }
 
   cancel()
-  if @is_solved { outing.record(@flight.swings()) }
+  if @is_solved { outing.record(@flight) }
 }
 
 pub fn toggle_retie() {

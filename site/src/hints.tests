@@ -29,7 +29,13 @@ test "a hint says when the spare knot has been wasted" {
 
 test "following the hints solves every puzzle at par" {
   set_time_limit(120s)
-  tab = open_tab("/?puzzle={each(1..=day.numbers.size)}")
+  number = each(1..=day.numbers.size)
+  tab = open_tab("/?puzzle={number}")
   solve_by_hints(tab)
   expect stars(tab) == 3
+
+  // Those stars are kept for that puzzle, and for no other.
+  tab.click("Puzzles")
+  expect tab.count(css(".tile[href='?puzzle={number}'] .earned")) == 3
+  expect tab.count(css(".tile .earned")) == 3
 }

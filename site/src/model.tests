@@ -5,7 +5,10 @@ import ./rig { Rig }
 pub data Model { heights: List<Int>, parents: List<Int>, has_spare: Bool = true }
 
 pub fn Model.of(rig: Rig) -> Model {
-  Model { heights: rig.heights.map(height => Int(height)), parents: rig.ties.knots.map(knot => knot.parent) }
+  Model {
+    heights: rig.heights.map(height => Int(height)),
+    parents: rig.ties.knots.map(knot => knot.parent),
+  }
 }
 
 fn Model.branch(self, head: Int) -> List<Int> {
@@ -29,7 +32,10 @@ pub fn Model.swung(self, head: Int) -> Model {
 pub fn Model.is_aloft(self) -> Bool { @heights.all(height => height > 0) }
 
 pub fn Model.retied(self, head: Int, parent: Int) -> Model? {
-  if not @has_spare or head == 0 or parent == @parents[head] or @branch(head).has(parent) { return none }
+  if not @has_spare or head == 0 or parent == @parents[head] or @branch(head).has(parent) {
+    return none
+  }
+
   var next = Model { ..self, has_spare: false }
   next.parents[head] = parent
   next
@@ -70,7 +76,10 @@ pub fn Model.chords(self) -> Map<List<Int>, Int> {
   }
 
   var chords = Map<List<Int>, Int>()
-  for model, cost in costs { chords[model.notes()] = min(cost, chords.get(model.notes()) else cost) }
+  for model, cost in costs {
+    chords[model.notes()] = min(cost, chords.get(model.notes()) else cost)
+  }
+
   chords
 }
 

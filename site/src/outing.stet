@@ -3,6 +3,7 @@ import router
 import storage
 import widgets/toasts
 import ./day
+import ./flight { Flight }
 import ./puzzle { Puzzle }
 import ./rig { Height }
 import ./scores { Scores }
@@ -10,7 +11,7 @@ import ./wind { Seed }
 
 pub type Outing = daily(day.Number) | wild(Seed) | free(Seed) | challenge(Seed, List<Height>)
 
-live saved = storage.slot("scores", Scores {})
+live saved = storage.slot("scores", Scores())
 pub live scores = @saved.value
 
 pub var current: Outing = asked() else :daily(@scores.first_unsolved())
@@ -87,7 +88,7 @@ fn go_past(number: day.Number) {
   go_wild()
 }
 
-pub fn record(swings: Int) {
+pub fn record(flight: Flight) {
   :daily(number) = copy @current else return
-  @saved.change(it => it.record(number, swings))
+  @saved.change(it => it.record(number, flight))
 }

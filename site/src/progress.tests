@@ -50,6 +50,22 @@ test "the best result is kept, and a later visit starts at the first unsolved pu
     == ["G major", "E♭ major 7", "G major 7", "A minor 7"]
 }
 
+test "two tabs that each solve a puzzle keep both results" {
+  (first, second) = (open_tab("/?puzzle=1"), open_tab("/?puzzle=4"))
+  pick(first, ["green"])
+  pick(second, ["violet"])
+  pick(first, ["red", "green"])
+  pick(second, ["green"])
+  expect total_stars(first) == "5 of 48 stars" and total_stars(second) == "5 of 48 stars"
+}
+
+test "results that were saved earlier still count" {
+  tab = open_blank_tab()
+  tab.store(:local, "scores", `{"fewest":[[1,1],[2,3],[9,4]]}`)
+  tab.visit("/")
+  expect title(tab) == "3. Twice turned" and total_stars(tab) == "6 of 48 stars"
+}
+
 test "choosing a puzzle drops a retie that was half chosen" {
   tab = open_tab("/?puzzle=16")
   tab.click("Retie")
