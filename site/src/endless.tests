@@ -1,6 +1,8 @@
 // Page tests of the wild wind, free flight and challenges.
 import test_tabs { css, open_tab }
+import ./harmony { note_name }
 import ./reading { notes, pick, solve_by_hints, stars, swing_count, target_notes, title }
+import ./wind { Seed }
 
 with test_tabs
 
@@ -18,6 +20,17 @@ test "a wild puzzle is the same after a reload, and Next brings another" {
 
   // Only the day's puzzles are scored.
   expect tab.stored(:local, "scores") is none
+}
+
+// The page runs as JavaScript, and links.tests as native code.
+test "a link opens the puzzle that its seed makes" {
+  seed = Seed(each(1, 2, 12, 500_000, 999_999))
+  wild = wind.wild_puzzle(seed)
+  tab = open_tab("/?wind={seed}")
+  expect notes(tab) == wild.start.heights.map(note_name)
+  expect target_notes(tab) == wild.target().map(note_name)
+  expect tab.is_visible("par {wild.goal?.par else 0}")
+  expect notes(open_tab("/?free={seed}")) == wind.free_flight(seed).start.heights.map(note_name)
 }
 
 test "a chord from a free flight becomes a friend's target" {

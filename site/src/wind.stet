@@ -1,4 +1,6 @@
 // Makes up skies and puzzles. The same seed always gives the same one, so it can go in a link.
+// links.tests keeps it that way. Draw only by `below`, `float` and `shuffle`, whose numbers Stet
+// promises not to change between its releases.
 import random { Rng }
 import ./flight { Flight, swings_in }
 import ./harmony
@@ -120,8 +122,8 @@ fn goal_for(start: Rig, notes: [Height]) -> Goal? {
 
 // Ties a chord's notes together at random. Returns none if they make an awkward string.
 fn tie_chord(edit rng: Rng) -> Rig? {
-  bass = try rng.choice(basses)
-  var notes = (try rng.choice(voicings)).map(step => Height(bass + step))
+  bass = basses[rng.below(basses.size)]
+  var notes = voicings[rng.below(voicings.size)].map(step => Height(bass + step))
   rng.shuffle(edit notes)
 
   var rig = Rig(notes[0])
@@ -138,7 +140,7 @@ fn tie_chord(edit rng: Rng) -> Rig? {
 fn tangle(rig: Rig, edit rng: Rng) -> Rig {
   var flight = Flight(rig)
   for _ in 0..12 {
-    moves = if rng.chance(0.1) { solver.reties(rig) } else { solver.swings(rig) }
+    moves = if rng.float() < 0.1 { solver.reties(rig) } else { solver.swings(rig) }
     flight.make(moves[rng.below(moves.size)]) catch _ { continue }
   }
 
