@@ -1,6 +1,6 @@
 // Tests in a real browser, with the real speaker.
-import test_tabs { css, open_tab, wait }
-import ./reading { pick, stars }
+import test_tabs { BrowserTab, css, open_tab, wait }
+import ./reading { notes, pick, stars }
 
 with test_tabs
 
@@ -14,10 +14,22 @@ test "Web Audio accepts everything that the flutes ask of it" {
 }
 
 test "every kite and control fits the window, on a phone either way up and on a desktop" {
+  set_time_limit(120s)
   (width, height) = each((320, 568), (390, 800), (667, 375), (844, 390), (768, 1024), (1920, 1080))
   tab = open_tab("/?puzzle=16")
   tab.resize(width, height)
   wait(1s)
+  expect_to_fit(tab, width, height)
+
+  // This takes the red kite far above the ladder that the puzzle began with.
+  tab.click("Retie")
+  for color in ["red", "pink", "red"] { tab.press_in(css(".kite.{color}"), "enter") }
+  wait(2s)
+  expect notes(tab)[1] == "B6"
+  expect_to_fit(tab, width, height)
+}
+
+fn expect_to_fit(tab: BrowserTab, width: Int, height: Int) {
   dock = tab.bounding_box(css("footer"))
   bar = tab.bounding_box(css(".chords"))
   expect not tab.overflows_horizontally(css("html, footer"))

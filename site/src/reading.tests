@@ -21,6 +21,8 @@ pub fn met_notes(tab: BrowserTab) -> List<Text> { tab.texts(css(".target.met tex
 
 pub fn intervals(tab: BrowserTab) -> List<Text> { tab.texts(css(".string .interval")) }
 
+pub fn rungs(tab: BrowserTab) -> Int { tab.count(css(".rung")) }
+
 // Reads a transform that begins "translate(X Y)".
 pub fn place_of(tab: BrowserTab, selector: Str) -> (F64, F64) {
   transform = tab.attribute(css(selector), "transform") else panic("it has no transform")

@@ -1,7 +1,9 @@
 // Page tests of the spare retie.
-import test_tabs { BrowserTab, css, open_tab }
+import test_tabs { BrowserTab, css, open_tab, wait }
 import ./flutes { Speaker }
-import ./reading { FakeSpeaker, intervals, notes, pick, status, swing_count }
+import ./reading {
+  FakeSpeaker, intervals, is_on_rung, notes, pick, place_of, rungs, status, swing_count,
+}
 
 with test_tabs, Speaker = FakeSpeaker {}
 
@@ -19,6 +21,18 @@ test "a retie moves no kite and isn't a swing, and the kite then swings about it
   expect swing_count(tab) == "0 swings" and offered(tab).is_empty()
   pick(tab, ["green"])
   expect notes(tab) == ["G4", "E♭4", "D5"]
+}
+
+test "the ladder grows to fit a kite that a retie lets fly higher, and shrinks when that's undone" {
+  tab = open_tab("/?puzzle=16")
+  expect rungs(tab) == 25
+  tab.click("Retie")
+  pick(tab, ["red", "pink", "red"])
+  expect notes(tab)[1] == "B6" and rungs(tab) == 42 and is_on_rung(tab, ".kite.red", 41)
+  expect place_of(tab, ".kite.red").1 > 0.0
+  tab.click("Start over")
+  wait(2s)
+  expect rungs(tab) == 25
 }
 
 test "there's only one, until it's undone" {

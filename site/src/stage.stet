@@ -88,12 +88,32 @@ fn in_order(ties: Ties, head: Int) -> List<Int> {
 // The ladder is tall enough for the target and for anywhere that swings could take a kite. Swings
 // don't change that, so the picture holds still until a retie.
 pub fn top_step(rig: Rig, target: [Height]) -> Int {
+  claim every height in rig.heights { height < result }
+  claim every note in target { note < result }
+
+  // It's ready for the next swing too, so a preview fits.
+  claim every kite in 0..rig.size() { no_swing_lifts(rig, kite, above: result - 1) }
+
   var top: Int = max(target.max() else 1, 20)
   for kite in 0..rig.size() { top = max(top, highest_reach(rig, kite)) }
   top + 1
 }
 
 fn highest_reach(rig: Rig, kite: Int) -> Int {
+  require rig.ties.has(kite)
+  claim result >= rig.heights[kite]
+  claim no_swing_lifts(rig, kite, above: result)
+
   if kite == lead { return rig.heights[lead] }
   highest_reach(rig, rig.ties.parent(kite)) + rig.rise(kite).abs()
+}
+
+spec fn no_swing_lifts(rig: Rig, kite: Int, above: Int) -> Bool {
+  require rig.ties.has(kite)
+
+  every head: Int {
+    every swung: Rig {
+      if rig.becomes(:swing(head), swung) { swung.heights[kite] <= above }
+    }
+  }
 }
