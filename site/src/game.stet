@@ -17,6 +17,9 @@ pub var puzzle: Puzzle = outing.current.puzzle()
 pub var flight = Flight(@puzzle.start)
 pub var mode = Mode.swinging
 
+// Par is only true of a flight from the puzzle's own start, so Undo mustn't reach another puzzle's.
+tested claim @flight.start == @puzzle.start
+
 // A refusal is shown until the player does anything else, and a hint until the sky changes.
 pub var refusal: Refusal? = none
 pub var hint: Hint? = none

@@ -1,0 +1,148 @@
+// Plays random games on the page and on the slow model, and compares them after every step.
+import test_tabs { BrowserTab, css, open_tab, wait }
+import ./day
+import ./flutes { Speaker }
+import ./model { Model }
+import ./reading {
+  FakeSpeaker, intervals, is_on_rung, met_notes, notes, stars, status, swing_count,
+}
+
+with test_tabs, Speaker = FakeSpeaker {}
+
+const colors: List<Text> = ["white", "red", "green", "violet", "orange", "blue", "pink"]
+
+// From the ground up.
+const letters: List<Text> = ["F♯", "G", "A♭", "A", "B♭", "B", "C", "C♯", "D", "E♭", "E", "F"]
+
+fn name_of(height: Int) -> Text { "{letters[height % 12]}{3 + (height + 6) / 12}" }
+
+type Kite = Int where 0 <= it <= 6
+type Step = swing(Kite) | retie(Kite, Kite) | follow_hint | undo | redo | start_over
+type Steps = List<Step> where it.size <= 16
+
+data Attempt { sky: Model, swings: Int = 0 }
+
+// `attempts[now]` is showing, and Undo and Redo go along the list.
+data Game { attempts: List<Attempt>, now: Int = 0, target: List<Int>, par: Int }
+
+fn Game.sky(self) -> Model { @attempts[@now].sky }
+
+fn Game.swings(self) -> Int { @attempts[@now].swings }
+
+fn Game.is_solved(self) -> Bool { @sky().notes() == @target }
+
+fn Game.go_to(edit self, attempt: Attempt) {
+  @attempts.truncate(@now + 1)
+  @attempts.push(attempt)
+  @now += 1
+}
+
+fn tap(tab: BrowserTab, kite: Int) { tab.press_in(css(".kite.{colors[kite]}"), "enter") }
+
+fn Game.swing(edit self, tab: BrowserTab, kite: Int) {
+  tap(tab, kite)
+  if kite == 0 or @is_solved() or not @sky().swung(kite).is_aloft() { return }
+  @go_to(Attempt { sky: @sky().swung(kite), swings: @swings() + 1 })
+}
+
+fn Game.retie(edit self, tab: BrowserTab, kite: Int, parent: Int) {
+  can_begin = @sky().has_spare and not @is_solved()
+  tab.press("r")
+  expect (tab.count(css("[aria-pressed=true]")) == 1) == can_begin
+  if not can_begin { return }
+
+  tap(tab, kite)
+  tap(tab, parent)
+  tab.press("escape")
+  if @sky().retied(kite, parent) is some(sky) { @go_to(Attempt { sky, swings: @swings() }) }
+}
+
+fn kite_after(words: Str, text: Str) -> Int? {
+  colors.find_where(color => text.contains("{words} the {color} kite"))
+}
+
+// A hint has to tell the true distance, and its move has to be on a shortest way.
+fn Game.follow_hint(edit self, tab: BrowserTab) {
+  if @is_solved() { return }
+
+  tab.press("h")
+  hint = status(tab)
+  away = @sky().chords().get(@target) else {
+    expect hint.starts_with("No swings reach the target")
+    return
+  }
+
+  expect hint.ends_with(" You're {away.with_noun("swing", "swings")} away.")
+  (goal, now) = (@swings() + away, @now)
+  if kite_after("Swing", hint) is some(kite) { @swing(tab, kite) }
+  if (kite_after("tie", hint), kite_after("to", hint)) is (some(kite), some(parent)) {
+    @retie(tab, kite, parent)
+  }
+
+  expect @now == now + 1 and @sky().chords().get(@target) == goal - @swings()
+}
+
+fn Game.play(edit self, tab: BrowserTab, step: Step) {
+  kites = @sky().heights.size
+  match step {
+    :swing(kite) => @swing(tab, kite % kites)
+    :retie(kite, parent) => @retie(tab, kite % kites, parent % kites)
+    :follow_hint => @follow_hint(tab)
+    :undo => {
+      tab.press("z")
+      @now = max(@now - 1, 0)
+    }
+    :redo => {
+      tab.press("y")
+      @now = min(@now + 1, @attempts.size - 1)
+    }
+    :start_over => {
+      expect tab.is_disabled("Start over") == (@attempts[@now] == @attempts[0])
+      if @attempts[@now] == @attempts[0] { return }
+      tab.press_in("Start over", "enter")
+      @go_to(copy @attempts[0])
+    }
+  }
+}
+
+fn Game.expect_to_show_in(self, tab: BrowserTab) {
+  Model { heights, parents, .. } = @sky()
+  expect notes(tab) == heights.map(name_of)
+  expect met_notes(tab) == @target.filter(note => heights.has(note)).map(name_of)
+  for kite in 1..heights.size {
+    expect intervals(tab)[kite - 1] == "{(heights[kite] - heights[parents[kite]]).abs()}"
+    expect tab.name_of(css(".kite.{colors[kite]}")).ends_with("the {colors[parents[kite]]} kite")
+  }
+
+  expect swing_count(tab) == @swings().with_noun("swing", "swings")
+  over_par = @swings() - @par
+  expect stars(tab)
+    == if not @is_solved() { 0 } else if over_par == 0 { 3 } else if over_par <= 2 { 2 } else { 1 }
+  expect status(tab).ends_with("the fewest possible.") == (stars(tab) == 3)
+
+  // Step 15 is the A at 440 Hz.
+  wait(20ms)
+  expect Speaker.hum.calls.last().map(call => call.args.frequencies.map(hertz => hertz.to_fixed(1)))
+    == heights.map(height => (440.0 * 2.0.pow(F64(height - 15) / 12.0)).to_fixed(1))
+}
+
+test "the page agrees with the model through any game" (number: day.Number, steps: Steps) {
+  set_time_limit(120s)
+  puzzle = day.puzzle(number)
+  var game = Game {
+    attempts: [Attempt { sky: Model.of(puzzle.start) }],
+    target: puzzle.target().map(note => Int(note)),
+    par: day.goal(number).par,
+  }
+
+  tab = open_tab("/?puzzle={number}")
+  tab.set_frame_rate(20)
+  tab.click("Hear the kites hum")
+  for step in steps {
+    game.play(tab, step)
+    game.expect_to_show_in(tab)
+  }
+
+  wait(2s)
+  for kite, height in game.sky().heights { expect is_on_rung(tab, ".kite.{colors[kite]}", height) }
+}
