@@ -11,3 +11,18 @@ test "halfway through, the branch is level with its pivot" {
 test "a branch can't be dragged into the ground" {
   expect heights(Rig.of(5, [(0, 9), (1, 13)]), 1, 1.0) == [5.0, 3.0, 1.0]
 }
+
+type Low = Int where 1 <= it <= 30
+type Swung = Int where 1 <= it <= 3
+
+test "no drag takes a kite under the lowest step, and a whole one ends where the swing does" (
+  start: [Low; 4],
+  head: Swung,
+  part: u8,
+) {
+  rig = Rig.of(start[0], [(0, start[1]), (1, start[2]), (2, start[3])])
+  expect heights(rig, head, F64(part) / 255.0).all(height => height > 0.999)
+  if rig.after(:swing(head)) is some(swung) {
+    expect heights(rig, head, 1.0) == swung.heights.map(height => F64(height))
+  }
+}

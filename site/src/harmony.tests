@@ -36,3 +36,46 @@ test "a chord with no name is spelled out, from the lowest note up" {
   expect chord_name([8, 6, 7]) is none and chord_name([]) is none
   expect chord_label([8, 6, 7, 6]) == "C C♯ D"
 }
+
+// Each of these is spelled as a musician would, upward from C.
+const spellings: List<(Text, Text)> = [
+  ("alone", "C"),
+  ("open fifth", "C G"),
+  ("major", "C E G"),
+  ("minor", "C E♭ G"),
+  ("diminished", "C E♭ G♭"),
+  ("augmented", "C E G♯"),
+  ("sus4", "C F G"),
+  ("sus2", "C D G"),
+  ("dominant 7", "C E G B♭"),
+  ("major 7", "C E G B"),
+  ("minor 7", "C E♭ G B♭"),
+  ("major 6", "C E G A"),
+  ("minor 6", "C E♭ G A"),
+  ("half-diminished", "C E♭ G♭ B♭"),
+  ("diminished 7", "C E♭ G♭ B♭♭"),
+  ("minor-major 7", "C E♭ G B"),
+  ("7 sus4", "C F G B♭"),
+  ("major add 9", "C E G D"),
+  ("minor add 9", "C E♭ G D"),
+  ("dominant 9", "C E G B♭ D"),
+  ("major 9", "C E G B D"),
+  ("minor 9", "C E♭ G B♭ D"),
+  ("pentatonic", "C D E G A"),
+  ("minor 11", "C E♭ G B♭ D F"),
+]
+
+fn steps_above_c(note: Str) -> Int {
+  natural = "C D EF G A B".find(note[0]) else panic("that isn't a note")
+  natural + note.split_text("♯").list().size - note.split_text("♭").list().size
+}
+
+test "every kind of chord gets its usual name, on every root" {
+  expect spellings.size == qualities.size
+  for (name, spelling) in spellings {
+    for up, root in "C C♯ D E♭ E F F♯ G A♭ A B♭ B".words().list() {
+      heights = spelling.words().list().map(note => Height(6 + up + steps_above_c(note)))
+      expect chord_name(heights) == "{root} {name}"
+    }
+  }
+}

@@ -83,3 +83,13 @@ test "a refusal thuds, and a retie plucks the two ends of its string" {
   expect Speaker.pluck.calls.map(call => in_hertz(call.args.frequencies))
     == [["98", "92"], ["262", "392"]]
 }
+
+test "a playback is heard chord by chord" {
+  tab = open_tab("/?puzzle=4")
+  pick(tab, ["violet", "green"])
+  tab.click("Play it back")
+  for chord in ["262 392 311 466", "262 392 311 208", "262 392 220 330"] {
+    expect humming().join(" ") == chord
+    wait(1400ms)
+  }
+}
