@@ -32,6 +32,18 @@ test "pointing at a kite outlines where its branch would land, and moves nothing
   expect tab.texts(css(".outline")) == ["F♯4"]
 }
 
+test "an outline on the lowest step has its note, and one on the ground is crossed out" {
+  // The violet kite would swing from step 15 across step 8.
+  tab = open_tab("/?puzzle=14")
+  tab.focus(css(".kite.violet"))
+  expect tab.texts(css(".outline")) == ["G3", "✕", "✕"] and tab.count(css(".grounded")) == 2
+
+  // Here the orange kite would swing from step 16 across step 8.
+  other = open_tab("/?puzzle=11")
+  other.focus(css(".kite.red"))
+  expect other.texts(css(".outline")) == ["A3", "✕", "✕"] and other.count(css(".grounded")) == 2
+}
+
 test "a kite follows a drag, and swings once when it's let go" {
   tab = open_tab("/")
   tab.click("Hear the kites hum")

@@ -110,8 +110,11 @@ fn Game.expect_to_show_in(self, tab: BrowserTab) {
   expect notes(tab) == heights.map(name_of)
   expect met_notes(tab) == @target.filter(note => heights.has(note)).map(name_of)
   for kite in 1..heights.size {
-    expect intervals(tab)[kite - 1] == "{(heights[kite] - heights[parents[kite]]).abs()}"
-    expect tab.name_of(css(".kite.{colors[kite]}")).ends_with("the {colors[parents[kite]]} kite")
+    rise = heights[kite] - heights[parents[kite]]
+    side = if rise < 0 { "below" } else { "above" }
+    expect intervals(tab)[kite - 1] == "{rise.abs()}"
+    expect tab.name_of(css(".kite.{colors[kite]}"))
+      .ends_with(" {side} the {colors[parents[kite]]} kite")
   }
 
   expect swing_count(tab) == @swings().with_noun("swing", "swings")

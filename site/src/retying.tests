@@ -30,9 +30,18 @@ test "the ladder grows to fit a kite that a retie lets fly higher, and shrinks w
   pick(tab, ["red", "pink", "red"])
   expect notes(tab)[1] == "B6" and rungs(tab) == 42 and is_on_rung(tab, ".kite.red", 41)
   expect place_of(tab, ".kite.red").1 > 0.0
+  expect tab.attribute(css(".bead.red"), "cy") == "{place_of(tab, ".ladder > g:nth-of-type(41)").1}"
   tab.click("Start over")
   wait(2s)
   expect rungs(tab) == 25
+}
+
+test "a retied kite names its new parent, and says which side it's on" {
+  tab = open_tab("/?puzzle=1")
+  pick(tab, ["green"])
+  tab.click("Retie")
+  pick(tab, ["green", "white"])
+  expect tab.name_of(css(".kite.green")) == "the green kite, F♯4, 1 step below the white kite"
 }
 
 test "there's only one, until it's undone" {
