@@ -19,7 +19,7 @@ It's written in Stet, whose pages are experimental. It has only been tried in Ch
 
     stet run --watch                  # serves it at http://127.0.0.1:8080
     stet prove --thorough             # proves the claims
-    stet test --thorough --scripts    # runs the tests, some of them in Chromium
+    stet test --thorough --scripts    # runs the tests, which need Chromium and Python 3
     stet release                      # writes the site to site/dist
 
 ## Where the brief was silent
@@ -29,36 +29,71 @@ It's written in Stet, whose pages are experimental. It has only been tried in Ch
   ceiling: the ladder grows to fit.
 - The white kite is held from the ground. It has no parent, so it can't be swung or retied.
 - A retie moves no kite, and isn't counted as a swing. Par is the fewest swings with its help.
-- The target's notes have to be in their own octaves. Several kites may share one.
+- The target's notes have to be in their own octaves. Several kites may share one. Only one of them
+  then plays at full strength, since two equal flutes can cancel each other out.
 - Once the target is sounding, the kites hold still until you undo, start over or go on.
 - Undo takes a swing off the count, and hints cost nothing.
+- A link opens the same puzzle for whoever follows it, now and after any later change.
 
 ## What's proved
 
 These hold for any string of kites. They say nothing of a move that overflows an Int, but no height
-on the page comes near that.
+on the page comes near that. They're about the rules, and stop short of what's drawn and heard.
+
+**Moves**
 
 - Every kite is a whole number of steps above the ground, and at least one.
 - A swing mirrors the kite and all those beyond it about its parent. It moves no other kite and
   changes no knot, and every interval along the string keeps its size.
-- A kite that has a parent is refused its swing just when that would ground a kite. A move that's
-  refused changes nothing and isn't counted.
+- A kite that has a parent is refused its swing just when that would ground a kite, and the refusal
+  names one that it would. A move that's refused changes nothing and isn't counted.
 - A swing that was allowed can always be swung back, which puts every kite where it was.
-- The string is always one tree, with no loop and no loose branch. A retie changes one kite's parent
-  and no height, and an attempt has at most one retie.
+- The string is always one tree, with no loop and no loose branch. A branch may be retied to any
+  kite outside it but its parent. That changes one kite's parent and no height, and an attempt has
+  at most one retie.
+- An attempt's kites are where its moves lead from its start, and the count is the swings among
+  those moves. A playback's stages go from the start to those kites, a move at a time.
 - A target is met just when the notes sounding are its notes, whichever kites hum them.
-- A solution at par earns three stars, and a longer one earns one or two. Recording a result never
-  loses a best result or makes one worse.
+
+**Par and hints**
+
+- From anywhere in an attempt, the solver's moves are allowed and reach the target, and no other way
+  has fewer swings. It says that a target is out of reach only if it is. That it finishes, and how
+  soon, is only tested.
+- A wild puzzle's or a challenge's par can be met and can't be beaten. The sixteen puzzles' pars are
+  written by hand, and a test compares each with the solver's.
+- A challenge starts as its free flight did, and any new chord that can be reached there makes one.
+
+**Stars**
+
+- A solution at par earns three stars, one or two swings more earn two, and any longer one earns one.
+- A result is recorded only for an attempt that solves that puzzle from its own start. It's never
+  lost or made worse by another, and no other puzzle's result changes. A puzzle with no result has
+  no stars. Saving them is only tested, and results that were edited by hand are believed.
+
+**The ladder**
+
+- The height that's worked out for it is above every kite, every note of the target, and anywhere
+  that the next swing could put a kite. That the page draws it so tall is only tested.
 
 ## What's only tested
 
-- **Par and hints.** The solver is compared with a slow model on random strings of four kites. Each
-  of the sixteen puzzles is solved at par on the page, by following its hints. Made-up puzzles are
-  solved for a sample of seeds.
-- **The page.** That a tap, a drag or a key makes the move that it should; Undo; saving; links; and
-  the notes, chord names, strings, counts and stars that are shown.
-- **The sound.** Tests check which frequencies are asked for and when, and that Chromium accepts
-  the flutes. The pitches that come out were measured once by hand. Nobody has listened to them.
+- **The page.** Random games on the sixteen puzzles are played beside a slow model, which shares no
+  code with the rules. After each swing, retie, hint, Undo, Redo or Start over, the notes, strings,
+  count, stars and frequencies have to agree. Examples cover taps, drags, previews, playback, chord
+  names, saving from two tabs, and fitting six sizes of window. After every event in a test, the
+  attempt has to have begun at the open puzzle's start.
+- **Par, a second way.** The model works out par for all sixteen puzzles, for a sample of wild ones,
+  and from partway through a flight of seven kites. Each of the sixteen is also solved at par on the
+  page, by following its hints.
+- **Links.** The sixteen puzzles, 500 wild ones and 2,000 free skies are compared with what their
+  links first opened. The other seeds were run once by hand, and each gave a puzzle.
+- **The sound.** site/test/listen.py plays the built page in Chromium, renders its real synthesizer
+  to memory, and measures what comes out. In chords from G3 to B6, each kite's note has to be
+  audible and within a tenth of a semitone, with no stray note or clipping. It also checks Mute, a
+  solution's ringing, and two kites on one note. Nobody has listened to it, and no test has a real
+  sound device.
+- **Not tested:** dragging with the right button, and what happens if a link can't be copied.
 
 ## The files
 
@@ -72,6 +107,7 @@ They're in site/src, with their tests and style sheets beside them.
 | Geometry | stage, motion, fold, slack |
 | Views | app, top_bar, dock, advice, sky, ladder, kite, paper, preview, scenery, egrets, chooser, help, controls |
 | The synthesizer | flutes |
+| Checks | proofs/solver has the solver's lemmas, and model.tests the slow model |
 
 It uses Stet's look, icons, dialog, toasts, tooltips, shortcuts and extra/undo. It leaves out tabs,
 since all the puzzles fit in one dialog, and the shortcuts' palette, since there are only eight.
