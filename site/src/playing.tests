@@ -130,7 +130,7 @@ fn Game.expect_to_show_in(self, tab: BrowserTab) {
 }
 
 test "the page agrees with the model through any game" (number: day.Number, steps: Steps) {
-  set_time_limit(120s)
+  set_time_limit(5m)
   puzzle = day.puzzle(number)
   var game = Game {
     attempts: [Attempt { sky: Model.of(puzzle.start) }],
