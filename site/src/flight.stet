@@ -17,7 +17,11 @@ pub fn Flight.new(take start: Rig) -> Flight {
 
 pub fn swings_in(moves: [Move]) -> Int { moves.count(move => move is :swing(_)) }
 
-pub fn Flight.swings(self) -> Int { swings_in(@moves) }
+pub fn Flight.swings(self) -> Int {
+  claim result == @moves.size - reties_in(@moves)
+
+  swings_in(@moves)
+}
 
 pub fn Flight.has_spare(self) -> Bool {
   claim result == every move in @moves { move is :swing(_) }
@@ -46,6 +50,11 @@ pub fn Flight.make(edit self, move: Move) {
   claim succeeds
     == (before.rig.after(move) is not none and (move is :swing(_) or before.has_spare()))
   claim if succeeds { before.rig.after(move) == @rig }
+
+  // The player is told the truth about a swing that's refused.
+  claim if fails reason {
+    if move is :swing(head) { before.rig.is_reason_to_refuse(head, reason) }
+  }
 
   if move is :retie(_, _) and not @has_spare() { fail Refusal.no_spare }
   @rig.make(move)

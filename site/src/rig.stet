@@ -53,6 +53,17 @@ pub fn Rig.landing(self, kite: Int, head: Int) -> Int {
   if @ties.is_in_branch(kite, head) { 2 * pivot - @heights[kite] } else { @heights[kite] }
 }
 
+// A refused swing names a kite that really would have come down, unless there's no parent.
+pub spec fn Rig.is_reason_to_refuse(self, head: Int, reason: Refusal) -> Bool {
+  if not @ties.has_parent(head) { return reason == :no_parent }
+
+  pivot = @heights[@ties.parent(head)]
+  reason is :would_ground(kite)
+    and @ties.has(kite)
+    and @ties.belongs(kite, head)
+    and @heights[kite] - pivot >= pivot
+}
+
 pub fn Rig.swing(edit self, head: Int) {
   spec before = old self
   spec pivot = before.heights[before.ties.parent(head)]
@@ -66,10 +77,7 @@ pub fn Rig.swing(edit self, head: Int) {
 
   claim if fails { identical(self, before) }
 
-  // A refusal names a kite that really would have come down.
-  claim if fails :would_ground(kite) {
-    before.ties.belongs(kite, head) and before.heights[kite] - pivot >= pivot
-  }
+  claim if fails reason { before.is_reason_to_refuse(head, reason) }
 
   // The branch is mirrored about the pivot, and the other kites and all the knots stay as they are.
   claim identical(@ties, before.ties)
