@@ -17,7 +17,17 @@ const letters: List<Text> = ["F♯", "G", "A♭", "A", "B♭", "B", "C", "C♯",
 fn name_of(height: Int) -> Text { "{letters[height % 12]}{3 + (height + 6) / 12}" }
 
 type Kite = Int where 0 <= it <= 6
-type Step = swing(Kite) | retie(Kite, Kite) | follow_hint | undo | redo | start_over
+
+type Step =
+  | swing(Kite)
+  | retie(Kite, Kite)
+  | follow_hint
+  | undo
+  | redo
+  | start_over
+  | reload
+  | look_away
+
 type Steps = List<Step> where it.size <= 16
 
 data Attempt { sky: Model, swings: Int = 0 }
@@ -35,6 +45,14 @@ fn Game.go_to(edit self, attempt: Attempt) {
   @attempts.truncate(@now + 1)
   @attempts.push(attempt)
   @now += 1
+}
+
+// A player who comes back finds the moves that led to this sky, unless they solved the puzzle.
+fn Game.come_back(edit self) {
+  if @is_solved() { @now = 0 }
+  began = @attempts[..=@now].find_last_where(attempt => attempt == @attempts[0]) else panic("lost")
+  @attempts = copy @attempts[began..=@now]
+  @now -= began
 }
 
 fn tap(tab: BrowserTab, kite: Int) { tab.press_in(css(".kite.{colors[kite]}"), "enter") }
@@ -101,6 +119,21 @@ fn Game.play(edit self, tab: BrowserTab, step: Step) {
       if @attempts[@now] == @attempts[0] { return }
       tab.press_in("Start over", "enter")
       @go_to(copy @attempts[0])
+    }
+    :reload => {
+      // A page falls silent as it's left, by which time it can't reach a fake speaker.
+      tab.hide()
+      tab.reload()
+      tab.show()
+      tab.click("Hear the kites hum")
+      @come_back()
+    }
+    :look_away => {
+      tab.click("Puzzles")
+      tab.click(css(".tile", showing: "Free flight"))
+      tap(tab, 1)
+      tab.back()
+      @come_back()
     }
   }
 }
