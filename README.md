@@ -12,8 +12,8 @@ of the chord upside down. The aim is to reach a target chord in as few swings as
 - **Puzzles** has sixteen that run from morning to night, endless made-up ones, and a free flight,
   in which any chord that you reach can be sent to a friend as a challenge.
 
-All the sound is synthesized in the browser. Best results and the Mute setting are kept there too,
-but a puzzle that's half done starts over after a reload.
+All the sound is synthesized in the browser. Best results, unfinished attempts and the Mute setting
+are kept there too.
 
 It's written in Stet, whose pages are experimental. It has only been tried in Chromium.
 
@@ -33,6 +33,9 @@ It's written in Stet, whose pages are experimental. It has only been tried in Ch
   then plays at full strength, since two equal flutes can cancel each other out.
 - Once the target is sounding, the kites hold still until you undo, start over or go on.
 - Undo takes a swing off the count, and hints cost nothing.
+- An unfinished puzzle or a free flight opens where it was left, and Undo goes back through its
+  moves. What had been undone isn't kept, and a puzzle that was left solved opens afresh. If two tabs
+  play the same puzzle, the one that moved last is kept.
 - A link opens the same puzzle for whoever follows it, now and after any later change.
 
 ## What's proved
@@ -79,10 +82,10 @@ on the page comes near that. They're about the rules, and stop short of what's d
 ## What's only tested
 
 - **The page.** Random games on the sixteen puzzles are played beside a slow model, which shares no
-  code with the rules. After each swing, retie, hint, Undo, Redo or Start over, the notes, strings,
-  count, stars and frequencies have to agree. Examples cover taps, drags, previews, playback, chord
-  names, saving from two tabs, and fitting six sizes of window. After every event in a test, the
-  attempt has to have begun at the open puzzle's start.
+  code with the rules. After each swing, retie, hint, Undo, Redo, Start over, reload or look at
+  another puzzle, the notes, strings, count, stars and frequencies have to agree. Examples cover
+  taps, drags, previews, playback, chord names, saving from two tabs, and fitting six sizes of
+  window. After every event in a test, the attempt has to have begun at the open puzzle's start.
 - **Par, a second way.** The model works out par for all sixteen puzzles, for a sample of wild ones,
   and from partway through a flight of seven kites. Each of the sixteen is also solved at par on the
   page, by following its hints.

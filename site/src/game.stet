@@ -44,6 +44,16 @@ task follow_outing {
   @history.clear()
   @puzzle = outing.current.puzzle()
   @flight = Flight(@puzzle.start)
+
+  // Saved moves may have been edited, so they go through the rules again. That refills Undo too.
+  for move in outing.kept_moves() {
+    @history.change(edit @flight, flight => flight.make(move)) catch _ { break }
+  }
+}
+
+// Call this whenever the player changes the flight. A puzzle that's been solved opens afresh.
+fn keep_attempt() {
+  outing.keep_moves(if @is_solved { [] } else { @flight.moves })
 }
 
 pub fn pick(kite: Int) {
@@ -71,6 +81,7 @@ fn make(move: Move) {
 
   cancel()
   if @is_solved { outing.record(@flight) }
+  keep_attempt()
 }
 
 pub fn toggle_retie() {
@@ -112,16 +123,17 @@ pub action replay() {
 
 pub fn take_back() {
   cancel()
-  @history.undo(edit @flight)
+  if @history.undo(edit @flight) { keep_attempt() }
 }
 
 pub fn redo() {
   cancel()
-  @history.redo(edit @flight)
+  if @history.redo(edit @flight) { keep_attempt() }
 }
 
 // This is a step like any other, so Undo brings the attempt back.
 pub fn start_over() {
   cancel()
   @history.change(edit @flight, flight => flight = Flight(flight.start))
+  keep_attempt()
 }

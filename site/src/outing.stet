@@ -5,7 +5,7 @@ import widgets/toasts
 import ./day
 import ./flight { Flight }
 import ./puzzle { Puzzle }
-import ./rig { Height }
+import ./rig { Height, Move }
 import ./scores { Scores }
 import ./wind { Seed }
 
@@ -13,6 +13,9 @@ pub type Outing = daily(day.Number) | wild(Seed) | free(Seed) | challenge(Seed, 
 
 live saved = storage.slot("scores", Scores())
 pub live scores = @saved.value
+
+// The moves of each attempt that isn't finished, by its outing's address.
+live attempts = storage.slot("attempts", Map<Text, List<Move>>())
 
 pub var current: Outing = asked() else :daily(@scores.first_unsolved())
 
@@ -91,4 +94,13 @@ fn go_past(number: day.Number) {
 pub fn record(flight: Flight) {
   :daily(number) = copy @current else return
   @saved.change(it => it.record(number, flight))
+}
+
+pub fn kept_moves() -> List<Move> { @attempts.value.get("{@current.address()}") else [] }
+
+pub fn keep_moves(moves: [Move]) {
+  address = "{@current.address()}"
+  @attempts.change(it => {
+    if moves.is_empty() { _ = it.swap_remove(address) } else { it[address] = moves }
+  })
 }

@@ -1,10 +1,13 @@
 // The kites in the sky, and the two moves that change them.
+import json { Json }
 import ./ties { Ties, parents_decide }
 
 // A height is a whole number of steps above the ground, so no kite can be on it.
 pub type Height = Int where it >= 1
 
 pub type Move = swing(kite: Int) | retie(kite: Int, parent: Int)
+
+pub Move is Json
 
 pub type Refusal =
   // The kite is the lead kite, or isn't on the string.
