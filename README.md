@@ -96,7 +96,8 @@ on the page comes near that. They're about the rules, and stop short of what's d
   audible and within a tenth of a semitone, with no stray note or clipping. It also checks Mute, a
   solution's ringing, and two kites on one note. Nobody has listened to it, and no test has a real
   sound device.
-- **Not tested:** dragging with the right button, and what happens if a link can't be copied.
+- **The mouse and keys.** site/test/handle.py uses Chromium's own, for the right button and for a
+  link that can't be copied.
 
 ## The files
 

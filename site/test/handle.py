@@ -1,0 +1,97 @@
+#!/usr/bin/env python3
+"""Handles the built page with Chromium's own mouse and keys, in ways that page tests can't."""
+import os
+import sys
+
+sys.dont_write_bytecode = True
+from chromium import open_tab
+
+BUTTON_BITS = {"none": 0, "left": 1, "right": 2, "middle": 4}
+
+
+class Player:
+    def __init__(self, tab):
+        self.tab = tab
+
+        # This has the kites go straight to their rungs.
+        less_motion = {"name": "prefers-reduced-motion", "value": "reduce"}
+        tab.call("Emulation.setEmulatedMedia", features=[less_motion])
+
+    def visit(self, address, window=(1280, 800)):
+        """Opens the page as a first visit would."""
+        self.tab.call("Storage.clearDataForOrigin", origin=self.tab.site, storageTypes="all")
+        size = {"width": window[0], "height": window[1], "deviceScaleFactor": 1, "mobile": False}
+        self.tab.call("Emulation.setDeviceMetricsOverride", **size)
+        self.tab.visit(address)
+        self.wait_until("document.querySelector('.kite')")
+
+    def settle(self):
+        self.tab.run("(async () => { for (const _ of 'four') await new Promise(requestAnimationFrame) })()")
+
+    def wait_until(self, condition):
+        for _ in range(150):
+            self.settle()
+            if self.tab.run(f"Boolean({condition})"):
+                return
+        raise AssertionError(f"this never came true: {condition}")
+
+    def text(self, selector):
+        return self.tab.run(f"$$(`{selector}`).map(it => it.textContent).join(' ')")
+
+    def middle_of(self, selector):
+        box = self.tab.run(f"$$(`{selector}`)[0].getBoundingClientRect().toJSON()")
+        return box["x"] + box["width"] / 2, box["y"] + box["height"] / 2
+
+    def mouse(self, kind, place, button="none"):
+        held = 0 if kind == "Released" else BUTTON_BITS[button]
+        event = {"button": button, "buttons": held, "clickCount": int(kind != "Moved")}
+        self.tab.call("Input.dispatchMouseEvent", type=f"mouse{kind}", x=place[0], y=place[1], **event)
+
+    def click_at(self, place):
+        self.mouse("Moved", place)
+        self.mouse("Pressed", place, "left")
+        self.mouse("Released", place, "left")
+        self.settle()
+
+    def click(self, *selectors):
+        for selector in selectors:
+            self.click_at(self.middle_of(selector))
+
+    def pick(self, colors):
+        self.click(*(f".kite.{color} .note" for color in colors.split()))
+
+
+def the_right_button_drags_nothing(player):
+    player.visit("/?puzzle=1")
+    x, y = player.middle_of(".kite.green .note")
+    for button, count in [("right", "0 swings"), ("left", "1 swing")]:
+        player.mouse("Pressed", (x, y), button)
+        player.mouse("Moved", (x, y - 150), button)
+        player.mouse("Released", (x, y - 150), button)
+        player.settle()
+        assert player.text(".count strong") == count, f"the {button} button didn't leave {count}"
+
+
+def a_link_that_cannot_be_copied_is_opened(player):
+    for refusal in [
+        "navigator.clipboard.writeText = async () => { throw new DOMException('', 'NotAllowedError') }",
+        "delete Navigator.prototype.clipboard",  # A site that's served without HTTPS has none.
+    ]:
+        player.visit("/?free=7")
+        player.tab.run(f"{refusal}; document.execCommand = () => false")
+        player.pick("red orange")
+        player.click("[aria-label='Challenge a friend']")
+        player.wait_until("location.search == '?challenge=7&chord=6-11-13-16-20'")
+        assert "Send this page's address." in player.text(".toasts")
+
+        player.tab.run("history.back()")
+        player.wait_until("$$('.title')[0].textContent == 'Free flight'")
+        assert player.text(".kite .note") == "G4 B♭4 D5 C4 F4", "the free flight was lost"
+
+
+with open_tab(os.environ["SITE"], time_limit=300) as tab:
+    select = "window.$$ = selector => [...document.querySelectorAll(selector)]"
+    tab.call("Page.addScriptToEvaluateOnNewDocument", source=select)
+    player = Player(tab)
+    the_right_button_drags_nothing(player)
+    a_link_that_cannot_be_copied_is_opened(player)
