@@ -70,6 +70,16 @@ test "a kite that's dragged only a little, or the wrong way, falls back" {
   expect is_on_rung(tab, ".kite.green", 6) and swing_count(tab) == "0 swings"
 }
 
+test "sliding off a kite sideways isn't a tap" {
+  tab = open_tab("/")
+  (x, y) = green_at(tab, 6)
+  tab.point_at(picture, x, y)
+  tab.pointer_down()
+  tab.point_at(picture, x - 200.0, y)
+  tab.pointer_up()
+  expect swing_count(tab) == "0 swings"
+}
+
 test "a drag counts for nothing if a key changes the sky meanwhile" {
   tab = open_tab("/")
   drag_green_to(tab, 11)

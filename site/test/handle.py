@@ -72,6 +72,19 @@ def the_right_button_drags_nothing(player):
         assert player.text(".count strong") == count, f"the {button} button didn't leave {count}"
 
 
+def a_drag_ends_if_its_release_is_never_heard(player):
+    player.visit("/?puzzle=1")
+    x, y = player.middle_of(".kite.green .note")
+
+    # A context menu swallows the release, so the page next hears a move with no button down.
+    player.mouse("Pressed", (x, y), "left")
+    player.mouse("Moved", (x - 100, y - 150))
+    player.settle()
+    assert player.middle_of(".kite.green .note") == (x, y), "the kite is stuck to the pointer"
+    player.click_at((400, 200))
+    assert player.text(".count strong") == "0 swings", "a click on the empty sky swung a kite"
+
+
 def a_link_that_cannot_be_copied_is_opened(player):
     for refusal in [
         "navigator.clipboard.writeText = async () => { throw new DOMException('', 'NotAllowedError') }",
@@ -94,4 +107,5 @@ with open_tab(os.environ["SITE"], time_limit=300) as tab:
     tab.call("Page.addScriptToEvaluateOnNewDocument", source=select)
     player = Player(tab)
     the_right_button_drags_nothing(player)
+    a_drag_ends_if_its_release_is_never_heard(player)
     a_link_that_cannot_be_copied_is_opened(player)
