@@ -1,5 +1,6 @@
 #!/usr/bin/env python3
 """Handles the built page with Chromium's own mouse and keys, in ways that page tests can't."""
+import itertools
 import os
 import sys
 
@@ -57,19 +58,54 @@ class Player:
         for selector in selectors:
             self.click_at(self.middle_of(selector))
 
+    def press(self, key, code):
+        for kind in ["keyDown", "keyUp"]:
+            self.tab.call("Input.dispatchKeyEvent", type=kind, key=key, windowsVirtualKeyCode=code)
+        self.settle()
+
     def pick(self, colors):
         self.click(*(f".kite.{color} .note" for color in colors.split()))
 
 
-def the_right_button_drags_nothing(player):
+# Each way that the green kite might be moved, in pixels, and whether that asks for a swing.
+PATHS = {
+    "held still": ([], True),
+    "wobbled": ([(4, -4), (-3, 5)], True),
+    "pulled across": ([(0, -150)], True),
+    "pulled across at a slant": ([(-200, -150)], True),
+    "pulled a little": ([(0, -20)], False),
+    "pulled the wrong way": ([(0, 100)], False),
+    "pulled across and back": ([(0, -150), (0, 0)], False),
+    "slid left": ([(-200, 0)], False),
+    "slid right and back": ([(80, 3), (0, 0)], False),
+}
+
+
+def only_a_tap_or_a_drag_across_swings_a_kite(player):
     player.visit("/?puzzle=1")
     x, y = player.middle_of(".kite.green .note")
-    for button, count in [("right", "0 swings"), ("left", "1 swing")]:
-        player.mouse("Pressed", (x, y), button)
-        player.mouse("Moved", (x, y - 150), button)
-        player.mouse("Released", (x, y - 150), button)
-        player.settle()
-        assert player.text(".count strong") == count, f"the {button} button didn't leave {count}"
+    for case in itertools.product(["left", "right", "middle"], PATHS, ["released", "lost", "Escape"]):
+        button, name, ending = case
+        path, is_asking = PATHS[name]
+        place = (x, y)
+        player.mouse("Moved", place)
+        player.mouse("Pressed", place, button)
+        for right, down in path:
+            place = (x + right, y + down)
+            player.mouse("Moved", place, button)
+
+        if ending == "Escape":
+            player.press("Escape", 27)
+        if ending != "lost":
+            player.mouse("Released", place, button)
+
+        # Whatever happened, it's over, and a click on the empty sky changes nothing.
+        player.click_at((400, 200))
+        swings = is_asking and button == "left" and ending == "released"
+        assert player.text(".count strong") == ("1 swing" if swings else "0 swings"), case
+        if swings:
+            player.click("[aria-label=Undo]")
+        assert player.middle_of(".kite.green .note") == (x, y), case
 
 
 def a_drag_ends_if_its_release_is_never_heard(player):
@@ -106,6 +142,6 @@ with open_tab(os.environ["SITE"], time_limit=300) as tab:
     select = "window.$$ = selector => [...document.querySelectorAll(selector)]"
     tab.call("Page.addScriptToEvaluateOnNewDocument", source=select)
     player = Player(tab)
-    the_right_button_drags_nothing(player)
+    only_a_tap_or_a_drag_across_swings_a_kite(player)
     a_drag_ends_if_its_release_is_never_heard(player)
     a_link_that_cannot_be_copied_is_opened(player)
