@@ -96,8 +96,9 @@ on the page comes near that. They're about the rules, and stop short of what's d
   audible and within a tenth of a semitone, with no stray note or clipping. It also checks Mute, a
   solution's ringing, and two kites on one note. Nobody has listened to it, and no test has a real
   sound device.
-- **The mouse and keys.** site/test/handle.py uses Chromium's own, for the right button and for a
-  link that can't be copied.
+- **The mouse and keys.** site/test/handle.py uses Chromium's own. It presses a kite with each
+  button, moves it along nine paths, and lets go, presses Escape or loses the release. Only a tap or
+  a drag across may swing it. It also covers a link that can't be copied.
 
 ## The files
 

@@ -11,7 +11,7 @@ const tap_slop = 10.0
 const tipping_point = 0.34
 
 // `rig` is the sky as it was at the press. `folded` is none until the press becomes a drag.
-data Grip { kite: Int, pointer: Int, from_y: F64, rig: Rig, folded: F64? = none }
+data Grip { kite: Int, press: PointerEvent, rig: Rig, folded: F64? = none }
 
 var grip: Grip? = none
 var pointed_at: Int? = none
@@ -56,20 +56,27 @@ pub fn press(kite: Int, event: PointerEvent) {
   if event.button != 0 or @is_holding { return }
 
   @was_dragged = false
-  @grip = Grip { kite, pointer: event.id, from_y: event.client_y, rig: game.flight.rig }
+  @grip = Grip { kite, press: event, rig: game.flight.rig }
 }
 
 pub fn drag(event: PointerEvent, pixels_per_step: F64) {
   last = @held else return
-  pulled = last.from_y - event.client_y
-  if event.id != last.pointer or (last.folded is none and pulled.abs() < tap_slop) { return }
+  if event.id != last.press.id { return }
+
+  // A context menu can swallow a mouse's release, which then only shows as a loss of pressure.
+  is_mouse = not event.touch and not event.pen
+  if is_mouse and last.press.pressure > 0.0 and event.pressure == 0.0 { return drop() }
+
+  pulled = last.press.client_y - event.client_y
+  distance = pulled.hypot(last.press.client_x - event.client_x)
+  if last.folded is none and distance < tap_slop { return }
 
   @was_dragged = true
   @grip = Grip { ..last, folded: fold.amount_for(last.rig, last.kite, pulled / pixels_per_step) }
 }
 
 pub fn release(event: PointerEvent) {
-  if @grip?.pointer != event.id { return }
+  if @grip?.press.id != event.id { return }
 
   if @held is some(grip) and (grip.folded else 0.0) >= tipping_point {
     pick_and_look_away(grip.kite)

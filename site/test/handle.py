@@ -45,7 +45,8 @@ class Player:
 
     def mouse(self, kind, place, button="none"):
         held = 0 if kind == "Released" else BUTTON_BITS[button]
-        event = {"button": button, "buttons": held, "clickCount": int(kind != "Moved")}
+        force = 0.5 if held else 0  # This is what a real mouse reports.
+        event = {"button": button, "buttons": held, "force": force, "clickCount": int(kind != "Moved")}
         self.tab.call("Input.dispatchMouseEvent", type=f"mouse{kind}", x=place[0], y=place[1], **event)
 
     def click_at(self, place):
