@@ -122,6 +122,12 @@ def a_drag_ends_if_its_release_is_never_heard(player):
     assert player.text(".count strong") == "0 swings", "a click on the empty sky swung a kite"
 
 
+def the_invitation_outlasts_alt_tab(player):
+    player.visit("/?puzzle=1")
+    player.press("Alt", 18)
+    assert player.text(".invitation") == "Hear the kites hum", "the invitation has gone"
+
+
 def a_link_that_cannot_be_copied_is_opened(player):
     for refusal in [
         "navigator.clipboard.writeText = async () => { throw new DOMException('', 'NotAllowedError') }",
@@ -143,6 +149,7 @@ with open_tab(os.environ["SITE"], time_limit=300) as tab:
     select = "window.$$ = selector => [...document.querySelectorAll(selector)]"
     tab.call("Page.addScriptToEvaluateOnNewDocument", source=select)
     player = Player(tab)
+    the_invitation_outlasts_alt_tab(player)
     only_a_tap_or_a_drag_across_swings_a_kite(player)
     a_drag_ends_if_its_release_is_never_heard(player)
     a_link_that_cannot_be_copied_is_opened(player)
