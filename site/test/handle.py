@@ -8,6 +8,10 @@ sys.dont_write_bytecode = True
 from chromium import open_tab
 
 BUTTON_BITS = {"none": 0, "left": 1, "right": 2, "middle": 4}
+KEY_CODES = {
+    "Alt": 18, "Control": 17, "Meta": 91, "Shift": 16, "CapsLock": 20, "Escape": 27,
+    "Tab": 9, "Enter": 13, "ArrowUp": 38, " ": 32, "h": 72, "t": 84,
+}
 
 
 class Player:
@@ -29,12 +33,12 @@ class Player:
     def settle(self):
         self.tab.run("(async () => { for (const _ of 'four') await new Promise(requestAnimationFrame) })()")
 
-    def wait_until(self, condition):
+    def wait_until(self, condition, case=""):
         for _ in range(150):
             self.settle()
             if self.tab.run(f"Boolean({condition})"):
                 return
-        raise AssertionError(f"this never came true: {condition}")
+        raise AssertionError(f"this never came true: {condition} {case}")
 
     def text(self, selector):
         return self.tab.run(f"$$(`{selector}`).map(it => it.textContent).join(' ')")
@@ -59,9 +63,9 @@ class Player:
         for selector in selectors:
             self.click_at(self.middle_of(selector))
 
-    def press(self, key, code):
+    def press(self, key):
         for kind in ["keyDown", "keyUp"]:
-            self.tab.call("Input.dispatchKeyEvent", type=kind, key=key, windowsVirtualKeyCode=code)
+            self.tab.call("Input.dispatchKeyEvent", type=kind, key=key, windowsVirtualKeyCode=KEY_CODES[key])
         self.settle()
 
     def pick(self, colors):
@@ -96,7 +100,7 @@ def only_a_tap_or_a_drag_across_swings_a_kite(player):
             player.mouse("Moved", place, button)
 
         if ending == "Escape":
-            player.press("Escape", 27)
+            player.press("Escape")
         if ending != "lost":
             player.mouse("Released", place, button)
 
@@ -124,8 +128,22 @@ def a_drag_ends_if_its_release_is_never_heard(player):
 
 def the_invitation_outlasts_alt_tab(player):
     player.visit("/?puzzle=1")
-    player.press("Alt", 18)
+    player.press("Alt")
     assert player.text(".invitation") == "Hear the kites hum", "the invitation has gone"
+
+
+def the_kites_are_drawn_humming_just_when_they_can_be_heard(player):
+    is_heard = "window.audio?.state == 'running'"
+    for key in KEY_CODES:
+        player.visit("/?puzzle=1")
+        player.tab.run("AudioContext = class extends AudioContext { constructor() { window.audio = super() } }")
+        player.press(key)
+        player.wait_until(f"$$('.hum').length == ({is_heard} ? 3 : 0)", case=key)
+        player.wait_until(f"$$('.invitation').length == ({is_heard} ? 0 : 1)", case=key)
+
+        # Whatever came first, a click starts the sound.
+        player.click_at((400, 200))
+        player.wait_until(f"{is_heard} && $$('.hum').length == 3", case=key)
 
 
 def a_link_that_cannot_be_copied_is_opened(player):
@@ -149,7 +167,8 @@ with open_tab(os.environ["SITE"], time_limit=300) as tab:
     select = "window.$$ = selector => [...document.querySelectorAll(selector)]"
     tab.call("Page.addScriptToEvaluateOnNewDocument", source=select)
     player = Player(tab)
-    the_invitation_outlasts_alt_tab(player)
     only_a_tap_or_a_drag_across_swings_a_kite(player)
     a_drag_ends_if_its_release_is_never_heard(player)
+    the_kites_are_drawn_humming_just_when_they_can_be_heard(player)
+    the_invitation_outlasts_alt_tab(player)
     a_link_that_cannot_be_copied_is_opened(player)
