@@ -4,8 +4,9 @@ import random
 
 // Frequencies are in hertz. A test puts a fake in place of the real speaker.
 pub port Speaker {
-  // A browser only starts sound during a click or a key press, so call this from one.
-  wake()
+  // A browser only starts sound during a click or a key press, so call this from one. It
+  // returns false if there's been none that counts, and keys such as Alt and Escape don't.
+  wake() -> Bool
 
   // Holds these notes until the next call. A flute that's already sounding glides to its new note.
   hum(frequencies: [F64])
@@ -19,9 +20,15 @@ pub data WebSpeaker {}
 var band: Band? = none
 
 pub WebSpeaker is Speaker {
-  fn wake(self) {
+  fn wake(self) -> Bool {
+    navigator = window.navigator
+    if navigator.supports("userActivation") and not navigator.user_activation.has_been_active {
+      return false
+    }
+
     if flutes.band is none and window.supports("AudioContext") { flutes.band = Band() }
     if flutes.band is some(band) and band.context.state != :running { resume(band.context) }
+    true
   }
 
   fn hum(self, frequencies: [F64]) {

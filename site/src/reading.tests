@@ -6,7 +6,7 @@ import ./flutes { Speaker }
 pub data FakeSpeaker {}
 
 pub FakeSpeaker is Speaker {
-  fn wake(self) {}
+  fn wake(self) -> Bool { true }
   fn hum(self, _frequencies: [F64]) {}
   fn pluck(self, _frequencies: [F64]) {}
 }

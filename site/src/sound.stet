@@ -21,8 +21,7 @@ live heights = if @spelled is some(notes) { notes.map(note => F64(note)) } else 
 live frequencies: List<F64> = if @is_on { @heights.map(harmony.frequency) } else { [] }
 
 pub fn wake() {
-  Speaker.wake()
-  @is_awake = true
+  if Speaker.wake() { @is_awake = true }
 }
 
 pub fn set_muted(is_muted: Bool) {

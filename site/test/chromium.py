@@ -39,8 +39,8 @@ class Tab:
             if is_wanted(message):
                 return message
 
-    def run(self, script):
-        options = {"awaitPromise": True, "returnByValue": True}
+    def run(self, script, as_person=False):
+        options = {"awaitPromise": True, "returnByValue": True, "userGesture": as_person}
         reply = self.call("Runtime.evaluate", expression=script, **options)
         assert "exceptionDetails" not in reply, reply["exceptionDetails"]
         return reply["result"].get("value")

@@ -65,7 +65,7 @@ class Player:
 
     def press(self, *selectors):
         for selector in selectors:
-            self.tab.run(f"press(`{selector}`)")
+            self.tab.run(f"press(`{selector}`)", as_person=True)
 
     def pick(self, colors):
         self.press(*(f".kite.{color}" for color in colors.split()))
