@@ -1,6 +1,6 @@
 // Tests in a real browser, with the real speaker.
 import test_tabs { BrowserTab, css, open_tab, wait }
-import ./reading { notes, pick, stars }
+import ./reading { notes, pick, place_of, stars }
 
 with test_tabs
 
@@ -38,6 +38,20 @@ fn expect_to_fit(tab: BrowserTab, width: Int, height: Int) {
     expect note.x >= 0.0 and note.x + note.width <= F64(width)
     expect note.y >= bar.y + bar.height and note.y + note.height <= dock.y
   }
+}
+
+test "on a phone, a tap on a kite's note doesn't swing the kite beside it" {
+  tab = open_tab("/?puzzle=16")
+  tab.resize(360, 640)
+  for color in ["pink", "green"] { tab.press_in(css(".kite.{color}"), "enter") }
+  wait(2s)
+  expect notes(tab)[1..3] == ["C♯4", "D4"]
+
+  (x, y) = place_of(tab, ".kite.red")
+  tab.point_at(css(".stage > svg"), x + 9.0, y - 2.0)
+  tab.pointer_down()
+  tab.pointer_up()
+  expect notes(tab)[1..3] == ["B4", "D4"]
 }
 
 test "clicking and typing at random breaks nothing" {
