@@ -2,6 +2,7 @@
 """Handles the built page with Chromium's own mouse and keys, in ways that page tests can't."""
 import itertools
 import os
+import random
 import sys
 
 sys.dont_write_bytecode = True
@@ -126,6 +127,36 @@ def a_drag_ends_if_its_release_is_never_heard(player):
     assert player.text(".count strong") == "0 swings", "a click on the empty sky swung a kite"
 
 
+# Finds a point where one kite is seen, and is the nearer, but another would get the tap.
+STOLEN_TAP = """(() => {
+  const isSeen = shape => getComputedStyle(shape).fill != "rgba(0, 0, 0, 0)"
+  const distance = (kite, x) => Math.abs(kite.getScreenCTM().e - x)
+  for (const kite of $$(".kite")) {
+    const box = kite.getBoundingClientRect()
+    for (let x = box.left; x < box.right; x += 4) {
+      for (let y = box.top; y < box.bottom; y += 4) {
+        const shapes = document.elementsFromPoint(x, y).filter(shape => shape.closest(".kite"))
+        if (shapes.find(isSeen)?.closest(".kite") != kite) continue
+        const tapped = shapes[0].closest(".kite")
+        if (distance(tapped, x) > distance(kite, x) + 1) return [kite.ariaLabel, tapped.ariaLabel]
+      }
+    }
+  }
+})()"""
+
+
+def a_tap_goes_to_the_kite_that_is_seen_there(player):
+    rng = random.Random(1)
+    for window in [(320, 568), (390, 800), (667, 375), (700, 900)]:
+        for address in ["/?puzzle=15", "/?puzzle=16", "/?free=8"]:
+            player.visit(address, window)
+            for _ in range(8):
+                player.tab.run(f"$$('.kite').at({rng.randrange(-4, 3)}).focus()")
+                player.press("Enter")
+                stolen = player.tab.run(STOLEN_TAP)
+                assert not stolen, f"at {window}, a tap on {stolen[0]} goes to {stolen[1]}"
+
+
 def the_invitation_outlasts_alt_tab(player):
     player.visit("/?puzzle=1")
     player.press("Alt")
@@ -171,4 +202,5 @@ with open_tab(os.environ["SITE"], time_limit=300) as tab:
     a_drag_ends_if_its_release_is_never_heard(player)
     the_kites_are_drawn_humming_just_when_they_can_be_heard(player)
     the_invitation_outlasts_alt_tab(player)
+    a_tap_goes_to_the_kite_that_is_seen_there(player)
     a_link_that_cannot_be_copied_is_opened(player)
