@@ -98,8 +98,8 @@ on the page comes near that. They're about the rules, and stop short of what's d
   sound device.
 - **The mouse and keys.** site/test/handle.py uses Chromium's own. It presses a kite with each
   button, moves it along nine paths, and lets go, presses Escape or loses the release. Only a tap or
-  a drag across may swing it. It also covers which first keys start the sound, and a link that can't
-  be copied.
+  a drag across may swing it. It also covers which kite a tap goes to on a small screen, which first
+  keys start the sound, and a link that can't be copied.
 
 ## The files
 

@@ -13,10 +13,11 @@
 
 .strings { pointer-events: none }
 .kite { cursor: pointer; outline: none; -webkit-tap-highlight-color: transparent }
-.reach { fill: transparent; stroke-width: 2.5 }
-.offered .reach { fill: rgb(255 255 255 / 0.16); stroke: white; stroke-dasharray: 3 6; stroke-linecap: round }
-.hinted .reach { fill: rgb(255 210 87 / 0.3); stroke: var(--gold); stroke-width: 4 }
-.kite:focus-visible .reach { stroke: white; stroke-dasharray: none }
+.reach { fill: transparent }
+.ring { fill: transparent; stroke-width: 2.5; pointer-events: none }
+.offered .ring { fill: rgb(255 255 255 / 0.16); stroke: white; stroke-dasharray: 3 6; stroke-linecap: round }
+.hinted .ring { fill: rgb(255 210 87 / 0.3); stroke: var(--gold); stroke-width: 4 }
+.kite:focus-visible .ring { stroke: white; stroke-dasharray: none }
 .untied { opacity: 0.3 }
 
 @media (max-width: 699px) {

@@ -17,6 +17,9 @@ import ./ties { lead }
 live rig = game.rig
 live stage = picture.stage
 
+// How far the ring round a kite is from its middle.
+live ring = Point { x: 48.0 * @stage.kite_scale() + 4.0, y: 34.0 * @stage.kite_scale() + 4.0 }
+
 pub view Sky() {
   <div class="stage">
     <svg
@@ -93,11 +96,9 @@ view Kite(kite: Int, height: Int, place: Point) {
     on.keydown.enter={if not event.repeat { hands.pick(kite) }}
     on.keydown.space.prevent={if not event.repeat { hands.pick(kite) }}
   >
-    <ellipse
-      class="reach"
-      rx={48.0 * @stage.kite_scale() + 4.0}
-      ry={34.0 * @stage.kite_scale() + 4.0}
-    />
+    <ellipse class="ring" rx={@ring.x} ry={@ring.y}/>
+    // A near miss counts as a tap, but only within the kite's own column.
+    <ellipse class="reach" rx={min(@ring.x, @stage.column_width() / 2.0)} ry={@ring.y}/>
     <KiteShape
       note={harmony.note_name(height)}
       scale={@stage.kite_scale()}

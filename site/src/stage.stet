@@ -57,7 +57,7 @@ fn Stage.first_column(self) -> F64 {
   if @is_narrow() { 78.0 } else { @ladder() + @width * 0.16 }
 }
 
-fn Stage.column_width(self) -> F64 { (@width - 12.0 - @first_column()) / F64(@columns) }
+pub fn Stage.column_width(self) -> F64 { (@width - 12.0 - @first_column()) / F64(@columns) }
 
 // `across` runs from 0 at the start of the first column to 1 at the end of the last.
 pub fn Stage.x(self, across: F64) -> F64 {

@@ -131,10 +131,13 @@ def a_drag_ends_if_its_release_is_never_heard(player):
 STOLEN_TAP = """(() => {
   const isSeen = shape => getComputedStyle(shape).fill != "rgba(0, 0, 0, 0)"
   const distance = (kite, x) => Math.abs(kite.getScreenCTM().e - x)
+  const boxes = $$(".kite").map(kite => kite.getBoundingClientRect())
+  const holds = (box, x, y) => box.left <= x && x <= box.right && box.top <= y && y <= box.bottom
   for (const kite of $$(".kite")) {
     const box = kite.getBoundingClientRect()
     for (let x = box.left; x < box.right; x += 4) {
       for (let y = box.top; y < box.bottom; y += 4) {
+        if (boxes.filter(other => holds(other, x, y)).length < 2) continue
         const shapes = document.elementsFromPoint(x, y).filter(shape => shape.closest(".kite"))
         if (shapes.find(isSeen)?.closest(".kite") != kite) continue
         const tapped = shapes[0].closest(".kite")
