@@ -1,6 +1,6 @@
 // Tests in a real browser, with the real speaker.
 import test_tabs { BrowserTab, css, open_tab, wait }
-import ./reading { notes, pick, place_of, stars }
+import ./reading { notes, pick, place_of, stars, target_notes }
 
 with test_tabs
 
@@ -38,6 +38,15 @@ fn expect_to_fit(tab: BrowserTab, width: Int, height: Int) {
     expect note.x >= 0.0 and note.x + note.width <= F64(width)
     expect note.y >= bar.y + bar.height and note.y + note.height <= dock.y
   }
+}
+
+test "two target notes that are one step apart can both be read" {
+  tab = open_tab("/?challenge=7&chord=6-13-15-16-20")
+  tab.resize(844, 390)
+  wait(1s)
+  expect target_notes(tab)[2..4] == ["A4", "B♭4"]
+  labels = tab.bounding_boxes(css(".target rect"))
+  expect not labels[2].overlaps(labels[3])
 }
 
 test "on a phone, a tap on a kite's note doesn't swing the kite beside it" {
