@@ -86,6 +86,7 @@ on the page comes near that. They're about the rules, and stop short of what's d
   another puzzle, the notes, strings, count, stars and frequencies have to agree. Examples cover
   taps, drags, previews, playback, chord names, saving from two tabs, and fitting six sizes of
   window. After every event in a test, the attempt has to have begun at the open puzzle's start.
+- **The ladder's labels.** In random challenges and sizes of window, none may cover another.
 - **Par, a second way.** The model works out par for all sixteen puzzles, for a sample of wild ones,
   and from partway through a flight of seven kites. Each of the sixteen is also solved at par on the
   page, by following its hints.

@@ -14,6 +14,7 @@ text { text-anchor: middle; dominant-baseline: central; font-size: 12px }
 .target .line { stroke: var(--gold); stroke-width: 2.2; stroke-dasharray: 7 9 }
 .target .edge { stroke: #4a3200; stroke-width: 4.6; stroke-dasharray: 7 9; opacity: 0.4 }
 .target .glow { stroke: var(--gold); stroke-width: 11; opacity: 0 }
+.target .thread { stroke: var(--gold); stroke-width: 1.5 }
 .target rect { fill: var(--ink); stroke: var(--gold); stroke-width: 1.5 }
 .target text { fill: var(--gold); font-weight: 700 }
 .met .line, .met .edge { stroke-dasharray: none }

@@ -33,6 +33,16 @@ pub fn Stage.step(self) -> F64 { (@ground() - headroom) / @top }
 
 pub fn Stage.y(self, height: F64) -> F64 { @ground() - height * @step() }
 
+// Where each note's label goes, from the lowest up. It's level with its rung, unless that would
+// put two within `gap` of each other, and then they share the shift.
+pub fn Stage.label_ys(self, notes: [Height], gap: F64) -> List<F64> {
+  rungs = notes.map(note => @y(F64(note)))
+  var raised = copy rungs, lowered = copy rungs
+  for i in 1..rungs.size { raised[i] = min(rungs[i], raised[i - 1] - gap) }
+  for i in reverse 1..rungs.size { lowered[i - 1] = max(rungs[i - 1], lowered[i] + gap) }
+  List.filled_by(rungs.size, i => (raised[i] + lowered[i]) / 2.0)
+}
+
 // The picture is scaled to fit a box of this many pixels.
 pub fn Stage.pixels_per_step(self, width: F64, height: F64) -> F64 {
   @step() * min(width / @width, height / @height)

@@ -21,3 +21,11 @@ test "no swing takes a kite off the top of the ladder, or changes the ladder" (
 test "the ladder reaches a target that's above every kite" {
   expect top_step(Rig.of(5, [(0, 7)]), [5, 26]) == 27
 }
+
+test "a label leaves its rung only to make room for another" {
+  // The rungs are ten apart, and the first is at 312.
+  stage = Stage { width: 400.0, height: 374.0, top: 30.0, columns: 5 }
+  expect stage.label_ys([], 20.0).is_empty()
+  expect stage.label_ys([1, 3, 9], 20.0) == [312.0, 292.0, 232.0]
+  expect stage.label_ys([1, 10, 11, 12, 20], 20.0) == [312.0, 232.0, 212.0, 192.0, 122.0]
+}
