@@ -22,6 +22,16 @@ It's written in Stet, whose pages are experimental. It has only been tried in Ch
     stet test --thorough --scripts    # runs the tests, which need Chromium and Python 3
     stet release                      # writes the site to site/dist
 
+## Open questions
+
+- Should a solution be kept, to be played back later? Today a puzzle that was left solved opens
+  afresh, and a solved wild puzzle or challenge leaves no record.
+- Should stars have to be earned again if their saved text was edited? Today only a count is saved,
+  so even 0 swings is believed, and one unreadable count hides all sixteen. Saving each best
+  solution's moves would let the page check them, but couldn't vouch for the stars that people have.
+- Should it be playable without sight? Each kite tells a screen reader its note, but the target
+  gives only its chord's name, and not the octaves that the ladder shows.
+
 ## Where the brief was silent
 
 - A step is a semitone, so that a swing keeps each interval's size to the ear as well as on the
@@ -32,6 +42,7 @@ It's written in Stet, whose pages are experimental. It has only been tried in Ch
 - The target's notes have to be in their own octaves. Several kites may share one. Only one of them
   then plays at full strength, since two equal flutes can cancel each other out.
 - Once the target is sounding, the kites hold still until you undo, start over or go on.
+- Asking to hear a chord turns Mute off.
 - Undo takes a swing off the count, and hints cost nothing.
 - An unfinished puzzle or a free flight opens where it was left, and Undo goes back through its
   moves. What had been undone isn't kept, and a puzzle that was left solved opens afresh. If two tabs
