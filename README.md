@@ -45,8 +45,8 @@ It's written in Stet, whose pages are experimental. It has only been tried in Ch
 - Asking to hear a chord turns Mute off.
 - Undo takes a swing off the count, and hints cost nothing.
 - An unfinished puzzle or a free flight opens where it was left, and Undo goes back through its
-  moves. What had been undone isn't kept, and a puzzle that was left solved opens afresh. If two tabs
-  play the same puzzle, the one that moved last is kept.
+  moves. What had been undone isn't kept, and a puzzle that was left solved opens afresh. If two
+  tabs play the same puzzle, the one that moved last is kept.
 - A link opens the same puzzle for whoever follows it, now and after any later change.
 
 ## What's proved
