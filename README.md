@@ -22,15 +22,35 @@ It's written in Stet, whose pages are experimental. It has only been tried in Ch
     stet test --thorough --scripts    # runs the tests, which need Chromium and Python 3
     stet release                      # writes the site to site/dist
 
-## Open questions
+## The owner's answers
 
-- Should a solution be kept, to be played back later? Today a puzzle that was left solved opens
-  afresh, and a solved wild puzzle or challenge leaves no record.
-- Should stars have to be earned again if their saved text was edited? Today only a count is saved,
-  so even 0 swings is believed, and one unreadable count hides all sixteen. Saving each best
-  solution's moves would let the page check them, but couldn't vouch for the stars that people have.
-- Should it be playable without sight? Each kite tells a screen reader its note, but the target
-  gives only its chord's name, and not the octaves that the ladder shows.
+- A solution isn't kept to be played back later. A puzzle that was left solved opens afresh, and a
+  solved wild puzzle or challenge leaves no record.
+- Saved stars are believed, even if their text was edited.
+- It can be played without sight, as the next section says.
+
+## Without sight
+
+A screen reader is given what the picture gives the eye. Every list of notes goes from the lowest
+up, with each note once, spelled as on the ladder.
+
+- **The target** reads with its notes: "Target: G major 7. G4, B4, D5, F♯5. Listen". Next leaves the
+  focus on the new puzzle's.
+- **The standing** is the count, the sky's chord, and the notes that are missing or extra: "1 swing.
+  E minor 7. Missing F♯5. Extra E4." A free flight's has the sounding notes instead. It's announced
+  when a puzzle opens and after each swing, Undo, Redo and Start over, and can be read again for as
+  long as the puzzle is unsolved. A retie is announced as "Tied the violet kite to the red kite."
+  A solution, a refusal, a hint and a playback say only what the dock shows.
+- **Each kite** gives its note and its place on the string, and then "on target" or "off target" if
+  there's a target. If it can be asked to swing, it ends with what that would do: "swings to B4,
+  taking green to E4", or "would ground the violet kite". During a retie it ends with "has a ring"
+  instead, if it has one.
+
+Two rules must always hold.
+
+- What a screen reader is told agrees with the picture. In an unsolved puzzle, at least one note is
+  called missing or extra, and none that isn't.
+- A swing does just what its kite said that it would, and is refused just when the kite said so.
 
 ## Where the brief was silent
 
