@@ -6,7 +6,7 @@ with test_tabs
 
 test "Web Audio accepts everything that the flutes ask of it" {
   tab = open_tab("/")
-  tab.click("Target: G major. Listen")
+  tab.click("Target: G major. G4, B4, D5. Listen")
   wait(4s)
   pick(tab, ["white", "red"])
   tab.click("Mute")

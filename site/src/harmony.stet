@@ -39,6 +39,11 @@ pub fn note_name(height: Int) -> Text {
   "{letters[pitch_class(height)]}{(ground_note + height) / octave - 1}"
 }
 
+// Names each note once, from the lowest up.
+pub fn note_names(heights: [Height]) -> Text {
+  notes_of(heights).map(note => note_name(note)).join(", ")
+}
+
 pub fn is_white_key(height: Int) -> Bool { letters[pitch_class(height)].size == 1 }
 
 // A kite that's partway through a swing has a height between two steps.

@@ -18,6 +18,10 @@ test "heights are semitones from the G below middle C" {
   expect frequency(6.0).is_near(261.63, 0.01)
 }
 
+test "notes are listed once each, by height and not by name" {
+  expect note_names([18, 9, 13, 9, 5]) == "B3, E♭4, G4, C5"
+}
+
 test "a chord is named in any inversion" {
   expect chord_name([6, 10, 13]) == "C major"
   expect chord_name([10, 13, 18, 22]) == "C major"

@@ -36,7 +36,7 @@ test "finding the chord rings it out an octave up" {
 
 test "the target is spelled out from the bottom, and then the kites come back" {
   tab = open_tab("/")
-  tab.click("Target: G major. Listen")
+  tab.click("Target: G major. G4, B4, D5. Listen")
   wait(800ms)
   expect humming() == ["392", "494"] and tab.count(css(".lit")) == 2
   wait(1s)
@@ -47,7 +47,7 @@ test "the target is spelled out from the bottom, and then the kites come back" {
 
 test "a swing cuts the target short" {
   tab = open_tab("/")
-  tab.click("Target: G major. Listen")
+  tab.click("Target: G major. G4, B4, D5. Listen")
   wait(500ms)
   tab.click(css(".kite.green"))
   expect humming() == ["392", "311", "370"]

@@ -28,7 +28,7 @@ pub view TopBar(on.choose, on.help) {
         }
       />
       if game.puzzle.goal is some(goal) {
-        <Chord class="wanted" label="Target" heights={goal.notes}/>
+        <Chord class="wanted" label="Target" heights={goal.notes} lists_notes={true}/>
       } else {
         <button class="chord plain wanted" aria-label="Challenge a friend" on.click={share()}>
           <small>"Copy a link"</small>
@@ -67,10 +67,13 @@ action share() {
   }
 }
 
-view Chord(label: Str, heights: List<Height>, ...button) {
+// With `lists_notes`, a screen reader gets the chord's notes after its name.
+view Chord(label: Str, heights: List<Height>, lists_notes: Bool = false, ...button) {
+  live notes = if lists_notes { " {harmony.note_names(heights)}." } else { "" }
+
   <button
     class="chord plain"
-    aria-label="{label}: {harmony.chord_label(heights)}. Listen"
+    aria-label="{label}: {harmony.chord_label(heights)}.{@notes} Listen"
     on.click={sound.listen_to(heights)}
     ...
   >
