@@ -80,9 +80,11 @@ test "Undo, Redo and Start over bring back the kites and the count" {
 
 test "a kite says where it is, and swings from the keyboard" {
   tab = open_tab("/")
-  expect tab.name_of(css(".kite.green")) == "the green kite, C4, 3 steps below the red kite"
+  expect tab.name_of(css(".kite.green"))
+    == "the green kite, C4, 3 steps below the red kite, off target, swings to F♯4"
   tab.press_in(css(".kite.green"), "enter")
-  expect tab.name_of(css(".kite.green")) == "the green kite, F♯4, 3 steps above the red kite"
+  expect tab.name_of(css(".kite.green"))
+    == "the green kite, F♯4, 3 steps above the red kite, off target, swings to C4"
   tab.press("space")
   expect notes(tab) == ["G4", "E♭4", "C4"] and swing_count(tab) == "2 swings"
 }

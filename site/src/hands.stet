@@ -42,7 +42,8 @@ pub live heights = if @held is some(grip) {
   game.rig.heights.map(height => F64(height))
 }
 
-fn can_swing(kite: Int) -> Bool {
+// Whether picking this kite asks for its swing, which may yet be refused.
+pub fn can_swing(kite: Int) -> Bool {
   game.mode == :swinging and game.can_move and game.flight.rig.ties.has_parent(kite)
 }
 

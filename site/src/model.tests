@@ -11,7 +11,7 @@ pub fn Model.of(rig: Rig) -> Model {
   }
 }
 
-fn Model.branch(self, head: Int) -> List<Int> {
+pub fn Model.branch(self, head: Int) -> List<Int> {
   var kites: List<Int> = [head]
   for _ in @parents {
     for kite in 1..@parents.size {

@@ -4,7 +4,7 @@ import ./day
 import ./flutes { Speaker }
 import ./model { Model }
 import ./reading {
-  FakeSpeaker, intervals, is_on_rung, met_notes, notes, stars, status, swing_count,
+  FakeSpeaker, description, intervals, is_on_rung, met_notes, notes, stars, status, swing_count,
 }
 
 with test_tabs, Speaker = FakeSpeaker {}
@@ -138,16 +138,46 @@ fn Game.play(edit self, tab: BrowserTab, step: Step) {
   }
 }
 
+fn Game.place_words(self, kite: Int) -> Text {
+  Model { heights, parents, .. } = @sky()
+  rise = heights[kite] - heights[parents[kite]]
+  side = if rise < 0 { "below" } else { "above" }
+  knot = if kite == 0 {
+    "held from the ground"
+  } else {
+    "{rise.abs().with_noun("step", "steps")} {side} the {colors[parents[kite]]} kite"
+  }
+
+  aim = if @target.has(heights[kite]) { "on" } else { "off" }
+  "the {colors[kite]} kite, {name_of(heights[kite])}, {knot}, {aim} target"
+}
+
+fn Game.swing_words(self, head: Int) -> Text {
+  if head == 0 or @is_solved() { return "" }
+
+  landed = @sky().swung(head).heights
+  if landed.find_where(height => height <= 0) is some(kite) {
+    return ", would ground the {colors[kite]} kite"
+  }
+
+  var words = ", swings to {name_of(landed[head])}"
+  for i, kite in @sky().branch(head)[1..].sorted() {
+    words.add("{if i == 0 { ", taking" } else { "," }} {colors[kite]} to {name_of(landed[kite])}")
+  }
+
+  words
+}
+
 fn Game.expect_to_show_in(self, tab: BrowserTab) {
   Model { heights, parents, .. } = @sky()
   expect notes(tab) == heights.map(name_of)
   expect met_notes(tab) == @target.filter(note => heights.has(note)).map(name_of)
   for kite in 1..heights.size {
-    rise = heights[kite] - heights[parents[kite]]
-    side = if rise < 0 { "below" } else { "above" }
-    expect intervals(tab)[kite - 1] == "{rise.abs()}"
-    expect tab.name_of(css(".kite.{colors[kite]}"))
-      .ends_with(" {side} the {colors[parents[kite]]} kite")
+    expect intervals(tab)[kite - 1] == "{(heights[kite] - heights[parents[kite]]).abs()}"
+  }
+
+  for kite in 0..heights.size {
+    expect description(tab, colors[kite]) == @place_words(kite) + @swing_words(kite)
   }
 
   expect swing_count(tab) == @swings().with_noun("swing", "swings")

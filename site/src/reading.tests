@@ -47,6 +47,9 @@ pub fn swing_count(tab: BrowserTab) -> Text { tab.texts(css(".count strong")).jo
 // The chord in the sky, and then the target.
 pub fn chords(tab: BrowserTab) -> List<Text> { tab.texts(css(".chords strong")) }
 
+// What a screen reader calls a kite.
+pub fn description(tab: BrowserTab, color: Str) -> Text { tab.name_of(css(".kite.{color}")) }
+
 // Clicks each kite in turn, and lets it come to rest.
 pub fn pick(tab: BrowserTab, colors: [Str]) {
   for color in colors {

@@ -41,7 +41,8 @@ test "a retied kite names its new parent, and says which side it's on" {
   pick(tab, ["green"])
   tab.click("Retie")
   pick(tab, ["green", "white"])
-  expect tab.name_of(css(".kite.green")) == "the green kite, F♯4, 1 step below the white kite"
+  expect tab.name_of(css(".kite.green"))
+    == "the green kite, F♯4, 1 step below the white kite, off target, swings to A♭4"
 }
 
 test "there's only one, until it's undone" {

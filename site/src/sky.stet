@@ -1,6 +1,7 @@
 // The picture: the ladder, the strings and the kites.
 import icons { Icon }
 import ./egrets { Egrets }
+import ./forecast { forecast_of }
 import ./game
 import ./hands
 import ./harmony
@@ -129,10 +130,32 @@ fn hinted_kite() -> Int? {
 
 // This gives a screen reader what the picture gives the eye.
 fn describe(kite: Int) -> Text {
-  name = "{kite_name(kite)}, {harmony.note_name(@rig.heights[kite])}"
-  if kite == lead { return "{name}, held from the ground" }
+  height = @rig.heights[kite]
+  var parts: List<Text> = [kite_name(kite), harmony.note_name(height), describe_knot(kite)]
+  if game.puzzle.goal is some(goal) {
+    parts.push(if goal.notes.has(height) { "on target" } else { "off target" })
+  }
+
+  if hands.can_swing(kite) { parts.push(describe_swing(kite)) }
+  if is_offered(kite) { parts.push("has a ring") }
+  parts.join(", ")
+}
+
+fn describe_knot(kite: Int) -> Text {
+  if kite == lead { return "held from the ground" }
 
   rise = @rig.rise(kite)
   side = if rise < 0 { "below" } else { "above" }
-  "{name}, {rise.abs().with_noun("step", "steps")} {side} {kite_name(@rig.ties.parent(kite))}"
+  "{rise.abs().with_noun("step", "steps")} {side} {kite_name(@rig.ties.parent(kite))}"
+}
+
+fn describe_swing(head: Int) -> Text {
+  match forecast_of(@rig, head) {
+    :would_ground(kite) => "would ground {kite_name(kite)}"
+    :swings_to(height, beyond) => {
+      swing = "swings to {harmony.note_name(height)}"
+      taken = beyond.map(it => "{paper_of(it.kite).name} to {harmony.note_name(it.height)}")
+      if taken.is_empty() { swing } else { "{swing}, taking {taken.join(", ")}" }
+    }
+  }
 }

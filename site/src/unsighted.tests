@@ -1,5 +1,6 @@
 // Page tests of what a screen reader is told.
-import test_tabs { css, open_tab }
+import test_tabs { css, open_tab, wait }
+import ./reading { description, pick, status }
 
 // These use the real speaker, since a page that's being left can't reach a fake one.
 with test_tabs
@@ -13,4 +14,65 @@ test "the target reads with its notes, and the sky's chord with only its name" {
 test "a challenge's target is read in order, however its link lists the notes" {
   tab = open_tab("/?challenge=7&chord=20-6-13-11-16-6")
   expect tab.name_of(css(".wanted")) == "Target: B♭ pentatonic. C4, F4, G4, B♭4, D5. Listen"
+}
+
+test "a kite says whether it's on target, and where its swing would take its branch" {
+  expect description(open_tab("/?puzzle=3"), "red")
+    == "the red kite, E♭4, 4 steps below the white kite, off target, swings to B4, taking green to E4"
+  expect description(open_tab("/?puzzle=5"), "green")
+    .ends_with(", on target, swings to E♭4, taking violet to F4, orange to B♭4")
+}
+
+test "a kite whose swing would be refused names the kite that the refusal does" {
+  tab = open_tab("/?puzzle=4")
+  expect description(tab, "white") == "the white kite, C4, held from the ground, on target"
+  expect description(tab, "green")
+    == "the green kite, E♭4, 3 steps above the white kite, off target, would ground the violet kite"
+  pick(tab, ["green"])
+  expect status(tab) == "That swing would bring the violet kite down in the rice."
+}
+
+test "no kite speaks of a swing once the puzzle is solved, or in a playback" {
+  tab = open_tab("/?puzzle=5")
+  pick(tab, ["red", "orange"])
+  solved = "the orange kite, D5, 5 steps above the violet kite, on target"
+  expect description(tab, "orange") == solved
+  tab.click("Play it back")
+  expect description(tab, "orange")
+    == "the orange kite, E4, 5 steps below the violet kite, off target"
+  wait(5s)
+  expect description(tab, "orange") == solved
+}
+
+test "during a retie, a kite says that it has a ring in place of its swing" {
+  tab = open_tab("/?puzzle=9")
+  tab.click("Retie")
+  pick(tab, ["violet"])
+  expect ["white", "red", "green", "violet"].map(color => description(tab, color)) == [
+    "the white kite, E♭4, held from the ground, on target",
+    "the red kite, G4, 4 steps above the white kite, on target, has a ring",
+    "the green kite, B♭4, 7 steps above the white kite, on target, has a ring",
+    "the violet kite, C4, 3 steps below the white kite, off target",
+  ]
+
+  pick(tab, ["red"])
+  expect description(tab, "violet")
+    == "the violet kite, C4, 7 steps below the red kite, off target, swings to D5"
+}
+
+test "the white kite can have a ring too" {
+  tab = open_tab("/?puzzle=1")
+  tab.click("Retie")
+  expect description(tab, "green").ends_with(", has a ring")
+  pick(tab, ["green"])
+  expect description(tab, "white")
+    == "the white kite, G4, held from the ground, on target, has a ring"
+}
+
+test "in a free flight, a kite is neither on target nor off it" {
+  tab = open_tab("/?free=7")
+  expect description(tab, "red") == "the red kite, E4, 3 steps below the white kite, swings to B♭4"
+  pick(tab, ["red"])
+  tab.click("Play it back")
+  expect description(tab, "red") == "the red kite, E4, 3 steps below the white kite"
 }
