@@ -6,6 +6,7 @@ import ./dock { Dock }
 import ./flutes { Speaker, WebSpeaker }
 import ./help { Help }
 import ./keys
+import ./narrator { Narrator }
 import ./sky { Sky }
 import ./sound
 import ./top_bar { TopBar }
@@ -19,6 +20,7 @@ view Page() {
 
   <main class="field dark" on.pointerup={sound.wake()} on.keydown={keys.press(event)}>
     <TopBar on.choose={@open = :chooser} on.help={@open = :help}/>
+    <Narrator/>
     <Sky/>
     <Dock/>
     if @open == :chooser { <Chooser on.close={@open = none}/> }

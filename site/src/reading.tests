@@ -50,6 +50,9 @@ pub fn chords(tab: BrowserTab) -> List<Text> { tab.texts(css(".chords strong")) 
 // What a screen reader calls a kite.
 pub fn description(tab: BrowserTab, color: Str) -> Text { tab.name_of(css(".kite.{color}")) }
 
+// All that's there for a screen reader alone, whether or not it was announced.
+pub fn narration(tab: BrowserTab) -> List<Text> { tab.texts(css(".narrator p")) }
+
 // Clicks each kite in turn, and lets it come to rest.
 pub fn pick(tab: BrowserTab, colors: [Str]) {
   for color in colors {

@@ -1,6 +1,6 @@
 // Page tests of what a screen reader is told.
 import test_tabs { css, open_tab, wait }
-import ./reading { description, pick, status }
+import ./reading { description, narration, pick, status }
 
 // These use the real speaker, since a page that's being left can't reach a fake one.
 with test_tabs
@@ -75,4 +75,44 @@ test "in a free flight, a kite is neither on target nor off it" {
   pick(tab, ["red"])
   tab.click("Play it back")
   expect description(tab, "red") == "the red kite, E4, 3 steps below the white kite"
+}
+
+test "the standing follows a swing and its Undo" {
+  first = "0 swings. E♭ major 7. Missing B4, F♯5. Extra E♭4, B♭4."
+  tab = open_tab("/?puzzle=3")
+  expect narration(tab) == [first]
+  pick(tab, ["red"])
+  expect narration(tab) == ["1 swing. E minor 7. Missing F♯5. Extra E4."]
+  tab.click("Undo")
+  expect narration(tab) == [first]
+}
+
+test "the standing outlasts a reload, and goes when the target is met" {
+  tab = open_tab("/?puzzle=5")
+  pick(tab, ["red"])
+  expect narration(tab) == ["1 swing. G pentatonic. Extra E4."]
+  tab.reload()
+  expect narration(tab) == ["1 swing. G pentatonic. Extra E4."]
+  pick(tab, ["orange"])
+  expect narration(tab).is_empty()
+  expect status(tab) == "G major add 9 in 2 swings, the fewest possible."
+  expect tab.name_of(css("footer [role=status] .stars")) == "3 of 3 stars"
+}
+
+test "the standing says which notes of the right chord are in the wrong octave" {
+  tab = open_tab("/?puzzle=7")
+  pick(tab, ["red", "orange", "blue"])
+  expect narration(tab) == ["3 swings. C minor 9. Missing C4, D4. Extra C5, D5."]
+}
+
+test "a free flight's standing has the notes that are sounding, even in a playback" {
+  tab = open_tab("/?free=7")
+  expect narration(tab) == ["0 swings. C pentatonic. C4, E4, G4, A4, D5."]
+  pick(tab, ["red"])
+  swung = "1 swing. C G A B♭ D. C4, G4, A4, B♭4, D5."
+  expect narration(tab) == [swung]
+  tab.click("Play it back")
+  expect narration(tab) == ["1 swing. C pentatonic. C4, E4, G4, A4, D5."]
+  wait(3s)
+  expect narration(tab) == [swung]
 }
