@@ -13,6 +13,9 @@ pub type Mode = swinging | choosing_branch | choosing_parent(head: Int)
 
 pub type Hint = next(move: Move, swings_left: Int) | out_of_reach
 
+// What's announced to a screen reader.
+pub type News = standing | tied(head: Int, parent: Int)
+
 pub var puzzle: Puzzle = outing.current.puzzle()
 pub var flight = Flight(@puzzle.start)
 pub var mode = Mode.swinging
@@ -24,6 +27,10 @@ tested claim @flight.start == @puzzle.start
 pub var refusal: Refusal? = none
 pub var hint: Hint? = none
 var history = undo.History<Flight>.new()
+
+// The count goes up with each piece of news, even one that's the same as the last.
+pub var news: News? = none
+pub var news_count = 0
 
 // While a solution is being played back, this is the stage that it has reached.
 var replayed: Rig? = none
@@ -49,6 +56,24 @@ task follow_outing {
   for move in outing.kept_moves() {
     @history.change(edit @flight, flight => flight.make(move)) catch _ { break }
   }
+
+  announce_opening()
+}
+
+// A screen reader only announces a change to something that it has already seen. So this waits for
+// it to take in a page that has just loaded, or that was behind a dialog.
+action announce_opening() {
+  restart if running
+
+  @news = none
+  await sleep(500ms)
+  announce(:standing)
+}
+
+fn announce(news: News?) {
+  announce_opening.stop()
+  @news = news
+  @news_count += 1
 }
 
 // Call this whenever the player changes the flight. A puzzle that's been solved opens afresh.
@@ -82,6 +107,7 @@ fn make(move: Move) {
   cancel()
   if @is_solved { outing.record(@flight) }
   keep_attempt()
+  announce(if move is :retie(head, parent) { :tied(head, parent) } else { :standing })
 }
 
 pub fn toggle_retie() {
@@ -113,6 +139,9 @@ pub action replay() {
 
   @mode = :swinging
   @refusal = none
+
+  // The standing changes with every stage, and that isn't news.
+  announce(none)
   for stage in @flight.stages() {
     @replayed = stage
     await sleep(1400ms)
@@ -123,12 +152,18 @@ pub action replay() {
 
 pub fn take_back() {
   cancel()
-  if @history.undo(edit @flight) { keep_attempt() }
+  if not @history.undo(edit @flight) { return }
+
+  keep_attempt()
+  announce(:standing)
 }
 
 pub fn redo() {
   cancel()
-  if @history.redo(edit @flight) { keep_attempt() }
+  if not @history.redo(edit @flight) { return }
+
+  keep_attempt()
+  announce(:standing)
 }
 
 // This is a step like any other, so Undo brings the attempt back.
@@ -136,4 +171,5 @@ pub fn start_over() {
   cancel()
   @history.change(edit @flight, flight => flight = Flight(flight.start))
   keep_attempt()
+  announce(:standing)
 }

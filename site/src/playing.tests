@@ -4,7 +4,8 @@ import ./day
 import ./flutes { Speaker }
 import ./model { Model }
 import ./reading {
-  FakeSpeaker, description, intervals, is_on_rung, met_notes, notes, stars, status, swing_count,
+  FakeSpeaker, chords, description, intervals, is_on_rung, met_notes, narration, news, notes, stars,
+  status, swing_count,
 }
 
 with test_tabs, Speaker = FakeSpeaker {}
@@ -61,6 +62,7 @@ fn Game.swing(edit self, tab: BrowserTab, kite: Int) {
   tap(tab, kite)
   if kite == 0 or @is_solved() or not @sky().swung(kite).is_aloft() { return }
   @go_to(Attempt { sky: @sky().swung(kite), swings: @swings() + 1 })
+  expect news(tab) == @standing(tab)
 }
 
 fn Game.retie(edit self, tab: BrowserTab, kite: Int, parent: Int) {
@@ -72,7 +74,9 @@ fn Game.retie(edit self, tab: BrowserTab, kite: Int, parent: Int) {
   tap(tab, kite)
   tap(tab, parent)
   tab.press("escape")
-  if @sky().retied(kite, parent) is some(sky) { @go_to(Attempt { sky, swings: @swings() }) }
+  sky = @sky().retied(kite, parent) else return
+  @go_to(Attempt { sky, swings: @swings() })
+  expect news(tab) == "Tied the {colors[kite]} kite to the {colors[parent]} kite."
 }
 
 fn kite_after(words: Str, text: Str) -> Int? {
@@ -108,17 +112,22 @@ fn Game.play(edit self, tab: BrowserTab, step: Step) {
     :follow_hint => @follow_hint(tab)
     :undo => {
       tab.press("z")
-      @now = max(@now - 1, 0)
+      if @now == 0 { return }
+      @now -= 1
+      expect news(tab) == @standing(tab)
     }
     :redo => {
       tab.press("y")
-      @now = min(@now + 1, @attempts.size - 1)
+      if @now == @attempts.size - 1 { return }
+      @now += 1
+      expect news(tab) == @standing(tab)
     }
     :start_over => {
       expect tab.is_disabled("Start over") == (@attempts[@now] == @attempts[0])
       if @attempts[@now] == @attempts[0] { return }
       tab.press_in("Start over", "enter")
       @go_to(copy @attempts[0])
+      expect news(tab) == @standing(tab)
     }
     :reload => {
       // A page falls silent as it's left, by which time it can't reach a fake speaker.
@@ -168,6 +177,20 @@ fn Game.swing_words(self, head: Int) -> Text {
   words
 }
 
+fn listed(word: Str, heights: [Int]) -> Text {
+  if heights.is_empty() { "" } else { " {word} {heights.map(name_of).join(", ")}." }
+}
+
+// The model doesn't name chords, so this takes the name from the top bar.
+fn Game.standing(self, tab: BrowserTab) -> Text {
+  if @is_solved() { return "" }
+
+  sounding = @sky().notes()
+  "{@swings().with_noun("swing", "swings")}. {chords(tab)[0]}."
+    + listed("Missing", @target.filter(note => not sounding.has(note)))
+    + listed("Extra", sounding.filter(note => not @target.has(note)))
+}
+
 fn Game.expect_to_show_in(self, tab: BrowserTab) {
   Model { heights, parents, .. } = @sky()
   expect notes(tab) == heights.map(name_of)
@@ -180,6 +203,7 @@ fn Game.expect_to_show_in(self, tab: BrowserTab) {
     expect description(tab, colors[kite]) == @place_words(kite) + @swing_words(kite)
   }
 
+  expect (narration(tab).last() else "") == @standing(tab)
   expect swing_count(tab) == @swings().with_noun("swing", "swings")
   over_par = @swings() - @par
   expect stars(tab)

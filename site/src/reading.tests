@@ -53,6 +53,9 @@ pub fn description(tab: BrowserTab, color: Str) -> Text { tab.name_of(css(".kite
 // All that's there for a screen reader alone, whether or not it was announced.
 pub fn narration(tab: BrowserTab) -> List<Text> { tab.texts(css(".narrator p")) }
 
+// The part of that which was announced.
+pub fn news(tab: BrowserTab) -> Text { tab.texts(css(".narrator [role=status] p")).join("") }
+
 // Clicks each kite in turn, and lets it come to rest.
 pub fn pick(tab: BrowserTab, colors: [Str]) {
   for color in colors {

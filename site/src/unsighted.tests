@@ -1,6 +1,6 @@
 // Page tests of what a screen reader is told.
 import test_tabs { css, open_tab, wait }
-import ./reading { description, narration, pick, status }
+import ./reading { description, narration, news, pick, status }
 
 // These use the real speaker, since a page that's being left can't reach a fake one.
 with test_tabs
@@ -28,8 +28,11 @@ test "a kite whose swing would be refused names the kite that the refusal does" 
   expect description(tab, "white") == "the white kite, C4, held from the ground, on target"
   expect description(tab, "green")
     == "the green kite, E♭4, 3 steps above the white kite, off target, would ground the violet kite"
+  before = narration(tab)
   pick(tab, ["green"])
   expect status(tab) == "That swing would bring the violet kite down in the rice."
+  expect narration(tab) == before
+    and before == ["0 swings. C minor 7. Missing A3, E4. Extra E♭4, B♭4."]
 }
 
 test "no kite speaks of a swing once the puzzle is solved, or in a playback" {
@@ -115,4 +118,46 @@ test "a free flight's standing has the notes that are sounding, even in a playba
   expect narration(tab) == ["1 swing. C pentatonic. C4, E4, G4, A4, D5."]
   wait(3s)
   expect narration(tab) == [swung]
+}
+
+test "the standing is announced a moment after a puzzle opens, however it was opened" {
+  third = "0 swings. E♭ major 7. Missing B4, F♯5. Extra E♭4, B♭4."
+  tab = open_tab("/?puzzle=3")
+  expect news(tab) == "" and narration(tab) == [third]
+  wait(500ms)
+  expect news(tab) == third and narration(tab) == [third]
+
+  tab.click("Puzzles")
+  tab.click(css(".tile", showing: "Upside down"))
+  expect news(tab) == ""
+  wait(500ms)
+  expect news(tab) == "0 swings. C minor. Missing B4, D5. Extra C4, E♭4."
+
+  tab.back()
+  wait(500ms)
+  expect news(tab) == third
+}
+
+test "a retie is announced in place of the standing, which can still be read" {
+  standing = "0 swings. C minor 7. Missing D5. Extra C4."
+  tab = open_tab("/?puzzle=9")
+  tab.press("r")
+  for color in ["violet", "red"] { tab.press_in(css(".kite.{color}"), "enter") }
+
+  // The opening's news was still to come, and mustn't talk over it.
+  wait(1s)
+  expect news(tab) == "Tied the violet kite to the red kite."
+  expect narration(tab) == [news(tab), standing] and tab.is_focused(css(".kite.red"))
+  for key in ["z", "y"] {
+    tab.press(key)
+    expect news(tab) == standing and narration(tab) == [standing]
+  }
+}
+
+test "a playback isn't announced chord by chord, nor when it ends" {
+  tab = open_tab("/?free=7")
+  pick(tab, ["red", "orange"])
+  expect news(tab) == "2 swings. B♭ pentatonic. C4, F4, G4, B♭4, D5."
+  tab.click("Play it back")
+  always(() => news(tab) == "", () => wait(5s))
 }
