@@ -9,7 +9,8 @@ pub view Help(on.close) {
       <div>
         <p>
           "Each kite hums the note of its height, and each rung of the ladder is one semitone. "
-          "Put a kite on every golden line, and none anywhere else, in as few swings as you can."
+          "Put a kite on every golden line, and none anywhere else, in as few swings as you can. "
+          "The game can be played with a screen reader."
         </p>
         <h3>"Swing"</h3>
         <p>

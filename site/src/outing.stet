@@ -82,6 +82,9 @@ pub fn go_on() {
     :challenge(_, _) => router.push(Outing.daily(@scores.first_unsolved()).address())
     :wild(_) | :free(_) => go_wild()
   }
+
+  // The Next button is about to go, and the new target is the first thing that a player needs.
+  Window.focus("target")
 }
 
 fn go_past(number: day.Number) {

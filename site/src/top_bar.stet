@@ -28,7 +28,7 @@ pub view TopBar(on.choose, on.help) {
         }
       />
       if game.puzzle.goal is some(goal) {
-        <Chord class="wanted" label="Target" heights={goal.notes} lists_notes={true}/>
+        <Chord id="target" class="wanted" label="Target" heights={goal.notes} lists_notes={true}/>
       } else {
         <button class="chord plain wanted" aria-label="Challenge a friend" on.click={share()}>
           <small>"Copy a link"</small>

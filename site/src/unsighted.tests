@@ -1,6 +1,6 @@
 // Page tests of what a screen reader is told.
 import test_tabs { css, open_tab, wait }
-import ./reading { description, narration, news, pick, status }
+import ./reading { description, narration, news, pick, solve_by_hints, status, title }
 
 // These use the real speaker, since a page that's being left can't reach a fake one.
 with test_tabs
@@ -160,4 +160,47 @@ test "a playback isn't announced chord by chord, nor when it ends" {
   expect news(tab) == "2 swings. B♭ pentatonic. C4, F4, G4, B♭4, D5."
   tab.click("Play it back")
   always(() => news(tab) == "", () => wait(5s))
+}
+
+test "Next leaves the focus on the new target, by its button or its key" {
+  tab = open_tab("/?puzzle=1")
+  tab.press_in(css(".kite.red"), "enter")
+  match each("click", "enter", "space", "n") {
+    "click" => tab.click("Next")
+    "n" => tab.press("n")
+    key => tab.press_in("Next", key)
+  }
+
+  wait(500ms)
+  expect tab.is_focused("Target: E♭ major 7. E♭4, G4, B♭4, D5. Listen")
+  expect news(tab) == "0 swings. E minor 7. Missing E♭4, B♭4. Extra E4, B4."
+  expect tab.count(css(".lit")) == 0
+}
+
+test "so does Next from the last puzzle, a wild one or a challenge" {
+  tab = open_tab(each("/?puzzle=16", "/?wind=2", "/?challenge=7&chord=6-11-13-16-20"))
+  solve_by_hints(tab)
+  solved = title(tab)
+  tab.press_in("Next", "enter")
+  expect title(tab) != solved and tab.is_focused(css(".wanted"))
+}
+
+test "an Enter that's held down on Next doesn't go on to play the target" {
+  tab = open_tab("/?puzzle=1")
+  tab.click("Mute")
+  tab.press_in(css(".kite.red"), "enter")
+  tab.focus("Next")
+  tab.key_down("enter")
+  tab.key_repeat("enter")
+  tab.key_up("enter")
+  expect tab.is_focused(css(".wanted")) and tab.is_visible("Unmute")
+  tab.press("enter")
+  expect tab.is_visible("Mute")
+}
+
+test "the help says that it can be played with a screen reader, even on a phone" {
+  tab = open_tab("/")
+  tab.resize(390, 800)
+  tab.click("Help")
+  expect tab.has_text(css("dialog"), "The game can be played with a screen reader.")
 }
