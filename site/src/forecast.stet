@@ -10,7 +10,7 @@ pub type Forecast = swings_to(height: Height, beyond: List<Landing>) | would_gro
 pub fn forecast_of(rig: Rig, head: Int) -> Forecast {
   require rig.ties.has_parent(head)
 
-  // A swing is refused just when its kite said so, and for the reason that was given.
+  // A swing is refused just when its kite said so, and the kite that was named would come down.
   claim (result is :would_ground(_)) == (rig.after(:swing(head)) is none)
   claim if result is :would_ground(kite) { rig.is_reason_to_refuse(head, :would_ground(kite)) }
 
@@ -43,6 +43,15 @@ pub fn forecast_of(rig: Rig, head: Int) -> Forecast {
 
   var beyond = List<Landing>()
   for kite, height in swung.heights {
+    invariant every landing in beyond {
+      0 <= landing.kite < kite and swung.heights[landing.kite] == landing.height
+    }
+
+    invariant every other in 0..kite {
+      (any landing in beyond { landing.kite == other })
+        == (other != head and rig.ties.belongs(other, head))
+    }
+
     if kite != head and rig.ties.is_in_branch(kite, head) { beyond.push(Landing { kite, height }) }
   }
 
