@@ -46,6 +46,11 @@ up, with each note once, spelled as on the ladder.
   taking green to E4", or "would ground the violet kite". During a retie it ends with "has a ring"
   instead, if it has one.
 
+A new puzzle's standing is announced half a second after it opens, since a screen reader misses what
+comes with the page or from behind a dialog. Undoing or redoing a retie announces the standing, and
+an Undo or a Redo that has nothing to do doesn't. While a free flight is played back, the standing
+that's there to be read follows the sky.
+
 Two rules must always hold.
 
 - What a screen reader is told agrees with the picture. In an unsolved puzzle, at least one note is
@@ -110,6 +115,17 @@ on the page comes near that. They're about the rules, and stop short of what's d
 - The height that's worked out for it is above every kite, every note of the target, and anywhere
   that the next swing could put a kite. That the page draws it so tall is only tested.
 
+**Without sight**
+
+- The notes that are worked out as missing are just the target's that no kite hums, and the extra
+  ones are just those sounding that aren't the target's. There's at least one unless the target is
+  met.
+- A kite's forecast says that it would ground a kite just when its swing would be refused, and names
+  one that would come down. Otherwise it gives the height where the kite would land, and the same for
+  each kite beyond it, in order. No other kite would move.
+- Putting these into words for the sky that's showing is only tested. So is naming the same kite as
+  the refusal does, when several would come down.
+
 ## What's only tested
 
 - **The page.** Random games on the sixteen puzzles are played beside a slow model, which shares no
@@ -117,6 +133,15 @@ on the page comes near that. They're about the rules, and stop short of what's d
   another puzzle, the notes, strings, count, stars and frequencies have to agree. Examples cover
   taps, drags, previews, playback, chord names, saving from two tabs, and fitting six sizes of
   window. After every event in a test, the attempt has to have begun at the open puzzle's start.
+- **Without sight.** No real screen reader was used, and no blind player has tried it. So nobody has
+  heard how one pronounces ♯ and ♭, or whether it keeps the single-letter keys for itself.
+  - The model's games compare each kite's whole description, the standing and what's announced.
+  - Other random games, which include a free flight, playbacks and half-made reties, compare those
+    words with the picture, and hold each swing to what its kite said.
+  - site/test/overhear.py plays the built page by Chromium's keyboard, reads its accessibility tree,
+    and records each change to a live region. It checks that a change is said once, even in the same
+    words as the last, that a refusal, a hint, a playback and a solution add nothing, and that the
+    target is already the new one when Next gives it the focus.
 - **The ladder's labels.** In random challenges and sizes of window, none may cover another.
 - **Par, a second way.** The model works out par for all sixteen puzzles, for a sample of wild ones,
   and from partway through a flight of seven kites. Each of the sixteen is also solved at par on the
@@ -140,6 +165,7 @@ They're in site/src, with their tests and style sheets beside them.
 | | |
 |-|-|
 | The rules | ties, rig, flight, harmony, puzzle, scores |
+| For a screen reader | standing, forecast, and the view narrator |
 | Puzzles | day has the sixteen, wind makes up others, and solver finds par |
 | State | game, outing (the address), hands (taps and drags), keys, sound, picture |
 | Geometry | stage, motion, fold, slack |
