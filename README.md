@@ -11,6 +11,7 @@ of the chord upside down. The aim is to reach a target chord in as few swings as
 - **Retie** one branch to another kite, once in each puzzle. There are also Undo and hints.
 - **Puzzles** has sixteen that run from morning to night, endless made-up ones, and a free flight,
   in which any chord that you reach can be sent to a friend as a challenge.
+- **The workshop**, which is in Puzzles too, is for tying a puzzle of your own and sending its link.
 
 All the sound is synthesized in the browser. Best results, unfinished attempts and the Mute setting
 are kept there too.
@@ -56,6 +57,34 @@ Two rules must always hold.
 - What a screen reader is told agrees with the picture. In an unsolved puzzle, at least one note is
   called missing or extra, and none that isn't.
 - A swing does just what its kite said that it would, and is refused just when the kite said so.
+
+## The workshop
+
+It's at `?workshop`. Its sky hums while it's edited, and nothing swings. A draft has two to seven
+kites and up to seven golden lines, all from G3 to C6, and begins as G4, B4 and D5 with no target.
+
+- **Picking or moving** a kite chooses it. A drag, or Up and Down, moves that kite alone.
+- **Add** ties the next color to the chosen kite, at its height. **Remove** takes the chosen kite
+  away, unless it's white, and ties its children to its parent. **Retie** can be used again and again.
+- **A rung** turns its golden line on or off.
+- **The verdict** is the first that applies of "The strings are too long.", "Set a target.",
+  "Sounding already.", "Out of reach.", "Par 3, with the retie." and "Par 3." The strings are too
+  long if white's height, plus their lengths out to some kite, is above C7.
+- **Ideas** lists each named chord on the ladder that would have a par, by par and then by its notes.
+- **Undo and Redo** go an edit at a time, and a whole drag or Start over is one edit. The draft is
+  kept in the browser, and a damaged one opens as the first sky.
+- **Play and Copy link** need a par. A link such as `?kites=13-17-20&knots=0-1&chord=6-9-13` has the
+  heights, the parent of each kite after white, and the target. It plays as a challenge does, and
+  only its Edit button changes the draft. One that the workshop couldn't have given is refused,
+  though its target's notes may be in any order, or repeated.
+- **A screen reader** reads kites as in play, without the swing, and rungs as their notes, on or
+  off. Each edit is announced with the verdict.
+
+Two rules must always hold.
+
+- The verdict and Ideas are true of the sky that's showing. Each par can be met and can't be beaten,
+  and "Out of reach" means that no play gets there.
+- A copied link opens exactly the kites, knots, target and par that the workshop showed, for anyone.
 
 ## Where the brief was silent
 
