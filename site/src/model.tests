@@ -83,6 +83,14 @@ pub fn Model.chords(self) -> Map<List<Int>, Int> {
   chords
 }
 
+// Each of those chords' fewest swings, and whether swings alone can't do it in so few.
+pub fn Model.pars(self) -> Map<List<Int>, (Int, Bool)> {
+  by_swings_alone = Model { ..self, has_spare: false }.chords()
+  var pars = Map<List<Int>, (Int, Bool)>()
+  for notes, swings in @chords() { pars[notes] = (swings, by_swings_alone.get(notes) != swings) }
+  pars
+}
+
 pub fn Model.notes(self) -> List<Int> {
   var notes = List<Int>()
   for height in Set.of(@heights) { notes.push(height) }

@@ -6,7 +6,7 @@ import ./rig { Height, Move, Rig }
 part proofs/solver
 
 // A way of getting to `rig` from where the search began.
-data Route { rig: Rig, moves: List<Move>, has_spare: Bool }
+pub data Route { rig: Rig, moves: List<Move>, has_spare: Bool }
 
 // Returns the moves still to make, or none if the target is out of reach. It only uses the spare
 // retie if that saves a swing.
@@ -55,6 +55,36 @@ pub fn solve(flight: Flight, target: [Height]) -> List<Move>? {
 
   proof nothing_is_left(flight, target, Search { depth, searched, seen, routes })
   none
+}
+
+// The same search with no target, which gives a shortest route to every sky that's in reach.
+pub fn explore(flight: Flight) -> List<Route> {
+  claim every route in result { flight.can_go(route.moves, route.rig) }
+  claim every way: List<Move> {
+    every end: Rig {
+      if flight.can_go(way, end) { has_route_as_good(result, way, end) }
+    }
+  }
+
+  (all_swings, all_reties) = (swings(flight.rig), reties(flight.rig))
+  var seen = Set.of([flight.rig])
+  var routes: List<Route> = [Route { rig: flight.rig, moves: [], has_spare: flight.has_spare() }]
+  var found = List<Route>()
+  while not routes.is_empty() {
+    routes += continued(routes.filter(route => route.has_spare), all_reties, edit seen)
+    found += routes
+    routes = continued(routes, all_swings, edit seen)
+  }
+
+  found
+}
+
+pub spec fn has_route_as_good(routes: [Route], way: [Move], end: Rig) -> Bool {
+  any route in routes {
+    route.rig == end
+      and swings_in(route.moves) <= swings_in(way)
+      and reties_in(route.moves) <= reties_in(way)
+  }
 }
 
 // Tries each move after each route, and keeps those that get somewhere new.
