@@ -40,6 +40,20 @@ pub fn Rig.add(edit self, parent: Int, height: Height) {
   @heights.push(height)
 }
 
+// These two are for the workshop, and aren't moves.
+pub fn Rig.place(edit self, kite: Int, height: Height) {
+  require @ties.has(kite)
+
+  @heights[kite] = height
+}
+
+pub fn Rig.remove(edit self, kite: Int) {
+  require @ties.has_parent(kite)
+
+  @ties = @ties.without(kite)
+  _ = @heights.remove(kite)
+}
+
 // How many steps a kite is above its parent, which is negative if it's below.
 pub fn Rig.rise(self, kite: Int) -> Int {
   require @ties.has_parent(kite)

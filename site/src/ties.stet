@@ -109,6 +109,30 @@ pub fn Ties.retied(self, head: Int, parent: Int) -> Ties {
   }
 }
 
+// A kite's number once the kite `gone` has been taken away, and the later ones have closed up.
+pub fn closed_up(kite: Int, gone: Int) -> Int { if kite > gone { kite - 1 } else { kite } }
+
+// The string without one kite, whose children are tied to its parent.
+pub fn Ties.without(self, gone: Int) -> Ties {
+  require @has_parent(gone)
+  claim result.size() == @size() - 1
+  claim every kite in 1..@size() {
+    parent = if @parent(kite) == gone { @parent(gone) } else { @parent(kite) }
+    kite == gone or result.parent(closed_up(kite, gone)) == closed_up(parent, gone)
+  }
+
+  Ties {
+    knots: List.filled_by(@size() - 1, number => {
+      kite = if number < gone { number } else { number + 1 }
+      Knot { parent, depth } = @knots[kite]
+      Knot {
+        parent: closed_up(if parent == gone { @parent(gone) } else { parent }, gone),
+        depth: if @is_in_branch(kite, gone) { depth - 1 } else { depth },
+      }
+    }),
+  }
+}
+
 // The depths follow from the parents, so the parents say all that there is to say about a string.
 pub proof fn parents_decide(a: Ties, b: Ties) {
   require a.size() == b.size() and every kite in 1..a.size() { a.parent(kite) == b.parent(kite) }
