@@ -109,7 +109,8 @@ pub fn top_step(rig: Rig, target: [Height]) -> Int {
   top + 1
 }
 
-fn highest_reach(rig: Rig, kite: Int) -> Int {
+// The lead kite's height, plus the lengths of the strings out to this kite.
+pub fn highest_reach(rig: Rig, kite: Int) -> Int {
   require rig.ties.has(kite)
   claim result >= rig.heights[kite]
   claim no_swing_lifts(rig, kite, above: result)
