@@ -3,13 +3,20 @@ import router
 import storage
 import widgets/toasts
 import ./day
+import ./draft { Draft }
 import ./flight { Flight }
+import ./home_made { Written }
 import ./puzzle { Puzzle }
 import ./rig { Height, Move }
 import ./scores { Scores }
 import ./wind { Seed }
 
-pub type Outing = daily(day.Number) | wild(Seed) | free(Seed) | challenge(Seed, List<Height>)
+pub type Outing =
+  | daily(day.Number)
+  | wild(Seed)
+  | free(Seed)
+  | challenge(Seed, List<Height>)
+  | home_made(draft: Draft, par: Int)
 
 live saved = storage.slot("scores", Scores())
 pub live scores = @saved.value
@@ -25,6 +32,10 @@ pub fn Outing.address(self) -> Href {
     :wild(seed) => "?wind={seed}"
     :free(seed) => "?free={seed}"
     :challenge(seed, notes) => "?challenge={seed}&chord={notes.map(note => "{note}").join("-")}"
+    :home_made(draft, _) => {
+      Written { kites, knots, chord } = Written.of(draft)
+      "?kites={kites}&knots={knots}&chord={chord}"
+    }
   }
 }
 
@@ -34,6 +45,7 @@ pub fn Outing.puzzle(self) -> Puzzle {
     :wild(seed) => wind.wild_puzzle(seed)
     :free(seed) => wind.free_flight(seed)
     :challenge(seed, notes) => wind.challenge(seed, notes) else panic("it was never checked")
+    :home_made(draft, par) => home_made.puzzle(draft, par)
   }
 }
 
@@ -42,8 +54,18 @@ fn asked() -> Outing? {
   if number_in("puzzle") is some(number) { return :daily(try day.Number.of(number)) }
   if number_in("wind") is some(seed) { return :wild(try Seed.of(seed)) }
   if number_in("free") is some(seed) { return :free(try Seed.of(seed)) }
+  if number_in("challenge") is some(seed) { return asked_challenge(try Seed.of(seed)) }
 
-  seed = try Seed.of(try number_in("challenge"))
+  written = Written {
+    kites: try router.query("kites"),
+    knots: try router.query("knots"),
+    chord: try router.query("chord"),
+  }
+  draft = try written.draft()
+  :home_made(draft, try home_made.par_of(draft))
+}
+
+fn asked_challenge(seed: Seed) -> Outing? {
   var notes = List<Height>()
   for note in (try router.query("chord")).split('-') {
     notes.push(try Height.of(try note.to_int()))
@@ -62,7 +84,7 @@ task follow_address {
     return
   }
 
-  if ["puzzle", "wind", "free", "challenge"].any(name => router.query(name) is not none) {
+  if ["puzzle", "wind", "free", "challenge", "kites", "knots"].any(name => router.query(name) is not none) {
     toasts.show("That link doesn't lead to a puzzle, so here's another.", kind: :warning)
   }
 
@@ -79,7 +101,7 @@ pub fn go_free() { router.push(Outing.free(any_seed()).address()) }
 pub fn go_on() {
   match @current {
     :daily(number) => go_past(number)
-    :challenge(_, _) => router.push(Outing.daily(@scores.first_unsolved()).address())
+    :challenge(_, _) | :home_made(_, _) => router.push(Outing.daily(@scores.first_unsolved()).address())
     :wild(_) | :free(_) => go_wild()
   }
 

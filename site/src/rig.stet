@@ -31,6 +31,11 @@ pub fn Rig.of(lead_height: Height, kites: [(Int, Height)]) -> Rig {
   rig
 }
 
+// Returns none unless there's a height for each kite.
+pub fn Rig.on(ties: Ties, heights: [Height]) -> Rig? {
+  if heights.size == ties.size() { Rig { ties, heights } } else { none }
+}
+
 pub fn Rig.size(self) -> Size { @heights.size }
 
 pub fn Rig.add(edit self, parent: Int, height: Height) {

@@ -109,6 +109,25 @@ pub fn Ties.retied(self, head: Int, parent: Int) -> Ties {
   }
 }
 
+pub spec fn Ties.has_parents(self, parents: [Int]) -> Bool {
+  @size() == parents.size + 1 and every kite in 1..@size() { @parent(kite) == parents[kite - 1] }
+}
+
+// Takes the parent of each kite after the lead kite. Returns none unless they make one tree.
+pub fn Ties.of(parents: [Int]) -> Ties? {
+  claim every ties: Ties { ties.has_parents(parents) == (result == ties) }
+
+  var ties = Ties()
+  for _ in parents { ties.add(lead) }
+  for i, parent in parents {
+    if parent == lead { continue }
+    if not ties.can_retie(i + 1, parent) { return none }
+    ties = ties.retied(i + 1, parent)
+  }
+
+  ties
+}
+
 // A kite's number once the kite `gone` has been taken away, and the later ones have closed up.
 pub fn closed_up(kite: Int, gone: Int) -> Int { if kite > gone { kite - 1 } else { kite } }
 
