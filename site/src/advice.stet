@@ -10,11 +10,7 @@ pub fn message() -> Text {
   if game.replay.running { return progression(game.flight) }
   if game.is_solved and game.puzzle.goal is some(goal) { return praise(goal, game.flight.swings()) }
   if game.refusal is some(refusal) { return explain(refusal) }
-  if game.mode == :choosing_branch { return "Retie which branch? Pick the kite at its head." }
-  if game.mode is :choosing_parent(head) {
-    return "Tie {kite_name(head)} to which kite? Pick one that has a ring round it."
-  }
-
+  if game.mode.prompt() is some(prompt) { return prompt }
   if game.hint is some(hint) { return suggest(hint) }
   if harmony.has_same_letters(game.flight.rig.heights, game.puzzle.target()) {
     return "That's the right chord, but not at the right heights. Match the golden lines."

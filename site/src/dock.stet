@@ -64,7 +64,7 @@ view RetieButton() {
     class="main retie"
     data-tip="Tie one branch to another kite. You have one spare knot."
     data-tip-keys="R"
-    aria-pressed={game.mode != :swinging}
+    aria-pressed={game.mode != :idle}
     disabled={not game.can_retie}
     on.click={game.toggle_retie()}
   >

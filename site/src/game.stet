@@ -2,14 +2,11 @@
 import extra/undo
 import ./flight { Flight, swings_in }
 import ./harmony
+import ./mode { Mode }
 import ./outing
 import ./puzzle { Puzzle }
 import ./rig { Move, Refusal, Rig }
 import ./solver
-import ./ties { lead }
-
-// What picking a kite will do. A retie takes two picks.
-pub type Mode = swinging | choosing_branch | choosing_parent(head: Int)
 
 pub type Hint = next(move: Move, swings_left: Int) | out_of_reach
 
@@ -18,7 +15,7 @@ pub type News = standing | tied(head: Int, parent: Int)
 
 pub var puzzle: Puzzle = outing.current.puzzle()
 pub var flight = Flight(@puzzle.start)
-pub var mode = Mode.swinging
+pub var mode = Mode.idle
 
 // Par is only true of a flight from the puzzle's own start, so Undo mustn't reach another puzzle's.
 tested claim @flight.start == @puzzle.start
@@ -88,14 +85,14 @@ pub fn pick(kite: Int) {
   if @is_solved { return }
 
   @refusal = none
-  match @mode {
-    :swinging => make(:swing(kite))
-    :choosing_branch if kite == lead => @refusal = :no_parent
-    :choosing_branch if not @rig.ties.can_retie_anywhere(kite) => @refusal = :nowhere_to_tie
-    :choosing_branch => @mode = :choosing_parent(kite)
-    :choosing_parent(head) if head == kite => @mode = :choosing_branch
-    :choosing_parent(head) => make(:retie(head, kite))
+  if @mode == :idle { return make(:swing(kite)) }
+
+  branch = @mode.pick(@rig.ties, kite) catch reason {
+    @refusal = reason
+    return
   }
+
+  if branch is some(head) { make(:retie(head, kite)) }
 }
 
 fn make(move: Move) {
@@ -112,12 +109,12 @@ fn make(move: Move) {
 
 pub fn toggle_retie() {
   @refusal = none
-  @mode = if @mode == :swinging and @can_retie { :choosing_branch } else { :swinging }
+  @mode = if @mode == :idle and @can_retie { :choosing_branch } else { :idle }
 }
 
 // Drops a retie that's half chosen, and whatever was being said or played back.
 pub fn cancel() {
-  @mode = :swinging
+  @mode = :idle
   @refusal = none
   @hint = none
   replay.stop()
@@ -137,7 +134,7 @@ pub fn ask_for_hint() {
 pub action replay() {
   restart if running
 
-  @mode = :swinging
+  @mode = :idle
   @refusal = none
 
   // The standing changes with every stage, and that isn't news.

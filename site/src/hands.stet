@@ -44,7 +44,7 @@ pub live heights = if @held is some(grip) {
 
 // Whether picking this kite asks for its swing, which may yet be refused.
 pub fn can_swing(kite: Int) -> Bool {
-  game.mode == :swinging and game.can_move and game.flight.rig.ties.has_parent(kite)
+  game.mode == :idle and game.can_move and game.flight.rig.ties.has_parent(kite)
 }
 
 pub fn point_at(kite: Int) { @pointed_at = kite }

@@ -108,20 +108,13 @@ view Kite(kite: Int, height: Int, place: Point) {
   </g>
 }
 
-// Whether this kite is one of the choices in a retie.
-fn is_offered(kite: Int) -> Bool {
-  match game.mode {
-    :swinging => false
-    :choosing_branch => @rig.ties.can_retie_anywhere(kite)
-    :choosing_parent(head) => @rig.ties.can_retie(head, kite)
-  }
-}
+fn is_offered(kite: Int) -> Bool { game.mode.offers(@rig.ties, kite) }
 
 // The kite to pick next, for a player who's following a hint.
 fn hinted_kite() -> Int? {
   :next(move, _) = try game.hint else return none
   match (move, game.mode) {
-    (:swing(kite), :swinging) => kite
+    (:swing(kite), :idle) => kite
     (:retie(kite, parent), :choosing_parent(head)) => if head == kite { parent } else { none }
     (:retie(kite, _), _) => kite
     else => none
