@@ -5,6 +5,7 @@ import ./harmony
 import ./paper { kite_name }
 import ./puzzle { Goal }
 import ./rig { Refusal }
+import ./workshop
 
 pub fn message() -> Text {
   if game.replay.running { return progression(game.flight) }
@@ -17,6 +18,14 @@ pub fn message() -> Text {
   }
 
   copy game.puzzle.advice
+}
+
+pub fn workshop_message() -> Text {
+  if workshop.objection == :too_many_lines {
+    return "Seven kites can only fill seven golden lines. Turn one off first."
+  }
+
+  "Drag a kite up or down. Press the rungs to set a target, or pick one from Ideas."
 }
 
 fn praise(goal: Goal, swings: Int) -> Text {

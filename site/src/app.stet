@@ -2,7 +2,7 @@
 import widgets/toasts
 import widgets/tooltips
 import ./chooser { Chooser }
-import ./dock { Dock }
+import ./dock { Dock, WorkshopDock }
 import ./flutes { Speaker, WebSpeaker }
 import ./help { Help }
 import ./keys
@@ -10,6 +10,7 @@ import ./narrator { Narrator }
 import ./sky { Sky }
 import ./sound
 import ./top_bar { TopBar }
+import ./workshop
 
 with Speaker = WebSpeaker {}
 
@@ -20,9 +21,9 @@ view Page() {
 
   <main class="field dark" on.pointerup={sound.wake()} on.keydown={keys.press(event)}>
     <TopBar on.choose={@open = :chooser} on.help={@open = :help}/>
-    <Narrator/>
+    if not workshop.is_open { <Narrator/> }
     <Sky/>
-    <Dock/>
+    if workshop.is_open { <WorkshopDock/> } else { <Dock/> }
     if @open == :chooser { <Chooser on.close={@open = none}/> }
     if @open == :help { <Help on.close={@open = none}/> }
     <toasts.ToastList/>

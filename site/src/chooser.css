@@ -5,7 +5,7 @@ h3 { margin: 0.9rem 0 0.35rem; font-size: 1rem }
 .afternoon { --tile: linear-gradient(#144f9c, #2670b3) }
 .dusk { --tile: linear-gradient(#33295f, #8a477c) }
 .night { --tile: linear-gradient(#0c1638, #1d3665) }
-.endless { --tile: linear-gradient(#245c40, #3d7a3a); grid-template-columns: 1fr 1fr }
+.endless { --tile: linear-gradient(#245c40, #3d7a3a); grid-template-columns: repeat(3, 1fr) }
 
 .tile {
   display: grid;

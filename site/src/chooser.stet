@@ -43,6 +43,15 @@ pub view Chooser(on.close) {
         <strong>"Free flight"</strong>
         <small>"Find a chord you like, and challenge a friend to reach it"</small>
       </button>
+      <a
+        class="tile"
+        href={Outing.workshop.address()}
+        aria-current={if outing.current == :workshop { "page" }}
+        on.click={on.close()}
+      >
+        <strong>"Workshop"</strong>
+        <small>"Tie a puzzle of your own, and send its link"</small>
+      </a>
     </div>
   </Panel>
 }

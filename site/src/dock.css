@@ -31,6 +31,12 @@ footer {
 .retie { border: 1px solid rgb(255 255 255 / 0.35); background: rgb(255 255 255 / 0.1) }
 .retie[aria-pressed="true"] { background: var(--cream); color: var(--ink) }
 
+.verdict { margin: 0 auto 0 0; color: var(--gold); font: 600 1.2rem/1.1 var(--font-heading) }
+
+/* Most verdicts come within a frame or two, so the words for waiting stay faint at first. */
+.pending { animation: wait 0.4s ease-in }
+@keyframes wait { from { opacity: 0 } }
+
 @media (max-width: 699px) {
   footer { grid-template-rows: 3.7rem 3.4rem; margin-bottom: 0.5rem; padding-inline: 0.7rem }
   [role="status"] { font-size: 0.9rem }

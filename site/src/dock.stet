@@ -2,8 +2,10 @@
 import icons { Icon }
 import ./advice
 import ./controls { Stars, Tool }
+import ./draft { Draft }
 import ./game
 import ./outing
+import ./workshop
 
 pub view Dock() {
   <footer>
@@ -18,25 +20,13 @@ pub view Dock() {
         <strong>{game.flight.swings().with_noun("swing", "swings")}</strong>
         if game.puzzle.goal is some(goal) { <small>"par {goal.par}"</small> }
       </p>
-      <Tool
-        label="Undo"
-        data-tip-keys="Z"
-        icon={icons.undo_2}
-        disabled={not game.can_undo}
-        on.click={game.take_back()}
-      />
-      <Tool
-        label="Redo"
-        data-tip-keys="Y"
-        icon={icons.redo_2}
-        disabled={not game.can_redo}
-        on.click={game.redo()}
-      />
-      <Tool
-        label="Start over"
-        icon={icons.rotate_ccw}
-        disabled={game.flight.moves.is_empty()}
-        on.click={game.start_over()}
+      <HistoryTools
+        can_undo={game.can_undo}
+        can_redo={game.can_redo}
+        can_start_over={not game.flight.moves.is_empty()}
+        on.undo={game.take_back()}
+        on.redo={game.redo()}
+        on.start_over={game.start_over()}
       />
       if game.is_solved or game.puzzle.goal is none {
         <Tool
@@ -57,6 +47,31 @@ pub view Dock() {
       }
     </div>
   </footer>
+}
+
+pub view WorkshopDock() {
+  <footer class="workshop">
+    <p role="status" class.alarm={workshop.objection is not none}>{advice.workshop_message()}</p>
+    <div class="controls">
+      <p class="verdict" class.pending={workshop.verdict is none}>
+        {workshop.verdict?.words() else "Working it out…"}
+      </p>
+      <HistoryTools
+        can_undo={workshop.can_undo}
+        can_redo={workshop.can_redo}
+        can_start_over={workshop.draft != Draft()}
+        on.undo={workshop.take_back()}
+        on.redo={workshop.redo()}
+        on.start_over={workshop.start_over()}
+      />
+    </div>
+  </footer>
+}
+
+view HistoryTools(can_undo: Bool, can_redo: Bool, can_start_over: Bool, on.undo, on.redo, on.start_over) {
+  <Tool label="Undo" data-tip-keys="Z" icon={icons.undo_2} disabled={not can_undo} on.click={on.undo()}/>
+  <Tool label="Redo" data-tip-keys="Y" icon={icons.redo_2} disabled={not can_redo} on.click={on.redo()}/>
+  <Tool label="Start over" icon={icons.rotate_ccw} disabled={not can_start_over} on.click={on.start_over()}/>
 }
 
 view RetieButton() {

@@ -3,6 +3,7 @@ import ./fold
 import ./game
 import ./rig { Rig }
 import ./sound
+import ./workshop
 
 // A press that moves further than this many pixels is a drag.
 const tap_slop = 10.0
@@ -44,7 +45,7 @@ pub live heights = if @held is some(grip) {
 
 // Whether picking this kite asks for its swing, which may yet be refused.
 pub fn can_swing(kite: Int) -> Bool {
-  game.mode == :idle and game.can_move and game.flight.rig.ties.has_parent(kite)
+  not workshop.is_open and game.mode == :idle and game.can_move and game.flight.rig.ties.has_parent(kite)
 }
 
 pub fn point_at(kite: Int) { @pointed_at = kite }

@@ -3,7 +3,9 @@ import widgets/shortcuts { Command, Listener }
 import ./game
 import ./hands
 import ./outing
+import ./scene
 import ./sound
+import ./workshop
 
 pub type Order = undo | redo | retie | cancel | hint | target | mute | next
 
@@ -29,17 +31,18 @@ var listener = Listener()
 pub fn press(event: KeyEvent) {
   sound.wake()
   order = @listener.press(event, commands + habits) else return
-  has_target = game.puzzle.goal is not none
+  has_target = not scene.target.is_empty()
   match order {
-    :undo => game.take_back()
-    :redo => game.redo()
+    :undo => if workshop.is_open { workshop.take_back() } else { game.take_back() }
+    :redo => if workshop.is_open { workshop.redo() } else { game.redo() }
     :retie => game.toggle_retie()
     :cancel => {
       hands.drop()
       game.cancel()
+      workshop.cancel()
     }
-    :hint => if has_target { game.ask_for_hint() }
-    :target => if has_target { sound.listen_to(game.puzzle.target()) }
+    :hint => if game.puzzle.goal is not none { game.ask_for_hint() }
+    :target => if has_target { sound.listen_to(scene.target) }
     :mute => sound.set_muted(not sound.is_muted)
     :next => if game.is_solved { outing.go_on() }
   }

@@ -7,8 +7,9 @@ import ./stage { Stage }
 const tag_height = 18.0
 
 // `target` goes from its lowest note up. `lit` has the notes that are being played to the listener.
-pub view Ladder(stage: Stage, heights: [Height], target: [Height], lit: [Height]) {
-  live top = stage.top.round().to_int_clamped(1, 1000)
+// Without a `last_rung`, the rungs go as high as the stage does.
+pub view Ladder(stage: Stage, heights: [Height], target: [Height], lit: [Height], last_rung: Int?) {
+  live top = last_rung else stage.top.round().to_int_clamped(1, 1000)
   live half_width = if stage.is_narrow() { 9.0 } else { 15.0 }
   live tag_ys = stage.label_ys(target, tag_height + 1.0)
 

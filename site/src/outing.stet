@@ -17,6 +17,7 @@ pub type Outing =
   | free(Seed)
   | challenge(Seed, List<Height>)
   | home_made(draft: Draft, par: Int)
+  | workshop
 
 live saved = storage.slot("scores", Scores())
 pub live scores = @saved.value
@@ -36,6 +37,7 @@ pub fn Outing.address(self) -> Href {
       Written { kites, knots, chord } = Written.of(draft)
       "?kites={kites}&knots={knots}&chord={chord}"
     }
+    :workshop => "?workshop"
   }
 }
 
@@ -46,6 +48,8 @@ pub fn Outing.puzzle(self) -> Puzzle {
     :free(seed) => wind.free_flight(seed)
     :challenge(seed, notes) => wind.challenge(seed, notes) else panic("it was never checked")
     :home_made(draft, par) => home_made.puzzle(draft, par)
+    // Nothing is played there, so the game only lends it a title and an hour.
+    :workshop => Puzzle { title: "Workshop", advice: "", hour: :afternoon, start: Draft().rig, goal: none }
   }
 }
 
@@ -55,6 +59,7 @@ fn asked() -> Outing? {
   if number_in("wind") is some(seed) { return :wild(try Seed.of(seed)) }
   if number_in("free") is some(seed) { return :free(try Seed.of(seed)) }
   if number_in("challenge") is some(seed) { return asked_challenge(try Seed.of(seed)) }
+  if router.query("workshop") is not none { return :workshop }
 
   written = Written {
     kites: try router.query("kites"),
@@ -101,7 +106,7 @@ pub fn go_free() { router.push(Outing.free(any_seed()).address()) }
 pub fn go_on() {
   match @current {
     :daily(number) => go_past(number)
-    :challenge(_, _) | :home_made(_, _) => router.push(Outing.daily(@scores.first_unsolved()).address())
+    :challenge(_, _) | :home_made(_, _) | :workshop => router.push(Outing.daily(@scores.first_unsolved()).address())
     :wild(_) | :free(_) => go_wild()
   }
 

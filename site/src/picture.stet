@@ -1,10 +1,11 @@
-// What the picture shows in this frame, as it follows the game and the window.
-import ./game
-import ./hands
+// What the picture shows in this frame, as it follows the scene and the window.
+import ./draft { top_rung }
 import ./motion { Motion, Pose, Spot }
+import ./scene
 import ./slack
 import ./stage { Point, Stage, columns_of, picture_size, top_step }
 import ./ties { lead }
+import ./workshop
 
 live pose = pose_now()
 var motion = Motion(@pose)
@@ -20,15 +21,15 @@ pub live stage = Stage {
 }
 
 fn pose_now() -> Pose {
-  rig = game.rig
+  rig = scene.rig
   columns = columns_of(rig.ties)
   Pose {
     kites: List.filled_by(rig.size(), kite => Spot {
       across: (F64(columns[kite]) + 0.5) / F64(rig.size()),
-      height: hands.heights[kite],
+      height: scene.heights[kite],
       sag: if kite == lead { 0.4 } else { slack.sag_of(rig, columns, kite) },
     }),
-    top: F64(top_step(rig, game.puzzle.target())),
+    top: F64(if workshop.is_open { top_rung + 1 } else { top_step(rig, scene.target) }),
   }
 }
 

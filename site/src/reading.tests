@@ -1,5 +1,5 @@
 // Helpers that read the picture back, as a player would.
-import test_tabs { BrowserTab, css, wait }
+import test_tabs { BrowserTab, becomes_true, css, wait }
 import ./flutes { Speaker }
 
 // A test hears the page by looking at the calls that were made to this.
@@ -65,6 +65,22 @@ pub fn pick(tab: BrowserTab, colors: [Str]) {
 }
 
 pub fn title(tab: BrowserTab) -> Text { tab.texts(css(".title")).join("") }
+
+// The workshop's verdict, once it has been worked out.
+pub fn verdict(tab: BrowserTab) -> Text {
+  expect becomes_true(1s, () => tab.count(css(".verdict.pending")) == 0)
+  tab.texts(css(".verdict")).join("")
+}
+
+pub fn press_rungs(tab: BrowserTab, names: [Str]) {
+  for name in names { tab.click(css("[role=switch][aria-label='{name}']")) }
+}
+
+// The frequencies that a fake speaker is holding.
+pub fn hum() -> List<Text> {
+  call = Speaker.hum.calls.last() else return []
+  call.args.frequencies.map(hertz => hertz.to_fixed(1))
+}
 
 pub fn solve_by_hints(tab: BrowserTab) {
   while stars(tab) == 0 {

@@ -1,5 +1,6 @@
 // The picture: the ladder, the strings and the kites.
 import icons { Icon }
+import ./draft { top_rung }
 import ./egrets { Egrets }
 import ./forecast { forecast_of }
 import ./game
@@ -10,12 +11,15 @@ import ./ladder { Ladder }
 import ./paper { kite_name, paper_of }
 import ./picture { lean_of, place_of, sag_of }
 import ./preview { Preview }
+import ./rungs { Rungs }
+import ./scene
 import ./scenery { Scenery }
 import ./sound
 import ./stage { Point }
 import ./ties { lead }
+import ./workshop
 
-live rig = game.rig
+live rig = scene.rig
 live stage = picture.stage
 
 // How far the ring round a kite is from its middle.
@@ -41,13 +45,19 @@ pub view Sky() {
       <Ladder
         stage={@stage}
         heights={@rig.heights}
-        target={game.puzzle.target()}
+        target={scene.target}
         lit={sound.spelled else []}
+        last_rung={if workshop.is_open { some(top_rung) } else { none }}
       />
+      if workshop.is_open { <Rungs stage={@stage}/> }
       if hands.aimed_at is some(head) { <Preview rig={@rig} head={head}/> }
       <Strings/>
       for kite, height in @rig.heights key kite {
-        <Kite kite={kite} height={height} place={place_of(kite)}/>
+        if workshop.is_open {
+          <Kite kite={kite} height={height} place={place_of(kite)}/>
+        } else {
+          <KiteInPlay kite={kite} height={height}/>
+        }
       }
     </svg>
     if not sound.is_awake and not sound.is_muted {
@@ -77,15 +87,12 @@ view Strings() {
   </g>
 }
 
-view Kite(kite: Int, height: Int, place: Point) {
-  <g
-    class="kite {paper_of(kite).name}"
-    transform="translate({place.x} {place.y}) rotate({lean_of(kite)})"
-    class.offered={is_offered(kite)}
+view KiteInPlay(kite: Int, height: Int) {
+  <Kite
+    kite={kite}
+    height={height}
+    place={place_of(kite)}
     class.hinted={hinted_kite() == kite}
-    role="button"
-    tabindex="0"
-    aria-label={describe(kite)}
     on.pointerenter={if not event.touch { hands.point_at(kite) }}
     on.pointerleave={if not event.touch { hands.leave(kite) }}
     on.focus={hands.point_at(kite)}
@@ -96,6 +103,18 @@ view Kite(kite: Int, height: Int, place: Point) {
     on.click={hands.click(kite, event)}
     on.keydown.enter={if not event.repeat { hands.pick(kite) }}
     on.keydown.space.prevent={if not event.repeat { hands.pick(kite) }}
+  />
+}
+
+view Kite(kite: Int, height: Int, place: Point, ...g) {
+  <g
+    class="kite {paper_of(kite).name}"
+    transform="translate({place.x} {place.y}) rotate({lean_of(kite)})"
+    class.offered={is_offered(kite)}
+    role="button"
+    tabindex="0"
+    aria-label={describe(kite)}
+    ...
   >
     <ellipse class="ring" rx={@ring.x} ry={@ring.y}/>
     // A near miss counts as a tap, but only within the kite's own column.
@@ -125,8 +144,8 @@ fn hinted_kite() -> Int? {
 fn describe(kite: Int) -> Text {
   height = @rig.heights[kite]
   var parts: List<Text> = [kite_name(kite), harmony.note_name(height), describe_knot(kite)]
-  if game.puzzle.goal is some(goal) {
-    parts.push(if goal.notes.has(height) { "on target" } else { "off target" })
+  if not scene.target.is_empty() {
+    parts.push(if scene.target.has(height) { "on target" } else { "off target" })
   }
 
   if hands.can_swing(kite) { parts.push(describe_swing(kite)) }

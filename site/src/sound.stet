@@ -2,9 +2,9 @@
 import storage
 import ./flutes { Speaker }
 import ./game
-import ./hands
 import ./harmony
 import ./rig { Height }
+import ./scene
 
 // Nothing can sound until the player has pressed something.
 pub var is_awake = false
@@ -17,7 +17,7 @@ pub live is_on = @is_awake and @is_in_view and not @is_muted
 // While a chord is being spelled out, these notes sound in place of the kites.
 pub var spelled: List<Height>? = none
 
-live heights = if @spelled is some(notes) { notes.map(note => F64(note)) } else { hands.heights }
+live heights = if @spelled is some(notes) { notes.map(note => F64(note)) } else { scene.heights }
 live frequencies: List<F64> = if @is_on { @heights.map(harmony.frequency) } else { [] }
 
 pub fn wake() {
@@ -58,7 +58,7 @@ action spell_out(notes: List<Height>) {
 
 // Whatever is being spelled out, a player should hear their own move.
 task hear_moves {
-  restart on game.rig
+  restart on scene.rig
 
   spell_out.stop()
   @spelled = none

@@ -25,7 +25,7 @@ nav { display: flex; justify-content: end }
 }
 
 .chord { display: block; padding: 0.3rem; border-radius: 0.8rem; color: inherit; text-align: center }
-.chord:hover { background: rgb(255 255 255 / 0.1) }
+button.chord:hover { background: rgb(255 255 255 / 0.1) }
 .chord small { display: block; color: inherit; font-size: 0.72rem; letter-spacing: 0.08em; text-transform: uppercase }
 .chord strong { display: block; font: 600 1.2rem/1.1 var(--font-heading) }
 .chord :global(svg) { width: 0.8em; height: 0.8em; margin-left: 0.5em; fill: currentColor; vertical-align: -0.05em }

@@ -8,7 +8,9 @@ import ./game
 import ./harmony
 import ./outing { Outing }
 import ./rig { Height }
+import ./scene
 import ./sound
+import ./workshop
 
 pub view TopBar(on.choose, on.help) {
   <header>
@@ -17,7 +19,7 @@ pub view TopBar(on.choose, on.help) {
       <p class="title">{game.puzzle.title}</p>
     </hgroup>
     <div class="chords">
-      <Chord label="In the sky" heights={game.rig.heights}/>
+      <Chord label="In the sky" heights={scene.rig.heights}/>
       <Icon
         name={
           if game.rig == game.flight.rig and game.is_solved {
@@ -27,8 +29,10 @@ pub view TopBar(on.choose, on.help) {
           }
         }
       />
-      if game.puzzle.goal is some(goal) {
-        <Chord id="target" class="wanted" label="Target" heights={goal.notes} lists_notes={true}/>
+      if not scene.target.is_empty() {
+        <Chord id="target" class="wanted" label="Target" heights={scene.target} lists_notes={true}/>
+      } else if workshop.is_open {
+        <div class="chord wanted"><small>"Target"</small><strong>"None yet"</strong></div>
       } else {
         <button class="chord plain wanted" aria-label="Challenge a friend" on.click={share()}>
           <small>"Copy a link"</small>

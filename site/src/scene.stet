@@ -1,0 +1,13 @@
+// The sky that's seen and heard, which is the game's unless the workshop is open.
+import ./game
+import ./hands
+import ./rig { Height, Rig }
+import ./workshop
+
+pub live rig: Rig = if workshop.is_open { workshop.draft.rig } else { game.rig }
+
+// It's empty if there's no target.
+pub live target: List<Height> = if workshop.is_open { workshop.draft.target } else { game.puzzle.target() }
+
+// In play, a kite that's being dragged is between two steps.
+pub live heights: List<F64> = if workshop.is_open { @rig.heights.map(height => F64(height)) } else { hands.heights }
