@@ -31,6 +31,7 @@ footer {
 .retie { border: 1px solid rgb(255 255 255 / 0.35); background: rgb(255 255 255 / 0.1) }
 .retie[aria-pressed="true"] { background: var(--cream); color: var(--ink) }
 
+.workshop { grid-auto-rows: 3rem }
 .verdict { margin: 0 auto 0 0; color: var(--gold); font: 600 1.2rem/1.1 var(--font-heading) }
 
 /* Most verdicts come within a frame or two, so the words for waiting stay faint at first. */

@@ -65,6 +65,11 @@ pub view WorkshopDock() {
         on.start_over={workshop.start_over()}
       />
     </div>
+    <div class="controls tools">
+      // A screen reader may keep the arrow keys for itself, and a phone has none.
+      <Tool label="Up" icon={icons.chevron_up} on.click={workshop.move_chosen(1)}/>
+      <Tool label="Down" icon={icons.chevron_down} on.click={workshop.move_chosen(-1)}/>
+    </div>
   </footer>
 }
 

@@ -2,8 +2,8 @@
 import test_tabs { css, open_tab, wait }
 import ./flutes { Speaker }
 import ./reading {
-  FakeSpeaker, chords, description, hum, is_on_rung, notes, press_rungs, rungs, status,
-  target_notes, title, verdict,
+  FakeSpeaker, chords, description, drag_through, hum, is_chosen, is_on_rung, notes, place_of,
+  press_rungs, rungs, status, target_notes, title, verdict,
 }
 
 with test_tabs, Speaker = FakeSpeaker {}
@@ -54,4 +54,93 @@ test "a kite reads as in play, and nothing swings it" {
   for key in ["enter", "h", "n"] { tab.press(key) }
   expect description(tab, "red") == "the red kite, B4, 4 steps above the white kite, off target"
   expect tab.count(css(".outline, .hinted")) == 0 and title(tab) == "Workshop"
+}
+
+test "moving red leaves green where it is, and Undo goes an edit at a time" {
+  tab = open_tab("/?workshop")
+  press_rungs(tab, ["C4", "E♭4", "G4"])
+  tab.press_in(css(".kite.red"), "down")
+  expect notes(tab) == ["G4", "B♭4", "D5"] and verdict(tab) == "Out of reach."
+  expect is_chosen(tab, "red") and hum() == ["392.0", "466.2", "587.3"]
+  press_rungs(tab, ["E♭4", "E4"])
+  expect verdict(tab) == "Par 1."
+  for _ in 0..3 { tab.click("Undo") }
+  expect notes(tab) == ["G4", "B4", "D5"] and chords(tab)[1] == "C minor"
+
+  tab.click("Start over")
+  press_rungs(tab, ["G4", "B4", "D5"])
+  expect verdict(tab) == "Sounding already."
+  for _ in 0..4 { tab.press("z") }
+  expect chords(tab)[1] == "C minor"
+}
+
+test "the keys and the buttons move the chosen kite, wherever else the focus is" {
+  tab = open_tab("/?workshop")
+  expect is_chosen(tab, "white")
+  tab.press("down")
+  tab.click(css(".kite.green"))
+  tab.click("Down")
+  press_rungs(tab, ["C4"])
+  tab.press("down")
+  tab.click("Down")
+  tab.click("Up")
+  expect notes(tab) == ["F♯4", "B4", "C5"] and is_chosen(tab, "green")
+  tab.press("down")
+  expect description(tab, "green") == "the green kite, B4, 0 steps above the red kite, off target"
+}
+
+test "a drag is heard and judged as it goes, stops at the ladder's ends, and is one edit" {
+  tab = open_tab("/?workshop")
+  tab.click("Hear the kites hum")
+  drag_through(tab, "white", [16, -1])
+  expect notes(tab) == ["G3", "B4", "D5"] and hum()[0] == "196.0" and tab.is_disabled("Undo")
+  tab.pointer_up()
+  drag_through(tab, "green", [3, 31])
+  expect notes(tab) == ["G3", "B4", "C6"] and is_chosen(tab, "green")
+  tab.pointer_up()
+  drag_through(tab, "red", [29, 2])
+  tab.pointer_up()
+  drag_through(tab, "white", [15])
+  expect verdict(tab) == "The strings are too long." and rungs(tab) == 30
+  tab.pointer_up()
+  for _ in 0..4 { tab.click("Undo") }
+  expect notes(tab) == ["G4", "B4", "D5"] and tab.is_disabled("Undo")
+}
+
+test "a drag that comes back, or is dropped, is no edit" {
+  tab = open_tab("/?workshop")
+  drag_through(tab, "red", [25, 17])
+  tab.pointer_up()
+  drag_through(tab, "red", [25])
+  tab.press("escape")
+  tab.pointer_up()
+  expect notes(tab) == ["G4", "B4", "D5"] and tab.is_disabled("Undo")
+}
+
+test "an Undo in the middle of a drag drops the drag" {
+  tab = open_tab("/?workshop")
+  tab.press("up")
+  drag_through(tab, "red", [25])
+  tab.press("z")
+  tab.pointer_up()
+  expect notes(tab) == ["G4", "B4", "D5"] and tab.is_enabled("Redo")
+}
+
+test "a finger drags a kite, and a second finger doesn't take it over" {
+  tab = open_tab("/?workshop")
+  picture = css(".stage > svg")
+  (red, green) = (place_of(tab, ".kite.red"), place_of(tab, ".kite.green"))
+  tab.finger_down(picture, red.0, red.1)
+  tab.finger_move(picture, red.0, green.1)
+  tab.finger_down(picture, green.0, green.1, finger: 2)
+  tab.finger_move(picture, green.0, green.1 - 100.0, finger: 2)
+  tab.finger_up(finger: 2)
+  expect notes(tab) == ["G4", "D5", "D5"] and tab.is_disabled("Undo")
+  tab.finger_up()
+  expect notes(tab) == ["G4", "D5", "D5"] and tab.is_enabled("Undo")
+
+  tab.finger_down(picture, green.0, green.1)
+  tab.finger_move(picture, green.0, red.1)
+  tab.cancel_touch()
+  expect notes(tab) == ["G4", "D5", "D5"]
 }

@@ -64,17 +64,22 @@ pub fn press(kite: Int, event: PointerEvent) {
 pub fn drag(event: PointerEvent, pixels_per_step: F64) {
   last = @held else return
   if event.id != last.press.id { return }
-
-  // A context menu can swallow a mouse's release, which then only shows as a loss of pressure.
-  is_mouse = not event.touch and not event.pen
-  if is_mouse and last.press.pressure > 0.0 and event.pressure == 0.0 { return drop() }
+  if is_release_lost(last.press, event) { return drop() }
+  if last.folded is none and is_within_a_tap(last.press, event) { return }
 
   pulled = last.press.client_y - event.client_y
-  distance = pulled.hypot(last.press.client_x - event.client_x)
-  if last.folded is none and distance < tap_slop { return }
-
   @was_dragged = true
   @grip = Grip { ..last, folded: fold.amount_for(last.rig, last.kite, pulled / pixels_per_step) }
+}
+
+// A context menu can swallow a mouse's release, which then only shows as a loss of pressure.
+pub fn is_release_lost(press: PointerEvent, event: PointerEvent) -> Bool {
+  is_mouse = not event.touch and not event.pen
+  is_mouse and press.pressure > 0.0 and event.pressure == 0.0
+}
+
+pub fn is_within_a_tap(press: PointerEvent, event: PointerEvent) -> Bool {
+  (press.client_y - event.client_y).hypot(press.client_x - event.client_x) < tap_slop
 }
 
 pub fn release(event: PointerEvent) {

@@ -5,6 +5,7 @@ import ./hands
 import ./outing
 import ./scene
 import ./sound
+import ./tugging
 import ./workshop
 
 pub type Order = undo | redo | retie | cancel | hint | target | mute | next
@@ -30,6 +31,11 @@ var listener = Listener()
 
 pub fn press(event: KeyEvent) {
   sound.wake()
+  if workshop.is_open and tugging.steps_for(event) is some(steps) {
+    event.prevent_default()
+    return workshop.move_chosen(steps)
+  }
+
   order = @listener.press(event, commands + habits) else return
   has_target = not scene.target.is_empty()
   match order {

@@ -72,6 +72,21 @@ pub fn verdict(tab: BrowserTab) -> Text {
   tab.texts(css(".verdict")).join("")
 }
 
+pub fn is_chosen(tab: BrowserTab, color: Str) -> Bool {
+  tab.count(css(".kite[aria-current]")) == 1 and tab.count(css(".kite.{color}[aria-current]")) == 1
+}
+
+// Takes hold of a kite, and drags it to each height in turn without letting go.
+pub fn drag_through(tab: BrowserTab, color: Str, heights: [Int]) {
+  wait(2s)
+  (x, y) = place_of(tab, ".kite.{color}")
+  (picture, first) = (css(".stage > svg"), place_of(tab, ".ladder > g:nth-of-type(1)").1)
+  step = first - place_of(tab, ".ladder > g:nth-of-type(2)").1
+  tab.point_at(picture, x, y)
+  tab.pointer_down()
+  for height in heights { tab.point_at(picture, x, first - F64(height - 1) * step) }
+}
+
 pub fn press_rungs(tab: BrowserTab, names: [Str]) {
   for name in names { tab.click(css("[role=switch][aria-label='{name}']")) }
 }

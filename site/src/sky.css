@@ -15,6 +15,7 @@
 .kite { cursor: pointer; outline: none; -webkit-tap-highlight-color: transparent }
 .reach { fill: transparent }
 .ring { fill: transparent; stroke-width: 2.5; pointer-events: none }
+.kite[aria-current] .ring { fill: rgb(255 255 255 / 0.3); stroke: var(--paper); stroke-width: 4 }
 .offered .ring { fill: rgb(255 255 255 / 0.16); stroke: white; stroke-dasharray: 3 6; stroke-linecap: round }
 .hinted .ring { fill: rgb(255 210 87 / 0.3); stroke: var(--gold); stroke-width: 4 }
 .kite:focus-visible .ring { stroke: white; stroke-dasharray: none }

@@ -17,6 +17,7 @@ import ./scenery { Scenery }
 import ./sound
 import ./stage { Point }
 import ./ties { lead }
+import ./tugging
 import ./workshop
 
 live rig = scene.rig
@@ -33,12 +34,18 @@ pub view Sky() {
       role="group"
       aria-label="The kites"
       on.pointermove={
-        if hands.is_holding {
-          hands.drag(event, @stage.pixels_per_step(event.width, event.height))
-        }
+        pixels_per_step = @stage.pixels_per_step(event.width, event.height)
+        if hands.is_holding { hands.drag(event, pixels_per_step) }
+        if workshop.is_dragging { tugging.drag(event, pixels_per_step) }
       }
-      on.pointerup={hands.release(event)}
-      on.pointercancel={hands.drop()}
+      on.pointerup={
+        hands.release(event)
+        tugging.release(event)
+      }
+      on.pointercancel={
+        hands.drop()
+        workshop.drop()
+      }
     >
       <Scenery stage={@stage} hour={game.puzzle.hour}/>
       if game.is_solved { <Egrets stage={@stage}/> }
@@ -54,7 +61,7 @@ pub view Sky() {
       <Strings/>
       for kite, height in @rig.heights key kite {
         if workshop.is_open {
-          <Kite kite={kite} height={height} place={place_of(kite)}/>
+          <KiteInWorkshop kite={kite} height={height}/>
         } else {
           <KiteInPlay kite={kite} height={height}/>
         }
@@ -103,6 +110,22 @@ view KiteInPlay(kite: Int, height: Int) {
     on.click={hands.click(kite, event)}
     on.keydown.enter={if not event.repeat { hands.pick(kite) }}
     on.keydown.space.prevent={if not event.repeat { hands.pick(kite) }}
+  />
+}
+
+view KiteInWorkshop(kite: Int, height: Int) {
+  <Kite
+    kite={kite}
+    height={height}
+    place={place_of(kite)}
+    aria-current={if workshop.chosen == kite { "true" }}
+    on.pointerdown={tugging.grab(kite, event)}
+    on.pointermove={}
+    on.click={workshop.choose(kite)}
+    on.keydown.enter={if not event.repeat { workshop.choose(kite) }}
+    on.keydown.space.prevent={if not event.repeat { workshop.choose(kite) }}
+    // The key goes on to the page, which moves whichever kite is chosen.
+    on.keydown={if tugging.steps_for(event) is not none { workshop.choose(kite) }}
   />
 }
 

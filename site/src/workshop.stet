@@ -4,14 +4,27 @@ import worker
 import ./draft { Draft, Rung }
 import ./outing
 import ./survey { Survey }
+import ./ties { lead }
 import ./verdict { Verdict, verdict_of }
 
 pub type Objection = too_many_lines
 
 pub live is_open = outing.current == :workshop
 
-pub var draft = Draft()
-var history = undo.History<Draft>.new()
+// Choosing a kite is no edit, but Undo brings back the choice that went with a draft.
+data Bench { draft: Draft, chosen: Int = lead }
+
+var bench = Bench { draft: Draft() }
+var history = undo.History<Bench>.new()
+
+pub live chosen = @bench.chosen
+
+// How many steps up the chosen kite is being dragged. That's only an edit once it's let go.
+var dragged_by: Int? = none
+pub live is_dragging = @dragged_by is not none
+
+// The draft as it's seen, heard and judged.
+pub live draft: Draft = moved(@bench, @dragged_by else 0)
 
 // It's shown until the maker does anything else.
 pub var objection: Objection? = none
@@ -33,20 +46,59 @@ task follow_sky {
   }
 }
 
-pub fn cancel() { @objection = none }
+task follow_outing {
+  restart on @is_open
 
-// Every edit comes through here. One that changes nothing is no step for Undo.
-fn change_to(draft: Draft) {
   cancel()
-  if draft == @draft { return }
-
-  @history.record(@draft)
-  @draft = draft
 }
 
+// Drops a drag, and whatever was being said.
+pub fn cancel() {
+  drop()
+  @objection = none
+}
+
+// Every edit comes through here. One that changes nothing is no step for Undo.
+fn change_to(next: Bench) {
+  cancel()
+  if next.draft == @bench.draft { return }
+
+  @history.record(@bench)
+  @bench = next
+}
+
+pub fn choose(kite: Int) {
+  cancel()
+  @bench.chosen = kite
+}
+
+fn moved(bench: Bench, steps: Int) -> Draft {
+  var next = copy bench.draft
+  next.move(bench.chosen, steps)
+  next
+}
+
+pub fn move_chosen(steps: Int) { change_to(Bench { ..@bench, draft: moved(@bench, steps) }) }
+
+pub fn begin_drag(kite: Int) {
+  choose(kite)
+  @dragged_by = 0
+}
+
+pub fn drag_to(steps: Int) {
+  if @is_dragging { @dragged_by = steps }
+}
+
+pub fn end_drag() {
+  if copy @dragged_by is some(steps) { move_chosen(steps) }
+}
+
+// Lets go of a drag without moving the kite.
+pub fn drop() { @dragged_by = none }
+
 pub fn toggle_line(rung: Rung) {
-  var next = copy @draft
-  next.toggle(rung) catch _ {
+  var next = copy @bench
+  next.draft.toggle(rung) catch _ {
     @objection = :too_many_lines
     return
   }
@@ -54,14 +106,14 @@ pub fn toggle_line(rung: Rung) {
   change_to(next)
 }
 
-pub fn start_over() { change_to(Draft()) }
+pub fn start_over() { change_to(Bench { draft: Draft() }) }
 
 pub fn take_back() {
   cancel()
-  @history.undo(edit @draft)
+  @history.undo(edit @bench)
 }
 
 pub fn redo() {
   cancel()
-  @history.redo(edit @draft)
+  @history.redo(edit @bench)
 }
