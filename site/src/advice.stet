@@ -21,11 +21,11 @@ pub fn message() -> Text {
 }
 
 pub fn workshop_message() -> Text {
-  if workshop.objection == :too_many_lines {
-    return "Seven kites can only fill seven golden lines. Turn one off first."
+  match workshop.objection {
+    some(:too_many_lines) => "Seven kites can only fill seven golden lines. Turn one off first."
+    some(:to_retie(refusal)) => explain(refusal)
+    none => workshop.mode.prompt() else "Drag a kite up or down. Press the rungs to set a target, or pick one from Ideas."
   }
-
-  "Drag a kite up or down. Press the rungs to set a target, or pick one from Ideas."
 }
 
 fn praise(goal: Goal, swings: Int) -> Text {

@@ -4,8 +4,8 @@ import widgets/dialog
 import ./puzzle { most_stars }
 
 // In a narrow window, only its icon shows.
-pub view Tool(label: Str, icon: icons.Drawing, ...button) {
-  <button class="ghost" aria-label={label} data-tip={label} ...>
+pub view Tool(label: Str, icon: icons.Drawing, tip: Str? = none, ...button) {
+  <button class="ghost" aria-label={label} data-tip={tip else label} ...>
     <Icon name={icon}/>
     <span class="words">{label}</span>
   </button>

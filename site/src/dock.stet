@@ -67,8 +67,18 @@ pub view WorkshopDock() {
     </div>
     <div class="controls tools">
       // A screen reader may keep the arrow keys for itself, and a phone has none.
-      <Tool label="Up" icon={icons.chevron_up} on.click={workshop.move_chosen(1)}/>
-      <Tool label="Down" icon={icons.chevron_down} on.click={workshop.move_chosen(-1)}/>
+      <Tool label="Up" tip="Move the chosen kite up" icon={icons.chevron_up} on.click={workshop.move_chosen(1)}/>
+      <Tool label="Down" tip="Move the chosen kite down" icon={icons.chevron_down} on.click={workshop.move_chosen(-1)}/>
+      <Tool label="Add" tip="Tie a new kite to the chosen one" icon={icons.plus} disabled={not workshop.can_add} on.click={workshop.add()}/>
+      <Tool label="Remove" tip="Take away the chosen kite" icon={icons.trash} disabled={not workshop.can_remove} on.click={workshop.remove()}/>
+      <Tool
+        label="Retie"
+        class="retie"
+        data-tip-keys="R"
+        icon={icons.spline}
+        aria-pressed={workshop.mode != :idle}
+        on.click={workshop.toggle_retie()}
+      />
     </div>
   </footer>
 }

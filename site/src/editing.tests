@@ -2,8 +2,8 @@
 import test_tabs { css, open_tab, wait }
 import ./flutes { Speaker }
 import ./reading {
-  FakeSpeaker, chords, description, drag_through, hum, is_chosen, is_on_rung, notes, place_of,
-  press_rungs, rungs, status, target_notes, title, verdict,
+  FakeSpeaker, chords, description, drag_through, hum, is_chosen, is_on_rung, notes, parents, pick,
+  place_of, retie, press_rungs, rungs, status, target_notes, title, verdict,
 }
 
 with test_tabs, Speaker = FakeSpeaker {}
@@ -143,4 +143,68 @@ test "a finger drags a kite, and a second finger doesn't take it over" {
   tab.finger_move(picture, green.0, red.1)
   tab.cancel_touch()
   expect notes(tab) == ["G4", "D5", "D5"]
+}
+
+test "Add ties the next color to the chosen kite and chooses it, up to seven" {
+  tab = open_tab("/?workshop")
+  pick(tab, ["red"])
+  tab.click("Add")
+  expect notes(tab) == ["G4", "B4", "D5", "B4"] and is_chosen(tab, "violet")
+  tab.press("up")
+  for _ in 0..3 { tab.click("Add") }
+  expect notes(tab)[3..] == ["C5", "C5", "C5", "C5"] and tab.is_disabled("Add")
+  expect parents(tab) == ["white", "red", "red", "violet", "orange", "blue"]
+  tab.click("Undo")
+  expect is_chosen(tab, "blue") and tab.is_enabled("Add")
+}
+
+test "Remove chooses the parent by its new color, and spares white and the last two" {
+  tab = open_tab("/?workshop")
+  expect tab.is_disabled("Remove")
+  tab.click("Add")
+  tab.click("Down")
+  retie(tab, "red", "violet")
+  pick(tab, ["red"])
+  tab.click("Remove")
+  expect notes(tab) == ["G4", "D5", "F♯4"] and parents(tab) == ["green", "white"]
+  expect is_chosen(tab, "green")
+  tab.click("Remove")
+  pick(tab, ["red"])
+  expect notes(tab) == ["G4", "D5"] and parents(tab) == ["white"] and tab.is_disabled("Remove")
+}
+
+test "Retie has the rings and refusals of play, any number of times" {
+  tab = open_tab("/?workshop")
+  tab.press("r")
+  expect status(tab) == "Retie which branch? Pick the kite at its head."
+  expect description(tab, "green").ends_with("has a ring") and tab.count(css(".offered")) == 1
+  pick(tab, ["white"])
+  expect status(tab) == "The white kite is held from the ground, so it stays where it is."
+  pick(tab, ["green", "red"])
+  expect status(tab).starts_with("A branch needs a new parent") and tab.is_disabled("Undo")
+  pick(tab, ["white"])
+  expect parents(tab) == ["white", "white"] and tab.count(css(".offered")) == 0
+  expect Speaker.pluck.calls.size == 3
+
+  retie(tab, "red", "green")
+  expect parents(tab) == ["green", "white"] and notes(tab) == ["G4", "B4", "D5"]
+  tab.click("Undo")
+  expect parents(tab) == ["white", "white"]
+}
+
+test "Escape, another edit or another puzzle drops a retie that's half chosen" {
+  tab = open_tab("/?workshop")
+  tab.click("Retie")
+  pick(tab, ["green"])
+  match each(0..3) {
+    0 => tab.press("escape")
+    1 => tab.click("Remove")
+    else => {
+      tab.click("Puzzles")
+      tab.click(css(".tile", showing: "Twice turned"))
+      tab.back()
+    }
+  }
+
+  expect tab.count(css(".offered, .untied, [aria-pressed=true]")) == 0
 }

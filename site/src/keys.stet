@@ -41,7 +41,7 @@ pub fn press(event: KeyEvent) {
   match order {
     :undo => if workshop.is_open { workshop.take_back() } else { game.take_back() }
     :redo => if workshop.is_open { workshop.redo() } else { game.redo() }
-    :retie => game.toggle_retie()
+    :retie => if workshop.is_open { workshop.toggle_retie() } else { game.toggle_retie() }
     :cancel => {
       hands.drop()
       game.cancel()

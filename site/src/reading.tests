@@ -1,6 +1,7 @@
 // Helpers that read the picture back, as a player would.
 import test_tabs { BrowserTab, becomes_true, css, wait }
 import ./flutes { Speaker }
+import ./paper { Paper }
 
 // A test hears the page by looking at the calls that were made to this.
 pub data FakeSpeaker {}
@@ -85,6 +86,19 @@ pub fn drag_through(tab: BrowserTab, color: Str, heights: [Int]) {
   tab.point_at(picture, x, y)
   tab.pointer_down()
   for height in heights { tab.point_at(picture, x, first - F64(height - 1) * step) }
+}
+
+// What each kite after the white one says that it's tied to.
+pub fn parents(tab: BrowserTab) -> List<Text> {
+  Paper.all[1..notes(tab).size].map(paper => {
+    (_, knot) = description(tab, paper.name).cut_text(" the ")
+    copy (knot else panic("it isn't tied")).cut(' ').0
+  })
+}
+
+pub fn retie(tab: BrowserTab, head: Str, parent: Str) {
+  tab.click("Retie")
+  pick(tab, [head, parent])
 }
 
 pub fn press_rungs(tab: BrowserTab, names: [Str]) {

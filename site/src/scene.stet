@@ -1,10 +1,12 @@
 // The sky that's seen and heard, which is the game's unless the workshop is open.
 import ./game
 import ./hands
+import ./mode { Mode }
 import ./rig { Height, Rig }
 import ./workshop
 
 pub live rig: Rig = if workshop.is_open { workshop.draft.rig } else { game.rig }
+pub live mode: Mode = if workshop.is_open { workshop.mode } else { game.mode }
 
 // It's empty if there's no target.
 pub live target: List<Height> = if workshop.is_open { workshop.draft.target } else { game.puzzle.target() }

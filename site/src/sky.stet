@@ -82,7 +82,7 @@ view Strings() {
       <KiteString from={@stage.hand()} to={place_of(lead)} sag={sag_of(lead)} steps={none}/>
     </g>
     for kite in 1..@rig.size() {
-      <g class="string {paper_of(kite).name}" class.untied={game.mode == :choosing_parent(kite)}>
+      <g class="string {paper_of(kite).name}" class.untied={scene.mode == :choosing_parent(kite)}>
         <KiteString
           from={place_of(@rig.ties.parent(kite))}
           to={place_of(kite)}
@@ -121,9 +121,9 @@ view KiteInWorkshop(kite: Int, height: Int) {
     aria-current={if workshop.chosen == kite { "true" }}
     on.pointerdown={tugging.grab(kite, event)}
     on.pointermove={}
-    on.click={workshop.choose(kite)}
-    on.keydown.enter={if not event.repeat { workshop.choose(kite) }}
-    on.keydown.space.prevent={if not event.repeat { workshop.choose(kite) }}
+    on.click={tugging.pick(kite)}
+    on.keydown.enter={if not event.repeat { tugging.pick(kite) }}
+    on.keydown.space.prevent={if not event.repeat { tugging.pick(kite) }}
     // The key goes on to the page, which moves whichever kite is chosen.
     on.keydown={if tugging.steps_for(event) is not none { workshop.choose(kite) }}
   />
@@ -150,7 +150,7 @@ view Kite(kite: Int, height: Int, place: Point, ...g) {
   </g>
 }
 
-fn is_offered(kite: Int) -> Bool { game.mode.offers(@rig.ties, kite) }
+fn is_offered(kite: Int) -> Bool { scene.mode.offers(@rig.ties, kite) }
 
 // The kite to pick next, for a player who's following a hint.
 fn hinted_kite() -> Int? {

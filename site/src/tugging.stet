@@ -1,6 +1,7 @@
-// Turns a drag or an arrow key in the workshop into a kite's move, by whole steps.
+// Turns what's done to a kite in the workshop into edits. It can be picked, or moved by whole steps.
 import ./draft { top_rung }
 import ./hands
+import ./sound
 import ./workshop
 
 // The press that began the drag. It only counts while the workshop still has that drag.
@@ -8,7 +9,7 @@ var press: PointerEvent? = none
 var has_left_the_press = false
 
 pub fn grab(kite: Int, event: PointerEvent) {
-  if event.button != 0 or workshop.is_dragging { return }
+  if event.button != 0 or workshop.is_dragging or workshop.mode != :idle { return }
 
   @press = event
   @has_left_the_press = false
@@ -28,6 +29,15 @@ pub fn drag(event: PointerEvent, pixels_per_step: F64) {
 
 pub fn release(event: PointerEvent) {
   if @press?.id == event.id { workshop.end_drag() }
+}
+
+pub fn pick(kite: Int) {
+  mode = copy workshop.mode
+  if workshop.pick(kite) and mode is :choosing_parent(head) {
+    sound.twang(workshop.draft.rig.heights[head], workshop.draft.rig.heights[kite])
+  } else if workshop.objection is not none {
+    sound.thud()
+  }
 }
 
 // How many steps this key moves a kite, if it's Up or Down.

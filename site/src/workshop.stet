@@ -2,12 +2,14 @@
 import extra/undo
 import worker
 import ./draft { Draft, Rung }
+import ./mode { Mode }
 import ./outing
+import ./rig { Refusal }
 import ./survey { Survey }
-import ./ties { lead }
+import ./ties { closed_up, lead }
 import ./verdict { Verdict, verdict_of }
 
-pub type Objection = too_many_lines
+pub type Objection = too_many_lines | to_retie(Refusal)
 
 pub live is_open = outing.current == :workshop
 
@@ -26,6 +28,8 @@ pub live is_dragging = @dragged_by is not none
 // The draft as it's seen, heard and judged.
 pub live draft: Draft = moved(@bench, @dragged_by else 0)
 
+pub var mode = Mode.idle
+
 // It's shown until the maker does anything else.
 pub var objection: Objection? = none
 
@@ -33,6 +37,8 @@ pub var objection: Objection? = none
 var survey = Survey(Draft().rig)
 pub live verdict: Verdict? = verdict_of(@draft, @survey)
 
+pub live can_add = @draft.can_add()
+pub live can_remove = @draft.can_remove(@chosen)
 pub live can_undo = @history.can_undo()
 pub live can_redo = @history.can_redo()
 
@@ -52,9 +58,10 @@ task follow_outing {
   cancel()
 }
 
-// Drops a drag, and whatever was being said.
+// Drops a drag, a retie that's half chosen, and whatever was being said.
 pub fn cancel() {
   drop()
+  @mode = :idle
   @objection = none
 }
 
@@ -70,6 +77,47 @@ fn change_to(next: Bench) {
 pub fn choose(kite: Int) {
   cancel()
   @bench.chosen = kite
+}
+
+// A pick chooses the kite, whether or not it's part of a retie. This returns true if it ties a knot.
+pub fn pick(kite: Int) -> Bool {
+  if @mode == :idle {
+    choose(kite)
+    return false
+  }
+
+  @bench.chosen = kite
+  @objection = none
+  retie_with(kite) catch reason {
+    @objection = :to_retie(reason)
+    false
+  }
+}
+
+fn retie_with(kite: Int) -> Bool {
+  head = @mode.pick(@draft.rig.ties, kite) else return false
+  var next = copy @bench
+  next.draft.retie(head, kite)
+  change_to(next)
+  true
+}
+
+pub fn toggle_retie() {
+  was_idle = @mode == :idle
+  cancel()
+  if was_idle { @mode = :choosing_branch }
+}
+
+pub fn add() {
+  var next = Bench { ..@bench, chosen: @draft.rig.size() }
+  next.draft.add(@chosen)
+  change_to(next)
+}
+
+pub fn remove() {
+  var next = Bench { ..@bench, chosen: closed_up(@draft.rig.ties.parent(@chosen), @chosen) }
+  next.draft.remove(@chosen)
+  change_to(next)
 }
 
 fn moved(bench: Bench, steps: Int) -> Draft {
