@@ -5,6 +5,7 @@ import ./chooser { Chooser }
 import ./dock { Dock, WorkshopDock }
 import ./flutes { Speaker, WebSpeaker }
 import ./help { Help }
+import ./ideas { Ideas }
 import ./keys
 import ./narrator { Narrator }
 import ./sky { Sky }
@@ -14,18 +15,26 @@ import ./workshop
 
 with Speaker = WebSpeaker {}
 
-type Dialog = chooser | help
+type Dialog = chooser | help | ideas
 
 view Page() {
   var open: Dialog? = none
+
+  // Back can leave the workshop while Ideas is open.
+  task close_ideas {
+    run while @open == :ideas and not workshop.is_open
+
+    @open = none
+  }
 
   <main class="field dark" on.pointerup={sound.wake()} on.keydown={keys.press(event)}>
     <TopBar on.choose={@open = :chooser} on.help={@open = :help}/>
     if not workshop.is_open { <Narrator/> }
     <Sky/>
-    if workshop.is_open { <WorkshopDock/> } else { <Dock/> }
+    if workshop.is_open { <WorkshopDock on.ideas={@open = :ideas}/> } else { <Dock/> }
     if @open == :chooser { <Chooser on.close={@open = none}/> }
     if @open == :help { <Help on.close={@open = none}/> }
+    if @open == :ideas { <Ideas on.close={@open = none}/> }
     <toasts.ToastList/>
     <tooltips.Tooltips/>
   </main>

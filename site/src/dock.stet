@@ -49,7 +49,7 @@ pub view Dock() {
   </footer>
 }
 
-pub view WorkshopDock() {
+pub view WorkshopDock(on.ideas) {
   <footer class="workshop">
     <p role="status" class.alarm={workshop.objection is not none}>{advice.workshop_message()}</p>
     <div class="controls">
@@ -79,6 +79,7 @@ pub view WorkshopDock() {
         aria-pressed={workshop.mode != :idle}
         on.click={workshop.toggle_retie()}
       />
+      <Tool label="Ideas" tip="Chords that these kites can reach" icon={icons.lightbulb} on.click={on.ideas()}/>
     </div>
   </footer>
 }

@@ -73,6 +73,13 @@ pub fn verdict(tab: BrowserTab) -> Text {
   tab.texts(css(".verdict")).join("")
 }
 
+// Opens Ideas and leaves it open, and returns what a screen reader calls each entry.
+pub fn ideas(tab: BrowserTab) -> List<Text> {
+  tab.click("Ideas")
+  expect becomes_true(1s, () => not tab.is_visible("Working them out…"))
+  List.filled_by(tab.count(css(".idea")), i => tab.name_of(css("li:nth-child({i + 1}) .idea")))
+}
+
 pub fn is_chosen(tab: BrowserTab, color: Str) -> Bool {
   tab.count(css(".kite[aria-current]")) == 1 and tab.count(css(".kite.{color}[aria-current]")) == 1
 }

@@ -4,10 +4,10 @@ import worker
 import ./draft { Draft, Rung }
 import ./mode { Mode }
 import ./outing
-import ./rig { Refusal }
+import ./rig { Height, Refusal }
 import ./survey { Survey }
 import ./ties { closed_up, lead }
-import ./verdict { Verdict, verdict_of }
+import ./verdict { Idea, Verdict, ideas_in, verdict_of }
 
 pub type Objection = too_many_lines | to_retie(Refusal)
 
@@ -33,9 +33,10 @@ pub var mode = Mode.idle
 // It's shown until the maker does anything else.
 pub var objection: Objection? = none
 
-// This lags a moment behind the sky, and the verdict is none while it has to wait.
+// This lags a moment behind the sky, and the verdict and the ideas are none while they have to wait.
 var survey = Survey(Draft().rig)
 pub live verdict: Verdict? = verdict_of(@draft, @survey)
+pub live ideas: List<Idea>? = if @survey.start == @draft.rig { ideas_in(@survey) } else { none }
 
 pub live can_add = @draft.can_add()
 pub live can_remove = @draft.can_remove(@chosen)
@@ -152,6 +153,11 @@ pub fn toggle_line(rung: Rung) {
   }
 
   change_to(next)
+}
+
+pub fn aim_at(notes: [Height]) {
+  aimed = Draft.of(@draft.rig, notes) else panic("an idea doesn't fit on the ladder")
+  change_to(Bench { ..@bench, draft: aimed })
 }
 
 pub fn start_over() { change_to(Bench { draft: Draft() }) }
