@@ -1,4 +1,5 @@
-// A draft as it's written in a link, and the puzzle that the link opens.
+// A draft as it's written in a link or saved, and the puzzle that the link opens.
+import json { Json }
 import ./draft { Draft }
 import ./puzzle { Goal, Puzzle }
 import ./rig { Height, Rig }
@@ -9,6 +10,8 @@ import ./verdict { Verdict, verdict_of }
 // Each is a list of numbers such as "13-17-20": the heights in color order, the parent of each kite
 // after the white one, and the target from the lowest up.
 pub data Written { kites: Text, knots: Text, chord: Text }
+
+pub Written is Json
 
 pub fn Written.of(draft: Draft) -> Written {
   Written {

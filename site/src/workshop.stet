@@ -1,7 +1,9 @@
 // The draft that's in the workshop, and what its maker can do to it.
 import extra/undo
+import storage
 import worker
 import ./draft { Draft, Rung }
+import ./home_made { Written }
 import ./mode { Mode }
 import ./outing
 import ./rig { Height, Refusal }
@@ -16,7 +18,9 @@ pub live is_open = outing.current == :workshop
 // Choosing a kite is no edit, but Undo brings back the choice that went with a draft.
 data Bench { draft: Draft, chosen: Int = lead }
 
-var bench = Bench { draft: Draft() }
+live saved = storage.slot("draft", Written.of(Draft()), on.outside_change: follow_other_tab())
+
+var bench = kept_bench()
 var history = undo.History<Bench>.new()
 
 pub live chosen = @bench.chosen
@@ -59,6 +63,18 @@ task follow_outing {
   cancel()
 }
 
+// A damaged draft opens as the first sky.
+fn kept_bench() -> Bench { Bench { draft: @saved.value.draft() else Draft() } }
+
+fn keep_draft() { @saved.set(Written.of(@bench.draft)) }
+
+// Undo would otherwise erase the other tab's work.
+fn follow_other_tab() {
+  cancel()
+  @history.clear()
+  @bench = kept_bench()
+}
+
 // Drops a drag, a retie that's half chosen, and whatever was being said.
 pub fn cancel() {
   drop()
@@ -73,6 +89,7 @@ fn change_to(next: Bench) {
 
   @history.record(@bench)
   @bench = next
+  keep_draft()
 }
 
 pub fn choose(kite: Int) {
@@ -164,10 +181,10 @@ pub fn start_over() { change_to(Bench { draft: Draft() }) }
 
 pub fn take_back() {
   cancel()
-  @history.undo(edit @bench)
+  if @history.undo(edit @bench) { keep_draft() }
 }
 
 pub fn redo() {
   cancel()
-  @history.redo(edit @bench)
+  if @history.redo(edit @bench) { keep_draft() }
 }
