@@ -32,6 +32,7 @@ footer {
 .retie[aria-pressed="true"] { background: var(--cream); color: var(--ink) }
 
 .workshop { grid-auto-rows: 3rem }
+.link-button { margin-left: auto }
 .verdict { margin: 0 auto 0 0; color: var(--gold); font: 600 1.2rem/1.1 var(--font-heading) }
 
 /* Most verdicts come within a frame or two, so the words for waiting stay faint at first. */

@@ -80,6 +80,10 @@ pub view WorkshopDock(on.ideas) {
         on.click={workshop.toggle_retie()}
       />
       <Tool label="Ideas" tip="Chords that these kites can reach" icon={icons.lightbulb} on.click={on.ideas()}/>
+      <Tool label="Copy link" class="link-button" icon={icons.link} disabled={workshop.made is none} on.click={workshop.copy_link()}/>
+      <button class="main primary" disabled={workshop.made is none} on.click={workshop.play()}>
+        "Play" <Icon name={icons.arrow_right}/>
+      </button>
     </div>
   </footer>
 }

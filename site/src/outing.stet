@@ -1,10 +1,12 @@
 // Which puzzle is open, which the page's address says, and how the player has done on each.
+import browser
 import router
 import storage
 import widgets/toasts
 import ./day
 import ./draft { Draft }
 import ./flight { Flight }
+import ./harmony
 import ./home_made { Written }
 import ./puzzle { Puzzle }
 import ./rig { Height, Move }
@@ -101,6 +103,23 @@ fn any_seed() -> Seed { Seed(1 + Random.below(wind.last_seed)) }
 pub fn go_wild() { router.push(Outing.wild(any_seed()).address()) }
 
 pub fn go_free() { router.push(Outing.free(any_seed()).address()) }
+
+// For a button that won't be there afterward, and so has to hand on the focus.
+pub fn go_to(outing: Outing) {
+  router.push(outing.address())
+  Window.focus("target")
+}
+
+// If the link can't be copied, this opens it. `noun` is what the player is told that it leads to.
+pub fn copy_link(outing: Outing, target: [Height], noun: Str) {
+  address = outing.address()
+  if await Clipboard.write("{window.origin}{window.location.pathname}{address}") {
+    toasts.show("Link copied. Its target is {harmony.chord_label(target)}.", kind: :success)
+  } else {
+    router.push(address)
+    toasts.show("The link couldn't be copied, so here's the {noun}. Send this page's address.")
+  }
+}
 
 // Someone who came by a friend's link is led into the day's puzzles.
 pub fn go_on() {

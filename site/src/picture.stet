@@ -16,7 +16,7 @@ live size = picture_size(@window_size.0, @window_size.1)
 pub live stage = Stage {
   width: @size.x,
   height: @size.y,
-  top: @motion.top.at,
+  top: if workshop.is_open { @pose.top } else { @motion.top.at },
   columns: @pose.kites.size,
 }
 

@@ -1,12 +1,10 @@
 // The bar above the picture, which names the puzzle and the chords.
-import browser
 import icons { Icon }
-import router
 import widgets/toasts
 import ./controls { Tool }
 import ./game
 import ./harmony
-import ./outing { Outing }
+import ./outing
 import ./rig { Height }
 import ./scene
 import ./sound
@@ -41,6 +39,9 @@ pub view TopBar(on.choose, on.help) {
       }
     </div>
     <nav>
+      if outing.current is :home_made(draft, _) {
+        <Tool label="Edit" icon={icons.pencil} on.click={workshop.open_with(draft)}/>
+      }
       <Tool label="Puzzles" icon={icons.layout_grid} on.click={on.choose()}/>
       <Tool
         label={if sound.is_muted { "Unmute" } else { "Mute" }}
@@ -62,13 +63,7 @@ action share() {
     return toasts.show("Swing to a new chord first. That will be your friend's target.")
   }
 
-  address = Outing.challenge(seed, notes).address()
-  if await Clipboard.write("{window.origin}{window.location.pathname}{address}") {
-    toasts.show("Link copied. Its target is {harmony.chord_label(notes)}.", kind: :success)
-  } else {
-    router.push(address)
-    toasts.show("The link couldn't be copied, so here's the challenge. Send this page's address.")
-  }
+  await outing.copy_link(:challenge(seed, notes), notes, "challenge")
 }
 
 // With `lists_notes`, a screen reader gets the chord's notes after its name.

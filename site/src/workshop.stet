@@ -5,7 +5,7 @@ import worker
 import ./draft { Draft, Rung }
 import ./home_made { Written }
 import ./mode { Mode }
-import ./outing
+import ./outing { Outing }
 import ./rig { Height, Refusal }
 import ./survey { Survey }
 import ./ties { closed_up, lead }
@@ -41,6 +41,9 @@ pub var objection: Objection? = none
 var survey = Survey(Draft().rig)
 pub live verdict: Verdict? = verdict_of(@draft, @survey)
 pub live ideas: List<Idea>? = if @survey.start == @draft.rig { ideas_in(@survey) } else { none }
+
+// The puzzle that the draft makes, if it has a par.
+pub live made: Outing? = if @verdict is some(:par(par)) { Outing.home_made(@draft, par.swings) } else { none }
 
 pub live can_add = @draft.can_add()
 pub live can_remove = @draft.can_remove(@chosen)
@@ -178,6 +181,22 @@ pub fn aim_at(notes: [Height]) {
 }
 
 pub fn start_over() { change_to(Bench { draft: Draft() }) }
+
+pub fn open_with(draft: Draft) {
+  change_to(Bench { draft })
+  outing.go_to(:workshop)
+}
+
+pub fn play() {
+  if @made is some(puzzle) { outing.go_to(puzzle) }
+}
+
+pub action copy_link() {
+  skip if running
+
+  puzzle = copy @made else return
+  await outing.copy_link(puzzle, copy @draft.target, "puzzle")
+}
 
 pub fn take_back() {
   cancel()
