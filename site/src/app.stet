@@ -7,7 +7,7 @@ import ./flutes { Speaker, WebSpeaker }
 import ./help { Help }
 import ./ideas { Ideas }
 import ./keys
-import ./narrator { Narrator }
+import ./narrator { Narrator, WorkshopNarrator }
 import ./sky { Sky }
 import ./sound
 import ./top_bar { TopBar }
@@ -29,7 +29,7 @@ view Page() {
 
   <main class="field dark" on.pointerup={sound.wake()} on.keydown={keys.press(event)}>
     <TopBar on.choose={@open = :chooser} on.help={@open = :help}/>
-    if not workshop.is_open { <Narrator/> }
+    if workshop.is_open { <WorkshopNarrator/> } else { <Narrator/> }
     <Sky/>
     if workshop.is_open { <WorkshopDock on.ideas={@open = :ideas}/> } else { <Dock/> }
     if @open == :chooser { <Chooser on.close={@open = none}/> }

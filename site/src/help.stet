@@ -28,6 +28,12 @@ pub view Help(on.close) {
           "Par is the fewest swings possible, and earns three stars. Up to two more earn two. Only "
           "the notes matter, so any kite may hum any of them, and several may share one."
         </p>
+        <h3>"Workshop"</h3>
+        <p>
+          "Tie your own puzzle in the workshop, which is in Puzzles. Pick a kite to choose it, and "
+          "move it by dragging, or with Up and Down. Add, Remove and Retie change the string. Press "
+          "rungs to set the target, or pick one from Ideas. Once there's a par, play it or copy its link."
+        </p>
       </div>
       <div class="keys">
         <h3>"Keys"</h3>

@@ -13,6 +13,20 @@ import ./verdict { Idea, Verdict, ideas_in, verdict_of }
 
 pub type Objection = too_many_lines | to_retie(Refusal)
 
+// What's announced to a screen reader, with the verdict.
+pub type News =
+  | opened
+  | chose(kite: Int)
+  | moved(kite: Int)
+  | added(kite: Int)
+  | removed(kite: Int)
+  | tied(kite: Int)
+  | toggled(Rung)
+  | aimed
+  | started_over
+  | undone
+  | redone
+
 pub live is_open = outing.current == :workshop
 
 // Choosing a kite is no edit, but Undo brings back the choice that went with a draft.
@@ -36,6 +50,10 @@ pub var mode = Mode.idle
 
 // It's shown until the maker does anything else.
 pub var objection: Objection? = none
+
+// The count goes up with each piece of news, even one that's the same as the last.
+pub var news: News? = none
+pub var news_count = 0
 
 // This lags a moment behind the sky, and the verdict and the ideas are none while they have to wait.
 var survey = Survey(Draft().rig)
@@ -64,6 +82,22 @@ task follow_outing {
   restart on @is_open
 
   cancel()
+  announce_soon(:opened)
+}
+
+// As in play, this waits for a screen reader to take in a page that's new, or was behind a dialog.
+action announce_soon(news: News) {
+  restart if running
+
+  @news = none
+  await sleep(500ms)
+  announce(news)
+}
+
+fn announce(news: News?) {
+  announce_soon.stop()
+  @news = news
+  @news_count += 1
 }
 
 // A damaged draft opens as the first sky.
@@ -76,6 +110,7 @@ fn follow_other_tab() {
   cancel()
   @history.clear()
   @bench = kept_bench()
+  announce(none)
 }
 
 // Drops a drag, a retie that's half chosen, and whatever was being said.
@@ -86,17 +121,19 @@ pub fn cancel() {
 }
 
 // Every edit comes through here. One that changes nothing is no step for Undo.
-fn change_to(next: Bench) {
+fn change_to(next: Bench, news: News) {
   cancel()
   if next.draft == @bench.draft { return }
 
   @history.record(@bench)
   @bench = next
   keep_draft()
+  announce(news)
 }
 
 pub fn choose(kite: Int) {
   cancel()
+  if kite != @chosen { announce(:chose(kite)) }
   @bench.chosen = kite
 }
 
@@ -119,7 +156,7 @@ fn retie_with(kite: Int) -> Bool {
   head = @mode.pick(@draft.rig.ties, kite) else return false
   var next = copy @bench
   next.draft.retie(head, kite)
-  change_to(next)
+  change_to(next, :tied(head))
   true
 }
 
@@ -132,13 +169,13 @@ pub fn toggle_retie() {
 pub fn add() {
   var next = Bench { ..@bench, chosen: @draft.rig.size() }
   next.draft.add(@chosen)
-  change_to(next)
+  change_to(next, :added(next.chosen))
 }
 
 pub fn remove() {
   var next = Bench { ..@bench, chosen: closed_up(@draft.rig.ties.parent(@chosen), @chosen) }
   next.draft.remove(@chosen)
-  change_to(next)
+  change_to(next, :removed(copy @chosen))
 }
 
 fn moved(bench: Bench, steps: Int) -> Draft {
@@ -147,7 +184,7 @@ fn moved(bench: Bench, steps: Int) -> Draft {
   next
 }
 
-pub fn move_chosen(steps: Int) { change_to(Bench { ..@bench, draft: moved(@bench, steps) }) }
+pub fn move_chosen(steps: Int) { change_to(Bench { ..@bench, draft: moved(@bench, steps) }, :moved(copy @chosen)) }
 
 pub fn begin_drag(kite: Int) {
   choose(kite)
@@ -155,7 +192,11 @@ pub fn begin_drag(kite: Int) {
 }
 
 pub fn drag_to(steps: Int) {
-  if @is_dragging { @dragged_by = steps }
+  if not @is_dragging or @dragged_by == steps { return }
+
+  // The verdict changes as the kite goes, and isn't news until it's let go.
+  announce(none)
+  @dragged_by = steps
 }
 
 pub fn end_drag() {
@@ -172,18 +213,19 @@ pub fn toggle_line(rung: Rung) {
     return
   }
 
-  change_to(next)
+  change_to(next, :toggled(rung))
 }
 
 pub fn aim_at(notes: [Height]) {
   aimed = Draft.of(@draft.rig, notes) else panic("an idea doesn't fit on the ladder")
-  change_to(Bench { ..@bench, draft: aimed })
+  change_to(Bench { ..@bench, draft: aimed }, :aimed)
+  announce_soon(:aimed)
 }
 
-pub fn start_over() { change_to(Bench { draft: Draft() }) }
+pub fn start_over() { change_to(Bench { draft: Draft() }, :started_over) }
 
 pub fn open_with(draft: Draft) {
-  change_to(Bench { draft })
+  change_to(Bench { draft }, :opened)
   outing.go_to(:workshop)
 }
 
@@ -200,10 +242,16 @@ pub action copy_link() {
 
 pub fn take_back() {
   cancel()
-  if @history.undo(edit @bench) { keep_draft() }
+  if not @history.undo(edit @bench) { return }
+
+  keep_draft()
+  announce(:undone)
 }
 
 pub fn redo() {
   cancel()
-  if @history.redo(edit @bench) { keep_draft() }
+  if not @history.redo(edit @bench) { return }
+
+  keep_draft()
+  announce(:redone)
 }
