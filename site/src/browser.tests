@@ -1,6 +1,6 @@
 // Tests in a real browser, with the real speaker.
-import test_tabs { BrowserTab, css, open_tab, wait }
-import ./reading { notes, pick, place_of, stars, target_notes }
+import test_tabs { BrowserTab, css, open_tab, role, wait }
+import ./reading { ideas, is_chosen, notes, pick, place_of, stars, target_notes, verdict }
 
 with test_tabs
 
@@ -27,6 +27,42 @@ test "every kite and control fits the window, on a phone either way up and on a 
   wait(2s)
   expect notes(tab)[1] == "B6"
   expect_to_fit(tab, width, height)
+}
+
+test "a full workshop fits those windows, and every kite, rung and button can be pressed" {
+  set_time_limit(120s)
+  (width, height) = each((320, 568), (390, 800), (667, 375), (844, 390), (768, 1024), (1920, 1080))
+  tab = open_tab("/?kites=13-17-20-24-10-6-15&knots=0-1-2-0-4-0&chord=4-6-9-11-13-16-20")
+  tab.resize(width, height)
+  wait(1s)
+  expect_to_fit(tab, width, height)
+  tab.click("Edit")
+  expect verdict(tab) == "Par 7, with the retie."
+  wait(1s)
+  expect_to_fit(tab, width, height)
+
+  // A step fails if something else would get the press.
+  for label in ["Copy link", "Retie", "Retie", "Down", "Up", "Undo", "Redo"] {
+    tab.click(role(:button, label))
+  }
+
+  wait(10s)
+  for color in ["white", "red", "green", "violet", "orange", "blue", "pink"] {
+    tab.click(css(".kite.{color} .note"))
+    expect is_chosen(tab, color)
+  }
+
+  for label in ["Remove", "Add", "Start over"] { tab.click(role(:button, label)) }
+  for step in 1..=30 {
+    rung = css("[role=switch]:nth-child({step})")
+    tab.click(rung)
+    expect target_notes(tab) == [tab.name_of(rung)]
+    tab.press("z")
+  }
+
+  expect ideas(tab).size == 1
+  tab.click(css(".idea"))
+  tab.click("Play")
 }
 
 fn expect_to_fit(tab: BrowserTab, width: Int, height: Int) {
@@ -65,5 +101,5 @@ test "on a phone, a tap on a kite's note doesn't swing the kite beside it" {
 
 test "clicking and typing at random breaks nothing" {
   set_time_limit(120s)
-  open_tab(each("/?puzzle=11", "/?free=7")).run_random_steps(60)
+  open_tab(each("/?puzzle=11", "/?free=7", "/?workshop")).run_random_steps(60)
 }

@@ -32,6 +32,7 @@ footer {
 .retie[aria-pressed="true"] { background: var(--cream); color: var(--ink) }
 
 .workshop { grid-auto-rows: 3rem }
+.tools .main { min-height: 2.6rem }
 .link-button { margin-left: auto }
 .verdict { margin: 0 auto 0 0; color: var(--gold); font: 600 1.2rem/1.1 var(--font-heading) }
 
@@ -39,16 +40,28 @@ footer {
 .pending { animation: wait 0.4s ease-in }
 @keyframes wait { from { opacity: 0 } }
 
+/* Where other tools show only an icon, the workshop's keep their words under it. */
+@media (max-width: 1150px) {
+  .tools > :global(.ghost) { flex-direction: column; gap: 0.1rem; padding: 0.2rem 0.4rem; font-size: 0.7rem; line-height: 1 }
+  .tools :global(.words) { display: block }
+  .tools :global(svg) { width: 1rem; height: 1rem }
+}
+
 @media (max-width: 699px) {
   footer { grid-template-rows: 3.7rem 3.4rem; margin-bottom: 0.5rem; padding-inline: 0.7rem }
   [role="status"] { font-size: 0.9rem }
   .controls { gap: 0 }
   .count { font-size: 0.9rem }
   .main { min-width: 0; padding-inline: 0.6rem }
+  .verdict { font-size: 1.05rem }
+  .tools { justify-content: space-between }
+  .tools > :global(.ghost) { flex: auto; min-width: 0; margin: 0; padding-inline: 0.15rem }
+  .tools .main :global(svg) { display: none }
 }
 
 @media (max-width: 359px) {
   .main :global(svg) { display: none }
+  .tools > :global(.ghost) { font-size: 0.6rem }
 }
 
 /* This is a phone on its side. */
@@ -56,4 +69,8 @@ footer {
   footer { grid-template: 3.3rem / 1fr auto; gap: 1rem; margin-bottom: 0.3rem }
   [role="status"] { border: none; font-size: 0.8rem; line-height: 1.1 }
   .count { margin-right: 0.5rem }
+  .workshop { grid-template-rows: 2.3rem 2.3rem; row-gap: 0 }
+  .workshop .controls > :global(button) { min-height: 2.2rem }
+  .verdict { margin-right: 0.5rem; font-size: 1rem }
+  .tools { grid-column: 1 / 3 }
 }

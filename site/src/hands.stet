@@ -99,6 +99,13 @@ pub fn drop() {
   @pointed_at = none
 }
 
+// The kites that were being pointed at have gone, without a word to say that the pointer left them.
+task look_away {
+  run while workshop.is_open
+
+  drop()
+}
+
 pub fn click(kite: Int, event: PointerEvent) {
   // A screen reader's click has no count, and no press before it.
   if not @was_dragged or event.click_count == 0 { pick_and_look_away(kite) }

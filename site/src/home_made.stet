@@ -63,7 +63,7 @@ pub fn par_of(draft: Draft) -> Int? {
 pub fn puzzle(draft: Draft, par: Int) -> Puzzle {
   Puzzle {
     title: "A home-made puzzle",
-    advice: "Someone tied these kites in the workshop. Tap a kite to swing it, and fill the golden lines.",
+    advice: "These kites were tied by hand. Tap one to swing it, and fill the golden lines.",
     hour: :afternoon,
     start: draft.rig,
     goal: Goal { notes: draft.target, par },

@@ -11,7 +11,9 @@ live pose = pose_now()
 var motion = Motion(@pose)
 
 var window_size = Window.size()
-live size = picture_size(@window_size.0, @window_size.1)
+
+// The workshop's dock has one more row.
+live size = picture_size(@window_size.0, @window_size.1 - (if workshop.is_open { 48 } else { 0 }))
 
 pub live stage = Stage {
   width: @size.x,

@@ -86,3 +86,15 @@ test "seven kites and seven lines fill the workshop" {
   listed = ideas(tab)
   expect listed.size == 28 and listed[27].ends_with(". B♭3, C4, E♭4, F4, G4, B♭4, D5. Par 7")
 }
+
+test "a kite that had the focus shows no preview after a visit to the workshop" {
+  tab = open_tab("/?workshop")
+  press_rungs(tab, ["C4", "E♭4", "G4"])
+  expect verdict(tab) == "Par 1."
+  tab.click("Play")
+  tab.focus(css(".kite.red"))
+  expect tab.count(css(".outline")) == 2
+  tab.back()
+  tab.forward()
+  expect title(tab) == "A home-made puzzle" and tab.count(css(".outline")) == 0
+}

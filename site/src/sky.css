@@ -15,7 +15,11 @@
 .kite { cursor: pointer; outline: none; -webkit-tap-highlight-color: transparent }
 .reach { fill: transparent }
 .ring { fill: transparent; stroke-width: 2.5; pointer-events: none }
-.kite[aria-current] .ring { fill: rgb(255 255 255 / 0.3); stroke: var(--paper); stroke-width: 4 }
+
+/* During a retie a ring means that a kite is offered, so the chosen one keeps only its glow. */
+.kite[aria-current] .ring { fill: rgb(255 210 87 / 0.3) }
+.chosen .ring { stroke: var(--gold); stroke-width: 4 }
+
 .offered .ring { fill: rgb(255 255 255 / 0.16); stroke: white; stroke-dasharray: 3 6; stroke-linecap: round }
 .hinted .ring { fill: rgb(255 210 87 / 0.3); stroke: var(--gold); stroke-width: 4 }
 .kite:focus-visible .ring { stroke: white; stroke-dasharray: none }

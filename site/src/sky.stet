@@ -119,6 +119,7 @@ view KiteInWorkshop(kite: Int, height: Int) {
     height={height}
     place={place_of(kite)}
     aria-current={if workshop.chosen == kite { "true" }}
+    class.chosen={workshop.chosen == kite and workshop.mode == :idle}
     on.pointerdown={tugging.grab(kite, event)}
     on.pointermove={}
     on.click={tugging.pick(kite)}
