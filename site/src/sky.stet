@@ -34,9 +34,11 @@ pub view Sky() {
       role="group"
       aria-label="The kites"
       on.pointermove={
-        pixels_per_step = @stage.pixels_per_step(event.width, event.height)
-        if hands.is_holding { hands.drag(event, pixels_per_step) }
-        if workshop.is_dragging { tugging.drag(event, pixels_per_step) }
+        if hands.is_holding {
+          hands.drag(event, @stage.pixels_per_step(event.width, event.height))
+        } else if workshop.is_dragging {
+          tugging.drag(event, @stage.pixels_per_step(event.width, event.height))
+        }
       }
       on.pointerup={
         hands.release(event)
