@@ -24,7 +24,8 @@ pub fn workshop_message() -> Text {
   match workshop.objection {
     some(:too_many_lines) => "Seven kites can only fill seven golden lines. Turn one off first."
     some(:to_retie(refusal)) => explain(refusal)
-    none => workshop.mode.prompt() else "Drag a kite up or down. Press the rungs to set a target, or pick one from Ideas."
+    none => workshop.mode.prompt()
+      else "Drag a kite up or down. Press the rungs to set a target, or pick one from Ideas."
   }
 }
 

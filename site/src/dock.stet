@@ -67,10 +67,32 @@ pub view WorkshopDock(on.ideas) {
     </div>
     <div class="controls tools">
       // A screen reader may keep the arrow keys for itself, and a phone has none.
-      <Tool label="Up" tip="Move the chosen kite up" icon={icons.chevron_up} on.click={workshop.move_chosen(1)}/>
-      <Tool label="Down" tip="Move the chosen kite down" icon={icons.chevron_down} on.click={workshop.move_chosen(-1)}/>
-      <Tool label="Add" tip="Tie a new kite to the chosen one" icon={icons.plus} disabled={not workshop.can_add} on.click={workshop.add()}/>
-      <Tool label="Remove" tip="Take away the chosen kite" icon={icons.trash} disabled={not workshop.can_remove} on.click={workshop.remove()}/>
+      <Tool
+        label="Up"
+        tip="Move the chosen kite up"
+        icon={icons.chevron_up}
+        on.click={workshop.move_chosen(1)}
+      />
+      <Tool
+        label="Down"
+        tip="Move the chosen kite down"
+        icon={icons.chevron_down}
+        on.click={workshop.move_chosen(-1)}
+      />
+      <Tool
+        label="Add"
+        tip="Tie a new kite to the chosen one"
+        icon={icons.plus}
+        disabled={not workshop.can_add}
+        on.click={workshop.add()}
+      />
+      <Tool
+        label="Remove"
+        tip="Take away the chosen kite"
+        icon={icons.trash}
+        disabled={not workshop.can_remove}
+        on.click={workshop.remove()}
+      />
       <Tool
         label="Retie"
         class="retie"
@@ -79,8 +101,19 @@ pub view WorkshopDock(on.ideas) {
         aria-pressed={workshop.mode != :idle}
         on.click={workshop.toggle_retie()}
       />
-      <Tool label="Ideas" tip="Chords that these kites can reach" icon={icons.lightbulb} on.click={on.ideas()}/>
-      <Tool label="Copy link" class="link-button" icon={icons.link} disabled={workshop.made is none} on.click={workshop.copy_link()}/>
+      <Tool
+        label="Ideas"
+        tip="Chords that these kites can reach"
+        icon={icons.lightbulb}
+        on.click={on.ideas()}
+      />
+      <Tool
+        label="Copy link"
+        class="link-button"
+        icon={icons.link}
+        disabled={workshop.made is none}
+        on.click={workshop.copy_link()}
+      />
       <button class="main primary" disabled={workshop.made is none} on.click={workshop.play()}>
         "Play" <Icon name={icons.arrow_right}/>
       </button>
@@ -88,10 +121,34 @@ pub view WorkshopDock(on.ideas) {
   </footer>
 }
 
-view HistoryTools(can_undo: Bool, can_redo: Bool, can_start_over: Bool, on.undo, on.redo, on.start_over) {
-  <Tool label="Undo" data-tip-keys="Z" icon={icons.undo_2} disabled={not can_undo} on.click={on.undo()}/>
-  <Tool label="Redo" data-tip-keys="Y" icon={icons.redo_2} disabled={not can_redo} on.click={on.redo()}/>
-  <Tool label="Start over" icon={icons.rotate_ccw} disabled={not can_start_over} on.click={on.start_over()}/>
+view HistoryTools(
+  can_undo: Bool,
+  can_redo: Bool,
+  can_start_over: Bool,
+  on.undo,
+  on.redo,
+  on.start_over,
+) {
+  <Tool
+    label="Undo"
+    data-tip-keys="Z"
+    icon={icons.undo_2}
+    disabled={not can_undo}
+    on.click={on.undo()}
+  />
+  <Tool
+    label="Redo"
+    data-tip-keys="Y"
+    icon={icons.redo_2}
+    disabled={not can_redo}
+    on.click={on.redo()}
+  />
+  <Tool
+    label="Start over"
+    icon={icons.rotate_ccw}
+    disabled={not can_start_over}
+    on.click={on.start_over()}
+  />
 }
 
 view RetieButton() {

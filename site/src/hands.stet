@@ -45,7 +45,10 @@ pub live heights = if @held is some(grip) {
 
 // Whether picking this kite asks for its swing, which may yet be refused.
 pub fn can_swing(kite: Int) -> Bool {
-  not workshop.is_open and game.mode == :idle and game.can_move and game.flight.rig.ties.has_parent(kite)
+  not workshop.is_open
+    and game.mode == :idle
+    and game.can_move
+    and game.flight.rig.ties.has_parent(kite)
 }
 
 pub fn point_at(kite: Int) { @pointed_at = kite }

@@ -32,6 +32,22 @@ pub fn notes_of(heights: [Height]) -> List<Height> {
   notes
 }
 
+// So a chord's notes can be its key in a Map.
+pub proof fn a_chord_has_one_list_of_notes(a: [Height], b: [Height]) {
+  claim is_match(a, b) == (notes_of(a) == notes_of(b))
+
+  if is_match(a, b) {
+    same_members_sorted(notes_of(a), notes_of(b), (x, y) => x < y)
+  }
+}
+
+pub proof fn ordered_notes_stay(notes: [Height]) {
+  require every i in 1..notes.size { notes[i - 1] < notes[i] }
+  claim notes_of(notes) == notes
+
+  same_members_sorted(notes_of(notes), notes, (x, y) => x < y)
+}
+
 // This is 0 for any C, 1 for any C♯, and so on.
 fn pitch_class(height: Int) -> Int { (ground_note + height).floor_mod(octave) }
 

@@ -1,6 +1,7 @@
 // A draft as it's written in a link or saved, and the puzzle that the link opens.
 import json { Json }
 import ./draft { Draft }
+import ./harmony
 import ./puzzle { Goal, Puzzle }
 import ./rig { Height, Rig }
 import ./survey { Survey }
@@ -27,24 +28,92 @@ pub fn Written.draft(self) -> Draft? {
   Draft.of(try Rig.on(ties, try heights_in(@kites)), try heights_in(@chord))
 }
 
-pub proof fn a_draft_reads_back(draft: Draft) { claim Written.of(draft).draft() == draft }
+pub proof fn a_draft_reads_back(draft: Draft) {
+  claim Written.of(draft).draft() == draft
 
-fn dashed(numbers: [Int]) -> Text { numbers.map(number => "{number}").join("-") }
+  written = Written.of(draft)
+  parents = draft.rig.ties.knots[1..].map(knot => knot.parent)
+  numbers_read_back(parents)
+  prove draft.rig.ties.has_parents(parents)
+  prove Ties.of(parents) == draft.rig.ties
+  heights_read_back(draft.rig.heights)
+  heights_read_back(draft.target)
+  harmony.ordered_notes_stay(draft.target)
+  prove Draft.of(draft.rig, draft.target) == draft
+}
 
+fn dashed(numbers: [Int]) -> Text {
+  claim result.is_empty() == numbers.is_empty()
+  claim if not numbers.is_empty() and every number in numbers { number >= 0 } {
+    spells(result, numbers)
+  }
+
+  var text = ""
+  for i, number in numbers {
+    invariant text.is_empty() == (i == 0)
+    invariant if i > 0 and every done in numbers[..i] { done >= 0 } { spells(text, numbers[..i]) }
+
+    proof parts_join(text, '-', signed_decimal(number))
+    if i > 0 { text.push('-') }
+    text.add("{number}")
+  }
+
+  text
+}
+
+spec fn spells(text: [u8], numbers: [Int]) -> Bool {
+  text.parts('-').size == numbers.size
+    and every i, number in numbers { text.parts('-')[i] == signed_decimal(number) }
+}
+
+// The workshop never writes "+5" or "05", so those are refused.
 fn numbers_in(text: Str) -> List<Int>? {
-  var numbers = List<Int>()
-  if text.is_empty() { return numbers }
+  if text.is_empty() { return some([]) }
 
-  for digits in text.split('-') { numbers.push(try digits.to_int()) }
-
-  // The workshop never writes "+5" or "05".
+  numbers = try parse_parts(text)
   if dashed(numbers) == text { numbers } else { none }
+}
+
+fn parse_parts(text: Str) -> List<Int>? {
+  claim every numbers: List<Int> {
+    if spells(text, numbers) { result == numbers }
+  }
+
+  var found = List<Int>()
+  for i, digits in text.split('-').list() {
+    invariant found.size == i
+    invariant every numbers: List<Int> {
+      if spells(text, numbers) { found == numbers[..i] }
+    }
+
+    prove digits == text.parts('-')[i]
+    prove every numbers: List<Int> {
+      if spells(text, numbers) { parsed_int(digits) == numbers[i] }
+    }
+
+    found.push(try digits.to_int())
+  }
+
+  found
+}
+
+proof fn numbers_read_back(numbers: List<Int>) {
+  require every number in numbers { number >= 0 }
+  claim numbers_in(dashed(numbers)) == numbers
+
+  if not numbers.is_empty() { prove parse_parts(dashed(numbers)) == numbers }
 }
 
 fn heights_in(text: Str) -> List<Height>? {
   var heights = List<Height>()
   for number in try numbers_in(text) { heights.push(try Height.of(number)) }
   heights
+}
+
+proof fn heights_read_back(heights: List<Height>) {
+  claim heights_in(dashed(heights.map(height => Int(height)))) == heights
+
+  numbers_read_back(heights.map(height => Int(height)))
 }
 
 // Returns none unless the workshop would show a par for this draft.

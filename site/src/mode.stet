@@ -33,6 +33,7 @@ pub fn Mode.prompt(self) -> Text? {
   match self {
     :idle => none
     :choosing_branch => "Retie which branch? Pick the kite at its head."
-    :choosing_parent(head) => "Tie {kite_name(head)} to which kite? Pick one that has a ring round it."
+    :choosing_parent(head) =>
+      "Tie {kite_name(head)} to which kite? Pick one that has a ring round it."
   }
 }

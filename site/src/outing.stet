@@ -51,7 +51,13 @@ pub fn Outing.puzzle(self) -> Puzzle {
     :challenge(seed, notes) => wind.challenge(seed, notes) else panic("it was never checked")
     :home_made(draft, par) => home_made.puzzle(draft, par)
     // Nothing is played there, so the game only lends it a title and an hour.
-    :workshop => Puzzle { title: "Workshop", advice: "", hour: :afternoon, start: Draft().rig, goal: none }
+    :workshop => Puzzle {
+      title: "Workshop",
+      advice: "",
+      hour: :afternoon,
+      start: Draft().rig,
+      goal: none,
+    }
   }
 }
 
@@ -68,6 +74,7 @@ fn asked() -> Outing? {
     knots: try router.query("knots"),
     chord: try router.query("chord"),
   }
+
   draft = try written.draft()
   :home_made(draft, try home_made.par_of(draft))
 }
@@ -91,7 +98,9 @@ task follow_address {
     return
   }
 
-  if ["puzzle", "wind", "free", "challenge", "kites", "knots"].any(name => router.query(name) is not none) {
+  if ["puzzle", "wind", "free", "challenge", "kites", "knots"].any(
+    name => router.query(name) is not none
+  ) {
     toasts.show("That link doesn't lead to a puzzle, so here's another.", kind: :warning)
   }
 
@@ -125,7 +134,8 @@ pub fn copy_link(outing: Outing, target: [Height], noun: Str) {
 pub fn go_on() {
   match @current {
     :daily(number) => go_past(number)
-    :challenge(_, _) | :home_made(_, _) | :workshop => router.push(Outing.daily(@scores.first_unsolved()).address())
+    :challenge(_, _) | :home_made(_, _) | :workshop =>
+      router.push(Outing.daily(@scores.first_unsolved()).address())
     :wild(_) | :free(_) => go_wild()
   }
 

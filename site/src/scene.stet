@@ -9,7 +9,15 @@ pub live rig: Rig = if workshop.is_open { workshop.draft.rig } else { game.rig }
 pub live mode: Mode = if workshop.is_open { workshop.mode } else { game.mode }
 
 // It's empty if there's no target.
-pub live target: List<Height> = if workshop.is_open { workshop.draft.target } else { game.puzzle.target() }
+pub live target: List<Height> = if workshop.is_open {
+  workshop.draft.target
+} else {
+  game.puzzle.target()
+}
 
 // In play, a kite that's being dragged is between two steps.
-pub live heights: List<F64> = if workshop.is_open { @rig.heights.map(height => F64(height)) } else { hands.heights }
+pub live heights: List<F64> = if workshop.is_open {
+  @rig.heights.map(height => F64(height))
+} else {
+  hands.heights
+}

@@ -70,12 +70,30 @@ pub fn explore(flight: Flight) -> List<Route> {
   var seen = Set.of([flight.rig])
   var routes: List<Route> = [Route { rig: flight.rig, moves: [], has_spare: flight.has_spare() }]
   var found = List<Route>()
+  spec var depth = 0
+  spec var searched = Set<Rig>()
+
   while not routes.is_empty() {
-    routes += continued(routes.filter(route => route.has_spare), all_reties, edit seen)
+    invariant Search { depth, searched, seen, routes }.is_sound(flight, [])
+    invariant Search { depth, searched, seen, routes }.has_found(flight, found)
+
+    spec search = Search { depth, searched, seen, routes }
+    retied = continued(routes.filter(route => route.has_spare), all_reties, edit seen)
+    routes += retied
+    proof nothing_matches_no_notes()
+    proof after_reties(flight, [], search, all_reties, seen, retied)
+
+    spec level = Search { depth, searched, seen, routes }
+    spec earlier = found
     found += routes
     routes = continued(routes, all_swings, edit seen)
+    proof after_swings(flight, [], level, all_swings, seen, routes)
+    spec searched = level.seen
+    spec depth += 1
+    proof after_finding(flight, level, Search { depth, searched, seen, routes }, earlier, found)
   }
 
+  proof all_is_found(flight, Search { depth, searched, seen, routes }, found)
   found
 }
 

@@ -110,8 +110,18 @@ pub fn top_step(rig: Rig, target: [Height]) -> Int {
 }
 
 // The lead kite's height, plus the lengths of the strings out to this kite.
+pub spec fn stretched(rig: Rig, kite: Int) -> Int {
+  require rig.ties.has(kite)
+  decreases rig.ties.knots[kite].depth
+
+  if kite == lead { return rig.heights[lead] }
+  parent = rig.ties.parent(kite)
+  stretched(rig, parent) + (rig.heights[kite] - rig.heights[parent]).abs()
+}
+
 pub fn highest_reach(rig: Rig, kite: Int) -> Int {
   require rig.ties.has(kite)
+  claim result == stretched(rig, kite)
   claim result >= rig.heights[kite]
   claim no_swing_lifts(rig, kite, above: result)
 

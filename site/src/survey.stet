@@ -2,7 +2,7 @@
 import ./flight { Flight, reties_in, swings_in }
 import ./harmony { is_match, notes_of }
 import ./rig { Height, Move, Rig }
-import ./solver
+import ./solver { Route }
 
 // With `needs_retie`, swings alone can't do it in so few.
 pub data Par { swings: Int, needs_retie: Bool }
@@ -53,14 +53,60 @@ pub type Survey { pub readonly start: Rig, pub readonly pars: Map<List<Height>, 
 pub fn Survey.new(start: Rig) -> Survey {
   claim result.start == start
 
+  routes = solver.explore(Flight(start))
   var pars = Map<List<Height>, Par>()
-  for route in solver.explore(Flight(start)) {
+  for at, route in routes {
+    invariant every notes, par in pars { notes == notes_of(notes) and par.can_be_met(start, notes) }
+    invariant every done in routes[..at] { holds_par_as_good(pars, done.rig, done.moves) }
+
     notes = notes_of(route.rig.heights)
     swings = swings_in(route.moves)
     par = Par { swings, needs_retie: route.moves.size > swings }
+    proof harmony.ordered_notes_stay(notes)
+    prove plays_to(start, route.moves, notes)
+    prove par.can_be_met(start, notes)
     if pars.get(notes) is some(known) and not par.is_better_than(known) { continue }
     pars[notes] = par
   }
 
+  prove every notes: List<Height> {
+    every way: List<Move> {
+      if plays_to(start, way, notes) {
+        pars.get(notes_of(notes)) is some(par) and par.is_as_good_as(way)
+      }
+    }
+  } by {
+    no_way_is_better(start, routes, pars, way, notes)
+  }
+
   Survey { start, pars }
+}
+
+spec fn holds_par_as_good(pars: Map<List<Height>, Par>, end: Rig, moves: [Move]) -> Bool {
+  pars.get(notes_of(end.heights)) is some(par) and par.is_as_good_as(moves)
+}
+
+proof fn no_way_is_better(
+  start: Rig,
+  routes: [Route],
+  pars: Map<List<Height>, Par>,
+  way: [Move],
+  notes: [Height],
+) {
+  require every end: Rig {
+    if start.leads_to(way, end) and reties_in(way) <= 1 {
+      solver.has_route_as_good(routes, way, end)
+    }
+  }
+
+  require every route in routes { holds_par_as_good(pars, route.rig, route.moves) }
+  claim if plays_to(start, way, notes) {
+    pars.get(notes_of(notes)) is some(par) and par.is_as_good_as(way)
+  }
+
+  prove every end: Rig {
+    if is_match(end.heights, notes) { notes_of(end.heights) == notes_of(notes) }
+  } by {
+    harmony.a_chord_has_one_list_of_notes(end.heights, notes)
+  }
 }

@@ -118,18 +118,60 @@ pub fn Ties.of(parents: [Int]) -> Ties? {
   claim every ties: Ties { ties.has_parents(parents) == (result == ties) }
 
   var ties = Ties()
-  for _ in parents { ties.add(lead) }
+  for i, _ in parents {
+    invariant ties.size() == i + 1 and every kite in 1..=i { ties.parent(kite) == lead }
+
+    ties.add(lead)
+  }
+
   for i, parent in parents {
+    invariant ties.size() == parents.size + 1
+    invariant every kite in 1..ties.size() {
+      ties.parent(kite) == if kite <= i { parents[kite - 1] } else { lead }
+    }
+
     if parent == lead { continue }
-    if not ties.can_retie(i + 1, parent) { return none }
+    if not ties.can_retie(i + 1, parent) {
+      prove every whole: Ties { not whole.has_parents(parents) } by {
+        if whole.has_parents(parents) {
+          prove whole.parent(i + 1) == parent
+          a_branch_only_grows(ties, whole, parent, i + 1)
+        }
+      }
+
+      return none
+    }
+
     ties = ties.retied(i + 1, parent)
+  }
+
+  prove every whole: Ties {
+    if whole.has_parents(parents) { whole == ties }
+  } by {
+    if whole.has_parents(parents) { parents_decide(whole, ties) }
   }
 
   ties
 }
 
+// `early` is on its way to being `whole`, and the kites that it hasn't tied yet are on the lead
+// kite.
+proof fn a_branch_only_grows(early: Ties, whole: Ties, kite: Int, head: Int) {
+  require early.size() == whole.size() and early.has(kite) and early.has_parent(head)
+  require every other in 1..early.size() {
+    early.parent(other) == lead or early.parent(other) == whole.parent(other)
+  }
+
+  decreases early.knots[kite].depth
+  claim if early.belongs(kite, head) { whole.belongs(kite, head) }
+
+  if kite != lead { a_branch_only_grows(early, whole, early.parent(kite), head) }
+}
+
 // A kite's number once the kite `gone` has been taken away, and the later ones have closed up.
-pub fn closed_up(kite: Int, gone: Int) -> Int { if kite > gone { kite - 1 } else { kite } }
+pub fn closed_up(kite: Int, gone: Int) -> Int {
+  if kite > gone { kite - 1 } else { kite }
+}
 
 // The string without one kite, whose children are tied to its parent.
 pub fn Ties.without(self, gone: Int) -> Ties {

@@ -1,4 +1,5 @@
-// Turns what's done to a kite in the workshop into edits. It can be picked, or moved by whole steps.
+// Turns what's done to a kite in the workshop into edits. It can be picked, or moved by whole
+// steps.
 import ./draft { top_rung }
 import ./hands
 import ./sound

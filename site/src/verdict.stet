@@ -2,9 +2,8 @@
 import ./draft { Draft, top_rung }
 import ./harmony { chord_name, is_match, notes_of }
 import ./rig { Height, Rig }
-import ./stage { highest_reach }
+import ./stage { highest_reach, stretched }
 import ./survey { Par, Survey, is_out_of_reach }
-import ./ties { lead }
 
 // This is C7.
 const highest_allowed = 42
@@ -19,15 +18,6 @@ pub fn Verdict.words(self) -> Text {
     :out_of_reach => "Out of reach."
     :par(par) => "Par {par.swings}{if par.needs_retie { ", with the retie" } else { "" }}."
   }
-}
-
-spec fn stretched(rig: Rig, kite: Int) -> Int {
-  require rig.ties.has(kite)
-  decreases rig.ties.knots[kite].depth
-
-  if kite == lead { return rig.heights[lead] }
-  parent = rig.ties.parent(kite)
-  stretched(rig, parent) + (rig.heights[kite] - rig.heights[parent]).abs()
 }
 
 pub fn is_too_long(rig: Rig) -> Bool {
@@ -57,6 +47,8 @@ pub fn verdict_of(draft: Draft, survey: Survey) -> Verdict? {
   if draft.target.is_empty() { return :no_target }
   if is_match(draft.rig.heights, draft.target) { return :sounding_already }
   if survey.start != draft.rig { return none }
+
+  proof harmony.ordered_notes_stay(draft.target)
   if survey.pars.get(draft.target) is some(par) { :par(par) } else { :out_of_reach }
 }
 
@@ -71,14 +63,15 @@ spec fn is_idea(rig: Rig, notes: [Height]) -> Bool {
     and not is_out_of_reach(rig, notes)
 }
 
+spec fn Idea.is_true_of(self, rig: Rig) -> Bool {
+  is_idea(rig, @notes)
+    and chord_name(@notes) == @name
+    and any par: Par { par.swings == @par and par.is_true(rig, @notes) }
+}
+
 pub fn ideas_in(survey: Survey) -> List<Idea> {
   spec rig = survey.start
-  claim every idea in result {
-    is_idea(rig, idea.notes)
-      and chord_name(idea.notes) == idea.name
-      and any par: Par { par.swings == idea.par and par.is_true(rig, idea.notes) }
-  }
-
+  claim every idea in result { idea.is_true_of(rig) }
   claim every notes: List<Height> {
     if notes == notes_of(notes) and is_idea(rig, notes) {
       any idea in result { idea.notes == notes }
@@ -89,6 +82,13 @@ pub fn ideas_in(survey: Survey) -> List<Idea> {
 
   var ideas = List<Idea>()
   for notes, par in survey.pars {
+    invariant every idea in ideas { idea.is_true_of(rig) }
+    invariant every done, _ in survey.pars {
+      if not _rest.has(done) and is_idea(rig, done) {
+        any idea in ideas { idea.notes == done }
+      }
+    }
+
     if is_match(survey.start.heights, notes) or notes.any(note => note > top_rung) { continue }
     ideas.push(Idea { name: chord_name(notes) else continue, notes, par: par.swings })
   }

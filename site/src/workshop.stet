@@ -1,7 +1,7 @@
 // The draft that's in the workshop, and what its maker can do to it.
-import extra/undo
 import storage
 import worker
+import extra/undo
 import ./draft { Draft, Rung }
 import ./home_made { Written }
 import ./mode { Mode }
@@ -55,13 +55,18 @@ pub var objection: Objection? = none
 pub var news: News? = none
 pub var news_count = 0
 
-// This lags a moment behind the sky, and the verdict and the ideas are none while they have to wait.
+// This lags a moment behind the sky, and the verdict and the ideas are none while they have to
+// wait.
 var survey = Survey(Draft().rig)
 pub live verdict: Verdict? = verdict_of(@draft, @survey)
 pub live ideas: List<Idea>? = if @survey.start == @draft.rig { ideas_in(@survey) } else { none }
 
 // The puzzle that the draft makes, if it has a par.
-pub live made: Outing? = if @verdict is some(:par(par)) { Outing.home_made(@draft, par.swings) } else { none }
+pub live made: Outing? = if @verdict is some(:par(par)) {
+  Outing.home_made(@draft, par.swings)
+} else {
+  none
+}
 
 pub live can_add = @draft.can_add()
 pub live can_remove = @draft.can_remove(@chosen)
@@ -137,7 +142,8 @@ pub fn choose(kite: Int) {
   @bench.chosen = kite
 }
 
-// A pick chooses the kite, whether or not it's part of a retie. This returns true if it ties a knot.
+// A pick chooses the kite, whether or not it's part of a retie. This returns true if it ties a
+// knot.
 pub fn pick(kite: Int) -> Bool {
   if @mode == :idle {
     choose(kite)
@@ -184,7 +190,9 @@ fn moved(bench: Bench, steps: Int) -> Draft {
   next
 }
 
-pub fn move_chosen(steps: Int) { change_to(Bench { ..@bench, draft: moved(@bench, steps) }, :moved(copy @chosen)) }
+pub fn move_chosen(steps: Int) {
+  change_to(Bench { ..@bench, draft: moved(@bench, steps) }, :moved(copy @chosen))
+}
 
 pub fn begin_drag(kite: Int) {
   choose(kite)

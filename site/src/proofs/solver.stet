@@ -282,3 +282,61 @@ proof fn holds_the_end(
     }
   }
 }
+
+// With no target, the search keeps its routes. `found` has one to each sky that has been searched,
+// and no way there is better.
+spec fn Search.has_found(self, flight: Flight, found: [Route]) -> Bool {
+  (every route in found { flight.can_go(route.moves, route.rig) }) and every way: List<Move> {
+    every end: Rig {
+      if flight.can_go(way, end) and @searched.has(end) { has_route_as_good(found, way, end) }
+    }
+  }
+}
+
+proof fn nothing_matches_no_notes() {
+  claim every rig: Rig { not harmony.is_match(rig.heights, []) } by {
+    prove rig.heights.has(rig.heights[0])
+  }
+}
+
+proof fn after_finding(
+  flight: Flight,
+  level: Search,
+  next: Search,
+  earlier: [Route],
+  found: [Route],
+) {
+  require level.is_sound(flight, []) and level.has_found(flight, earlier)
+  require identical(next.searched, level.seen) and found == earlier + level.routes
+  claim next.has_found(flight, found)
+
+  prove every way: List<Move> {
+    every end: Rig {
+      if flight.can_go(way, end) and level.seen.has(end) { has_route_as_good(found, way, end) }
+    }
+  } by {
+    if flight.can_go(way, end) and level.seen.has(end) {
+      if level.searched.has(end) {
+        prove has_route_as_good(earlier, way, end)
+      } else if level.routes.first_where(route => route.rig == end) is some(route) {
+        prove route.is_true(flight, level.depth)
+        prove swings_in(route.moves) <= swings_in(way)
+        prove reties_in(route.moves) <= reties_in(way)
+        prove has_route_as_good(level.routes, way, end)
+      }
+    }
+  }
+}
+
+proof fn all_is_found(flight: Flight, search: Search, found: [Route]) {
+  require search.is_sound(flight, [])
+    and search.has_found(flight, found)
+    and search.routes.size == 0
+  claim every way: List<Move> {
+    every end: Rig {
+      if flight.can_go(way, end) { has_route_as_good(found, way, end) }
+    }
+  } by {
+    holds_the_end(flight, search.depth, search.searched, search.searched, way, end)
+  }
+}
