@@ -133,10 +133,7 @@ pub fn Ties.of(parents: [Int]) -> Ties? {
     if parent == lead { continue }
     if not ties.can_retie(i + 1, parent) {
       prove every whole: Ties { not whole.has_parents(parents) } by {
-        if whole.has_parents(parents) {
-          prove whole.parent(i + 1) == parent
-          a_branch_only_grows(ties, whole, parent, i + 1)
-        }
+        if whole.has_parents(parents) { a_branch_only_grows(ties, whole, parent, i + 1) }
       }
 
       return none

@@ -294,9 +294,7 @@ spec fn Search.has_found(self, flight: Flight, found: [Route]) -> Bool {
 }
 
 proof fn nothing_matches_no_notes() {
-  claim every rig: Rig { not harmony.is_match(rig.heights, []) } by {
-    prove rig.heights.has(rig.heights[0])
-  }
+  claim every rig: Rig { not harmony.is_match(rig.heights, []) }
 }
 
 proof fn after_finding(
@@ -313,17 +311,6 @@ proof fn after_finding(
   prove every way: List<Move> {
     every end: Rig {
       if flight.can_go(way, end) and level.seen.has(end) { has_route_as_good(found, way, end) }
-    }
-  } by {
-    if flight.can_go(way, end) and level.seen.has(end) {
-      if level.searched.has(end) {
-        prove has_route_as_good(earlier, way, end)
-      } else if level.routes.first_where(route => route.rig == end) is some(route) {
-        prove route.is_true(flight, level.depth)
-        prove swings_in(route.moves) <= swings_in(way)
-        prove reties_in(route.moves) <= reties_in(way)
-        prove has_route_as_good(level.routes, way, end)
-      }
     }
   }
 }
