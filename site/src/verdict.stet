@@ -78,11 +78,20 @@ pub fn ideas_in(survey: Survey) -> List<Idea> {
     }
   }
 
+  // No chord is listed twice.
+  claim every i, idea in result {
+    every earlier in result[..i] { earlier.notes != idea.notes }
+  }
+
   if is_too_long(survey.start) { return [] }
 
   var ideas = List<Idea>()
   for notes, par in survey.pars {
-    invariant every idea in ideas { idea.is_true_of(rig) }
+    invariant every idea in ideas { idea.is_true_of(rig) and not _rest.has(idea.notes) }
+    invariant every i, idea in ideas {
+      every earlier in ideas[..i] { earlier.notes != idea.notes }
+    }
+
     invariant every done, _ in survey.pars {
       if not _rest.has(done) and is_idea(rig, done) {
         any idea in ideas { idea.notes == done }
