@@ -4,6 +4,7 @@ import itertools
 import os
 import random
 import sys
+import time
 
 sys.dont_write_bytecode = True
 from chromium import open_tab
@@ -68,6 +69,12 @@ class Player:
         for kind in ["keyDown", "keyUp"]:
             self.tab.call("Input.dispatchKeyEvent", type=kind, key=key, windowsVirtualKeyCode=KEY_CODES[key])
         self.settle()
+
+    def edit(self, link):
+        """Puts a home-made puzzle in the workshop, and waits for its verdict."""
+        self.visit(f"/{link}")
+        self.click("[aria-label=Edit]")
+        self.wait_until("$$('.verdict:not(.pending)').length")
 
     def pick(self, colors):
         self.click(*(f".kite.{color} .note" for color in colors.split()))
@@ -197,6 +204,103 @@ def a_link_that_cannot_be_copied_is_opened(player):
         assert player.text(".kite .note") == "G4 B♭4 D5 C4 F4", "the free flight was lost"
 
 
+def a_workshop_link_that_cannot_be_copied_is_opened(player):
+    link = "?kites=13-17-20&knots=0-1&chord=6-9-13"
+    player.edit(link)
+    player.tab.run("delete Navigator.prototype.clipboard; document.execCommand = () => false")
+    player.click("[aria-label='Copy link']")
+    player.wait_until(f"location.search == '{link}'")
+    assert player.text(".title") == "A home-made puzzle"
+    assert "Send this page's address." in player.text(".toasts")
+
+
+def only_a_finished_drag_moves_a_workshop_kite(player):
+    player.edit("?kites=13-17-20&knots=0-1&chord=6-9-13")
+    x, y = player.middle_of(".kite.green .note")
+    place = (x - 200, player.middle_of("[aria-label=F5]")[1])
+    for case in itertools.product(["left", "right", "middle"], ["released", "lost", "Escape"]):
+        button, ending = case
+        player.mouse("Moved", (x, y))
+        player.mouse("Pressed", (x, y), button)
+        player.mouse("Moved", place, button)
+        if ending == "Escape":
+            player.press("Escape")
+        if ending != "lost":
+            player.mouse("Released", place, button)
+
+        player.click_at((400, 200))
+        moves = case == ("left", "released")
+        assert player.text(".kite .note") == ("G4 B4 F5" if moves else "G4 B4 D5"), case
+        if moves:
+            player.click("[aria-label=Undo]")
+
+
+def a_finger_drags_a_kite_and_presses_a_rung_on_a_phone(player):
+    player.visit("/?workshop", (390, 800))
+
+    def touch(*places):
+        for kind, points in [("Start", places[:1]), *(("Move", [it]) for it in places[1:]), ("End", [])]:
+            points = [{"x": x, "y": y} for x, y in points]
+            player.tab.call("Input.dispatchTouchEvent", type=f"touch{kind}", touchPoints=points)
+            player.settle()
+
+    x, y = player.middle_of(".kite.white .note")
+    touch((x, y), (x, y + 40), (x, player.middle_of("[aria-label=G3]")[1]))
+    assert player.text(".kite .note") == "G3 B4 D5"
+    for note in ["G3", "A♭3", "C6"]:
+        touch(player.middle_of(f"[aria-label='{note}']"))
+    player.wait_until("$$('.target').length == 3")
+    assert player.text(".target text") == "G3 A♭3 C6"
+
+
+# The second has the most skies in reach that a random search found, which is 8,840.
+FULL_SKIES = [
+    "?kites=13-17-20-24-10-6-15&knots=0-1-2-0-4-0&chord=4-6-9-11-13-16-20",
+    "?kites=22-16-25-20-24-17-24&knots=0-1-0-3-4-2&chord=16-17-20-22-24-25-26",
+]
+
+
+def a_verdict_and_the_ideas_come_within_a_second(player):
+    for link in FULL_SKIES:
+        player.edit(link)
+        for act, is_done in [
+            (lambda: player.press("ArrowUp"), "!$$('.pending').length"),
+            (lambda: player.click("[aria-label=Ideas]"), "$$('.idea').length"),
+        ]:
+            began = time.monotonic()
+            act()
+            player.wait_until(is_done)
+            assert time.monotonic() - began < 1, f"it took over a second until {is_done}, at {link}"
+
+
+def a_drag_never_waits_for_its_verdict(player):
+    player.edit(FULL_SKIES[0])
+
+    # This holds back the worker's jobs, as a slow device would.
+    player.tab.run("""
+      window.held = []
+      window.post = Worker.prototype.postMessage
+      Worker.prototype.postMessage = function (...job) { held.push(() => post.apply(this, job)) }
+    """)
+    x, y = player.middle_of(".kite.pink .note")
+    player.mouse("Pressed", (x, y), "left")
+    for note in ["B4", "C5", "D5"]:
+        place = (x, player.middle_of(f"[aria-label={note}]")[1])
+        player.mouse("Moved", place, "left")
+        player.wait_until(f"$$('.pink .note')[0].textContent == '{note}'")
+        assert player.text(".verdict") == "Working it out…"
+        assert player.tab.run("$$('.main.primary')[0].disabled"), "Play offers another sky's par"
+
+    # The answer that then comes is for B4, and mustn't be taken for this sky's.
+    player.mouse("Released", place, "left")
+    player.tab.run("Worker.prototype.postMessage = post; held.forEach(send => send())")
+    player.wait_until("!$$('.pending').length")
+    verdict = player.text(".verdict")
+    player.tab.visit("/?workshop")
+    player.wait_until("$$('.verdict:not(.pending)').length")
+    assert player.text(".verdict") == verdict
+
+
 with open_tab(os.environ["SITE"], time_limit=300) as tab:
     select = "window.$$ = selector => [...document.querySelectorAll(selector)]"
     tab.call("Page.addScriptToEvaluateOnNewDocument", source=select)
@@ -207,3 +311,8 @@ with open_tab(os.environ["SITE"], time_limit=300) as tab:
     the_invitation_outlasts_alt_tab(player)
     a_tap_goes_to_the_kite_that_is_seen_there(player)
     a_link_that_cannot_be_copied_is_opened(player)
+    a_workshop_link_that_cannot_be_copied_is_opened(player)
+    only_a_finished_drag_moves_a_workshop_kite(player)
+    a_verdict_and_the_ideas_come_within_a_second(player)
+    a_drag_never_waits_for_its_verdict(player)
+    a_finger_drags_a_kite_and_presses_a_rung_on_a_phone(player)

@@ -58,6 +58,13 @@ class Listener:
                 return said
         raise AssertionError(f"the standing was never announced, only {said}")
 
+    def hear_verdict(self):
+        """Waits for news in the workshop, and returns all that was said."""
+        for _ in range(300):
+            if said := self.hear():
+                return said + self.hear()
+        raise AssertionError("nothing was announced")
+
     def key(self, kind, key, is_repeat=False):
         text = "\r" if key == "Enter" else key
         event = {"key": key, "windowsVirtualKeyCode": ord(text.upper()), "autoRepeat": is_repeat}
@@ -171,6 +178,32 @@ def the_target_is_already_the_new_one_when_next_focuses_it(player):
         expect(player.tab.run("document.querySelectorAll('.lit').length"), 0)
 
 
+def each_edit_is_said_once_with_its_verdict(player):
+    player.visit("/?kites=13-17-20&knots=0-1&chord=6-9-13")
+    player.press("Enter", on="[aria-label=Edit]")
+    expect(player.hear_verdict(), ["Workshop. 3 kites, on G4, B4, D5. Target C4, E♭4, G4. Par 1."])
+    switches = [node for node in player.tree() if node["role"]["value"] == "switch"]
+    is_on = lambda node: {"name": "checked", "value": {"type": "tristate", "value": "true"}} in node["properties"]
+    expect([len(switches), [node["name"]["value"] for node in switches if is_on(node)]], [30, ["C4", "E♭4", "G4"]])
+    assert "the red kite, B4, 4 steps above the white kite, off target" in player.names("button")
+
+    for on, said in [
+        (".kite.red", "Chose the red kite. Par 1."),
+        ("[aria-label=Down]", "Moved the red kite to B♭4. Out of reach."),
+        ("[aria-label=C4]", "Turned C4 off. Out of reach."),
+        ("[aria-label=Remove]", "Removed the red kite, and later colors closed up. Out of reach."),
+    ]:
+        player.press("Enter", on=on)
+        expect(player.hear_verdict(), [said])
+
+    # Remove has disabled itself while it had the focus, and the keys still work.
+    player.press("z")
+    expect(player.hear_verdict(), ["Undone. 3 kites, on G4, B♭4, D5. Target E♭4, G4. Out of reach."])
+    player.press("Enter", on="[aria-label=Ideas]")
+    player.press("Enter", on=".idea")
+    expect(player.hear_verdict(), ["The target is C major. C4, E4, G4. Par 1."])
+
+
 with open_tab(os.environ["SITE"], time_limit=300) as tab:
     player = Listener(tab)
     each_change_is_said_once_and_moves_no_focus(player)
@@ -179,3 +212,4 @@ with open_tab(os.environ["SITE"], time_limit=300) as tab:
     a_playback_says_nothing_more(player)
     the_standing_waits_for_the_dialog_to_go(player)
     the_target_is_already_the_new_one_when_next_focuses_it(player)
+    each_edit_is_said_once_with_its_verdict(player)
