@@ -29,13 +29,13 @@ pub fn Draft.new() -> Draft { Draft { rig: Rig.of(13, [(0, 17), (1, 20)]), targe
 pub fn Draft.of(rig: Rig, notes: [Height]) -> Draft? {
   claim if result is some(draft) { draft.rig == rig and draft.target == notes_of(notes) }
 
-  target = notes_of(notes)
-  if not (fewest_kites <= rig.size() <= most_kites) or target.size > most_lines { return none }
-  if rig.heights.any(height => height > top_rung) or target.any(note => note > top_rung) {
+  if not (fewest_kites <= rig.size() <= most_kites) { return none }
+  if rig.heights.any(height => height > top_rung) or notes.any(note => note > top_rung) {
     return none
   }
 
-  Draft { rig, target }
+  target = notes_of(notes)
+  if target.size > most_lines { none } else { Draft { rig, target } }
 }
 
 // Moves one kite up, or down if `steps` is negative, and stops at the ladder's ends.

@@ -2,6 +2,7 @@
 import json { Json }
 import ./draft { Draft }
 import ./harmony
+import ./paper { most_kites }
 import ./puzzle { Goal, Puzzle }
 import ./rig { Height, Rig }
 import ./survey { Survey }
@@ -24,14 +25,17 @@ pub fn Written.of(draft: Draft) -> Written {
 
 // Returns none unless the workshop could have written this, apart from the order of the target.
 pub fn Written.draft(self) -> Draft? {
-  ties = try Ties.of(try numbers_in(@knots))
+  // Tying takes far too long if a link has thousands of knots, so they're counted first.
+  parents = try numbers_in(@knots)
+  if parents.size >= most_kites { return none }
+
+  ties = try Ties.of(parents)
   Draft.of(try Rig.on(ties, try heights_in(@kites)), try heights_in(@chord))
 }
 
 pub proof fn a_draft_reads_back(draft: Draft) {
   claim Written.of(draft).draft() == draft
 
-  written = Written.of(draft)
   heights_read_back(draft.rig.heights)
   heights_read_back(draft.target)
   harmony.ordered_notes_stay(draft.target)

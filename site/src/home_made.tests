@@ -69,3 +69,9 @@ test "a link that the workshop couldn't have given isn't opened" {
   tab = open_tab("/?{query}")
   expect title(tab) == "1. Upside down" and tab.is_visible(warning)
 }
+
+test "a link with thousands of knots or notes is refused at once" {
+  many = List.filled_by(10_000, i => "{i + 1}").join("-")
+  query = each("kites=13-17&knots=0-{many}&chord=9-13", "kites=13-17&knots=0&chord={many}")
+  expect open_tab("/?{query}").is_visible(warning)
+}
