@@ -43,6 +43,10 @@ test "ideas and the verdict follow a fourth kite as it's added, retied and remov
   tab.click("Remove")
   expect notes(tab) == ["G4", "D5", "F5"] and parents(tab) == ["white", "white"]
   expect verdict(tab) == "Out of reach."
+
+  tab.reload()
+  expect notes(tab) == ["G4", "D5", "F5"] and parents(tab) == ["white", "white"]
+  expect target_notes(tab) == ["G4", "A4", "B4", "D5"] and verdict(tab) == "Out of reach."
 }
 
 test "Ideas says so when there are none" {
