@@ -13,8 +13,8 @@ of the chord upside down. The aim is to reach a target chord in as few swings as
   in which any chord that you reach can be sent to a friend as a challenge.
 - **The workshop**, which is in Puzzles too, is for tying a puzzle of your own and sending its link.
 
-All the sound is synthesized in the browser. Best results, unfinished attempts and the Mute setting
-are kept there too.
+All the sound is synthesized in the browser. Best results, unfinished attempts, the workshop's draft
+and the Mute setting are kept there too.
 
 It's written in Stet, whose pages are experimental. It has only been tried in Chromium.
 
@@ -86,6 +86,20 @@ Two rules must always hold.
   and "Out of reach" means that no play gets there.
 - A copied link opens exactly the kites, knots, target and par that the workshop showed, for anyone.
 
+Where its ticket was silent:
+
+- The search runs beside the page, so that a drag never waits for it. Until it has caught up with
+  the sky, the dock says "Working it out…" in place of a par or "Out of reach.", and Play and Copy
+  link are unavailable. With seven kites, that took under a tenth of a second on a desktop.
+- One kite is always chosen, and it's white at first. A pick during a retie chooses too. Choosing is
+  no edit, but Undo brings back the kite that was chosen.
+- The Up and Down keys move the kite that has the focus, or else the chosen one. The dock has Up and
+  Down buttons too, since a phone has no arrow keys and a screen reader may keep them for itself.
+- Whatever leaves the draft as it was is no edit, such as Edit on the puzzle that's already there.
+  Escape drops a drag, and so does any other edit.
+- Two tabs share one draft. An edit in one shows in the other, and clears that one's Undo.
+- A link's numbers have to be written as the workshop writes them, so "013" is refused.
+
 ## Where the brief was silent
 
 - A step is a semitone, so that a swing keeps each interval's size to the ear as well as on the
@@ -155,6 +169,22 @@ on the page comes near that. They're about the rules, and stop short of what's d
 - Putting these into words for the sky that's showing is only tested. So is naming the same kite as
   the refusal does, when several would come down.
 
+**The workshop**
+
+- A draft always has two to seven kites on one string, and at most seven lines, all from G3 to C6.
+- A move changes one kite's height and nothing else, and stops at the ladder's ends. Add and Remove
+  leave the other kites' heights and the target alone, and change just the knots that they should.
+  A rung changes only its own line, and is refused just when that would be the eighth.
+- The verdict that's worked out for a draft is the first that applies, and never comes from a search
+  of another sky. Its par can be met and can't be beaten, it's "with the retie" just when swings
+  alone can't do it in so few, and "Out of reach" means that no play gets there.
+- The ideas that are worked out for a sky are just the named chords on the ladder that would have a
+  par, once each and with that par. Their order, and which chords have names, are only tested.
+- A draft's three lists of numbers read back as the same kites, knots and target. The par that's
+  worked out for them is the verdict's, and there's none if the verdict has none.
+- The rest is only tested: the verdict's words, handing these rules the sky that's showing, putting
+  the lists in an address or in storage, and refusing lists that the workshop couldn't have written.
+
 ## What's only tested
 
 - **The page.** Random games on the sixteen puzzles are played beside a slow model, which shares no
@@ -171,6 +201,13 @@ on the page comes near that. They're about the rules, and stop short of what's d
     and records each change to a live region. It checks that a change is said once, even in the same
     words as the last, that a refusal, a hint, a playback and a solution add nothing, and that the
     target is already the new one when Next gives it the focus.
+- **The workshop.** Random edits are made beside the slow model, on skies that start with two to five
+  kites. After each, the kites, knots, lines, verdict and its announcement have to agree. Ideas is
+  compared too, and a last link is opened in another browser. Examples cover the ticket's cases,
+  drags, damaged drafts, two tabs, and pressing every kite, rung and button in six sizes of window.
+  handle.py times a verdict and Ideas for seven kites, and holds the search back to check that a drag
+  goes on with no stale par. overhear.py checks that an edit is said once. Smoothness was measured
+  by hand: a drag of seven kites lost no frame, and ran at half the rate on a CPU slowed four times.
 - **The ladder's labels.** In random challenges and sizes of window, none may cover another.
 - **Par, a second way.** The model works out par for all sixteen puzzles, for a sample of wild ones,
   and from partway through a flight of seven kites. Each of the sixteen is also solved at par on the
@@ -193,14 +230,18 @@ They're in site/src, with their tests and style sheets beside them.
 
 | | |
 |-|-|
-| The rules | ties, rig, flight, harmony, puzzle, scores |
+| The rules | ties, rig, flight, harmony, puzzle, scores, and mode for a retie's two picks |
+| The workshop's rules | draft, survey (every chord in reach), verdict, home_made (its links) |
 | For a screen reader | standing, forecast, and the view narrator |
 | Puzzles | day has the sixteen, wind makes up others, and solver finds par |
-| State | game, outing (the address), hands (taps and drags), keys, sound, picture |
+| State | game, outing (the address), hands (taps and drags), workshop, tugging (its drags), scene (whose sky it is), keys, sound, picture |
 | Geometry | stage, motion, fold, slack |
-| Views | app, top_bar, dock, advice, sky, ladder, kite, paper, preview, scenery, egrets, chooser, help, controls |
+| Views | app, top_bar, dock, advice, sky, ladder, rungs, kite, paper, preview, scenery, egrets, chooser, ideas, help, controls |
 | The synthesizer | flutes |
 | Checks | proofs/solver has the solver's lemmas, and model.tests the slow model |
 
 It uses Stet's look, icons, dialog, toasts, tooltips, shortcuts and extra/undo. It leaves out tabs,
 since all the puzzles fit in one dialog, and the shortcuts' palette, since there are only eight.
+Ideas isn't an extra/data_table, since each entry is one button in a fixed order, with nothing to
+sort or filter. The rungs don't use list_keys, since Up and Down belong to the kites, so Tab goes
+through them.
