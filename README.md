@@ -9,6 +9,7 @@ of the chord upside down. The aim is to reach a target chord in as few swings as
 - **The ladder** sends a golden line across the sky at each of the target's notes. Press either
   chord's name to hear it note by note.
 - **Retie** one branch to another kite, once in each puzzle. There are also Undo and hints.
+- **Key up** and **Key down** put a puzzle in a key that suits your voice or your instrument.
 - **Puzzles** has sixteen that run from morning to night, endless made-up ones, and a free flight,
   in which any chord that you reach can be sent to a friend as a challenge.
 - **The workshop**, which is in Puzzles too, is for tying a puzzle of your own and sending its link.
@@ -58,6 +59,37 @@ Two rules must always hold.
   called missing or extra, and none that isn't.
 - A swing does just what its kite said that it would, and is refused just when the kite said so.
 
+## Another key
+
+Key up and Key down, and the Up and Down keys, work in the day's puzzles, wild ones, challenges and
+home-made ones. A free flight and the workshop have no key to change.
+
+- **A press** takes every kite and golden line a semitone up or down, to at most six from the
+  puzzle's own key. The hum, every name, playback and what a screen reader is told all follow.
+- **Beside the title** is "Key +2" or "Key −1", and nothing in the puzzle's own key. Each change is
+  announced in those words, or as "Original key.", and then the standing if there is one.
+- **The attempt carries on,** even if it's solved, and a solution in any key earns the stars. A
+  change ends a hint, a drag, a half-made retie or a playback. It's no step for Undo, and Undo, Redo
+  and Start over leave it alone.
+- **It isn't kept,** and isn't in the address. A puzzle always opens in its own key, which is also
+  the one that Puzzles and Edit use.
+
+Two rules must always hold.
+
+- A change of key keeps every interval, in the sky and in the target. Changing it and changing it
+  straight back leaves the attempt as it was.
+- What's heard, what's shown and what a screen reader is told are always in the same key.
+
+Where its ticket was silent:
+
+- **The ground changes key too.** So the kites and lines keep their places in the picture, while
+  their notes and the ladder's rungs are renamed. If the ground stayed put, Key down or a later Undo
+  could ground a kite, and Key up would allow swings that beat par and can't be resumed after a
+  reload. As it is, every puzzle has all thirteen keys, with the same swings refused in each.
+- Up or Down does nothing at all when its button is unavailable, so a hint or a playback goes on.
+- Picking the puzzle that's already open, in Puzzles, puts it back in its own key.
+- A chord that's being played note by note goes on in the new key. A solution's ringing is cut short.
+
 ## The workshop
 
 It's at `?workshop`. Its sky hums while it's edited, and nothing swings. A draft has two to seven
@@ -103,8 +135,8 @@ Where its ticket was silent:
 ## Where the brief was silent
 
 - A step is a semitone, so that a swing keeps each interval's size to the ear as well as on the
-  ladder. That's why a mirrored major chord is a minor one. The lowest step is G3, and there's no
-  ceiling: the ladder grows to fit.
+  ladder. That's why a mirrored major chord is a minor one. The lowest step is G3 in a puzzle's own
+  key, and there's no ceiling: the ladder grows to fit.
 - The white kite is held from the ground. It has no parent, so it can't be swung or retied.
 - A retie moves no kite, and isn't counted as a swing. Par is the fewest swings with its help.
 - The target's notes have to be in their own octaves. Several kites may share one. Only one of them
