@@ -1,7 +1,9 @@
 // What the kites' heights sound like, and whether that's the chord that a player is after.
 import ./rig { Height }
+import ./transposition { Key, own_key }
 
-// A step is a semitone, and the ground would be the F♯ below middle C. This is its MIDI number.
+// A step is a semitone, and in a puzzle's own key the ground would be the F♯ below middle C. This
+// is its MIDI number.
 const ground_note = 54
 
 pub const octave = 12
@@ -48,24 +50,29 @@ pub proof fn ordered_notes_stay(notes: [Height]) {
   same_members_sorted(notes_of(notes), notes, (x, y) => x < y)
 }
 
-// This is 0 for any C, 1 for any C♯, and so on.
-fn pitch_class(height: Int) -> Int { (ground_note + height).floor_mod(octave) }
+// A height's MIDI number. Every name and every frequency comes from this.
+fn pitch(height: Int, key: Key) -> Int { ground_note + key + height }
 
-pub fn note_name(height: Int) -> Text {
-  "{letters[pitch_class(height)]}{(ground_note + height) / octave - 1}"
+// This is 0 for any C, 1 for any C♯, and so on.
+fn pitch_class(height: Int, key: Key) -> Int { pitch(height, key).floor_mod(octave) }
+
+pub fn note_name(height: Int, key: Key = own_key) -> Text {
+  "{letters[pitch_class(height, key)]}{pitch(height, key) / octave - 1}"
 }
 
 // Names each note once, from the lowest up.
-pub fn note_names(heights: [Height]) -> Text {
-  notes_of(heights).map(note => note_name(note)).join(", ")
+pub fn note_names(heights: [Height], key: Key = own_key) -> Text {
+  notes_of(heights).map(note => note_name(note, key)).join(", ")
 }
 
-pub fn is_white_key(height: Int) -> Bool { letters[pitch_class(height)].size == 1 }
+pub fn is_white_key(height: Int, key: Key = own_key) -> Bool {
+  letters[pitch_class(height, key)].size == 1
+}
 
 // A kite that's partway through a swing has a height between two steps.
-pub fn frequency(height: F64) -> F64 {
+pub fn frequency(height: F64, key: Key = own_key) -> F64 {
   concert_a = 69
-  440.0 * ((height + F64(ground_note - concert_a)) / F64(octave)).exp2()
+  440.0 * ((height + F64(pitch(0, key) - concert_a)) / F64(octave)).exp2()
 }
 
 // `steps` are the semitones from the chord's root to each of its notes.
@@ -100,9 +107,9 @@ const qualities: List<Quality> = [
 ]
 
 // Returns none for notes that have no common name. A root in the bass is preferred.
-pub fn chord_name(heights: [Height]) -> Text? {
-  classes = Set.of(notes_of(heights).map(height => pitch_class(height)))
-  bass = pitch_class(try heights.min())
+pub fn chord_name(heights: [Height], key: Key = own_key) -> Text? {
+  classes = Set.of(notes_of(heights).map(height => pitch_class(height, key)))
+  bass = pitch_class(try heights.min(), key)
   if qualities.first_where(quality => quality.fits(classes, bass)) is some(quality) {
     return "{letters[bass]} {quality.name}"
   }
@@ -121,11 +128,13 @@ fn Quality.fits(self, classes: Set<Int>, root: Int) -> Bool {
 }
 
 // The chord's name, or else its letters from the lowest up.
-pub fn chord_label(heights: [Height]) -> Text {
-  chord_name(heights) else notes_of(heights).map(note => copy letters[pitch_class(note)]).join(" ")
+pub fn chord_label(heights: [Height], key: Key = own_key) -> Text {
+  chord_name(heights, key)
+    else notes_of(heights).map(note => copy letters[pitch_class(note, key)]).join(" ")
 }
 
 // Whether two chords have the same letters, in whatever octaves.
 pub fn has_same_letters(sounding: [Height], target: [Height]) -> Bool {
-  Set.of(sounding.map(note => pitch_class(note))) == Set.of(target.map(note => pitch_class(note)))
+  Set.of(sounding.map(note => pitch_class(note, own_key)))
+    == Set.of(target.map(note => pitch_class(note, own_key)))
 }

@@ -83,3 +83,23 @@ test "every kind of chord gets its usual name, on every root" {
     }
   }
 }
+
+test "in another key, the lowest step may be under G3" {
+  expect note_name(1, key: -6) == "C♯3" and note_name(1, key: 6) == "C♯4"
+  expect frequency(13.0, key: 2) == 440.0 and frequency(4.0, key: -1) == 220.0
+  expect chord_label([1, 5, 8], key: -6) == "C♯ major"
+}
+
+type Rung = Int where 7 <= it <= 48
+type Rungs = List<Rung> where 1 <= it.size <= 7
+
+test "a chord in another key is named and heard as if each note had moved" (
+  rungs: Rungs,
+  key: Key,
+) {
+  (heights, moved) = (rungs.map(rung => Height(rung)), rungs.map(rung => Height(rung + key)))
+  expect chord_label(heights, key: key) == chord_label(moved)
+  expect note_names(heights, key: key) == note_names(moved)
+  expect is_white_key(heights[0], key: key) == is_white_key(moved[0])
+  expect frequency(F64(heights[0]), key: key) == frequency(F64(moved[0]))
+}
