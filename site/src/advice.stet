@@ -30,7 +30,8 @@ pub fn workshop_message() -> Text {
 }
 
 fn praise(goal: Goal, swings: Int) -> Text {
-  found = "{harmony.chord_label(goal.notes)} in {swings.with_noun("swing", "swings")}"
+  found =
+    "{harmony.chord_label(goal.notes, key: game.key)} in {swings.with_noun("swing", "swings")}"
   if swings <= goal.par {
     "{found}, the fewest possible."
   } else {
@@ -43,7 +44,7 @@ fn progression(flight: Flight) -> Text {
   var chords = List<Text>()
   for i, stage in flight.stages() {
     if i == 0 or flight.moves[i - 1] is :swing(_) {
-      chords.push(harmony.chord_label(stage.heights))
+      chords.push(harmony.chord_label(stage.heights, key: game.key))
     }
   }
 

@@ -1,6 +1,9 @@
 // Tests in a real browser, with the real speaker.
 import test_tabs { BrowserTab, css, open_tab, role, wait }
-import ./reading { ideas, is_chosen, notes, pick, place_of, stars, target_notes, verdict }
+import ./reading {
+  change_key, ideas, is_chosen, key_shown, notes, pick, place_of, stars, target_notes, title,
+  verdict,
+}
 
 with test_tabs
 
@@ -63,6 +66,57 @@ test "a full workshop fits those windows, and every kite, rung and button can be
   expect ideas(tab).size == 1
   tab.click(css(".idea"))
   tab.click("Play")
+}
+
+test "in another key, the title can be read and every button and kite pressed, in those windows" {
+  set_time_limit(120s)
+  (width, height) = each((320, 568), (390, 800), (667, 375), (844, 390), (768, 1024), (1920, 1080))
+  tab = open_tab("/?kites=13-17-20&knots=0-1&chord=6-9-13")
+  tab.resize(width, height)
+  wait(1s)
+  tools = tab.bounding_box(css(".key-tools"))
+  invitation = tab.bounding_box("Hear the kites hum")
+  expect invitation.x >= 0.0 and not invitation.overlaps(tools)
+
+  // The buttons hold still, so that they can be pressed again and again.
+  change_key(tab, -1)
+  expect title(tab) == "A home-made puzzle" and key_shown(tab) == "Key −1"
+  expect tab.bounding_box(css(".key-tools")) == tools
+  expect not tab.overflows_horizontally(css("hgroup, .caption"))
+  for words in tab.bounding_boxes(css(".title, .key-name")) {
+    expect words.x >= 0.0 and words.y >= 0.0
+    expect tab.bounding_boxes(css("nav button, .chords")).all(other => not words.overlaps(other))
+  }
+
+  wait(1s)
+  expect_to_fit(tab, width, height)
+
+  // A step fails if something else would get the press.
+  pick(tab, ["white", "green"])
+  for label in ["Undo", "Redo", "Start over", "Hint", "Retie", "Key up", "Key down", "Mute"] {
+    tab.click(role(:button, label))
+  }
+
+  for label in ["Help", "Close", "Puzzles", "Close"] { tab.click(role(:button, label)) }
+  for chord in [".chord.wanted", ".chord:not(.wanted)"] { tab.click(css(chord)) }
+  pick(tab, ["red"])
+  for label in ["Play it back", "Key down", "Edit"] { tab.click(role(:button, label)) }
+}
+
+test "the key buttons don't cover a kite on the lowest step, in those windows" {
+  set_time_limit(120s)
+  (width, height) = each((320, 568), (390, 800), (667, 375), (844, 390), (768, 1024), (1920, 1080))
+
+  // Its long strings make the ladder as tall as a home-made puzzle's can be.
+  tab = open_tab("/?kites=21-22-21-21-21-21-1&knots=0-0-0-0-0-0&chord=1-20-21")
+  tab.resize(width, height)
+  wait(1s)
+  change_key(tab, -1)
+  wait(1s)
+  expect notes(tab)[6] == "F♯3"
+  expect not tab.bounding_box(css(".kite.pink .note")).overlaps(tab.bounding_box(css(".key-tools")))
+  pick(tab, ["pink"])
+  expect notes(tab)[6] == "B♭6"
 }
 
 fn expect_to_fit(tab: BrowserTab, width: Int, height: Int) {

@@ -1,4 +1,5 @@
 footer {
+  position: relative;
   z-index: 1;
   display: grid;
   grid-template: 2.9rem 3.4rem / minmax(0, 1fr);

@@ -4,6 +4,7 @@ import ./advice
 import ./controls { Stars, Tool }
 import ./draft { Draft }
 import ./game
+import ./key_tools { KeyTools }
 import ./outing
 import ./workshop
 
@@ -46,6 +47,7 @@ pub view Dock() {
         <RetieButton/>
       }
     </div>
+    if game.has_keys { <KeyTools/> }
   </footer>
 }
 

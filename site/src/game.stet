@@ -7,6 +7,7 @@ import ./outing
 import ./puzzle { Puzzle }
 import ./rig { Move, Refusal, Rig }
 import ./solver
+import ./transposition { Key, Shift, own_key, shifted }
 
 pub type Hint = next(move: Move, swings_left: Int) | out_of_reach
 
@@ -16,6 +17,9 @@ pub type News = standing | tied(head: Int, parent: Int)
 pub var puzzle: Puzzle = outing.current.puzzle()
 pub var flight = Flight(@puzzle.start)
 pub var mode = Mode.idle
+
+// The key is no part of the flight, so it's neither undone nor kept.
+pub var key: Key = own_key
 
 // Par is only true of a flight from the puzzle's own start, so Undo mustn't reach another puzzle's.
 tested claim @flight.start == @puzzle.start
@@ -41,11 +45,16 @@ pub live can_redo = @history.can_redo()
 pub live can_move = not @is_solved and not replay.running
 pub live can_retie = @flight.has_spare() and @can_move
 
+// A free flight and the workshop have no goal, and always stay in their own key.
+pub live has_keys = @puzzle.goal is not none
+tested claim @has_keys or @key == own_key
+
 task follow_outing {
   restart on outing.current
 
   cancel()
   @history.clear()
+  @key = own_key
   @puzzle = outing.current.puzzle()
   @flight = Flight(@puzzle.start)
 
@@ -169,4 +178,11 @@ pub fn start_over() {
   @history.change(edit @flight, flight => flight = Flight(flight.start))
   keep_attempt()
   announce(:standing)
+}
+
+pub fn can_shift_key(shift: Shift) -> Bool { @has_keys and shifted(@key, shift) is not none }
+
+pub fn shift_key(shift: Shift) {
+  cancel()
+  @key = shifted(@key, shift) else panic("the key can go no further")
 }

@@ -3,6 +3,7 @@ import ./fold
 import ./game
 import ./rig { Rig }
 import ./sound
+import ./transposition { Shift }
 import ./workshop
 
 // A press that moves further than this many pixels is a drag.
@@ -96,10 +97,22 @@ pub fn release(event: PointerEvent) {
 }
 
 // Lets go without swinging.
-pub fn drop() {
+fn let_go() {
   if @grip is not none { @was_dragged = true }
   @grip = none
+}
+
+pub fn drop() {
+  let_go()
   @pointed_at = none
+}
+
+// A change of key ends a drag. A kite that's pointed at keeps its preview, in the new key.
+pub fn shift_key(shift: Shift) {
+  if not game.can_shift_key(shift) { return }
+
+  let_go()
+  game.shift_key(shift)
 }
 
 // The kites that were being pointed at have gone, without a word to say that the pointer left them.

@@ -3,12 +3,20 @@ import ./harmony
 import ./paper { paper_of }
 import ./rig { Height }
 import ./stage { Stage }
+import ./transposition { Key }
 
 const tag_height = 18.0
 
 // `target` goes from its lowest note up. `lit` has the notes that are being played to the listener.
 // Without a `last_rung`, the rungs go as high as the stage does.
-pub view Ladder(stage: Stage, heights: [Height], target: [Height], lit: [Height], last_rung: Int?) {
+pub view Ladder(
+  stage: Stage,
+  in_key: Key,
+  heights: [Height],
+  target: [Height],
+  lit: [Height],
+  last_rung: Int?,
+) {
   live top = last_rung else stage.top.round().to_int_clamped(1, 1000)
   live half_width = if stage.is_narrow() { 9.0 } else { 15.0 }
   live tag_ys = stage.label_ys(target, tag_height + 1.0)
@@ -17,16 +25,17 @@ pub view Ladder(stage: Stage, heights: [Height], target: [Height], lit: [Height]
     for step in 1..=@top {
       height = Height(step)
       y = stage.y(F64(height))
+      name = harmony.note_name(height, key: in_key)
       <g transform="translate(0 {y})">
         <path
           class="rung"
-          class.sharp={not harmony.is_white_key(height)}
+          class.sharp={not harmony.is_white_key(height, key: in_key)}
           d="M {-@half_width} 0 H {@half_width}"
         />
         if lit.has(height) { <path class="lit" d="M 0 0 H {2.0 * stage.width}"/> }
         if target.find(height) is some(i) {
           <TargetLine
-            height={height}
+            name={name}
             from={-@half_width}
             to={2.0 * stage.width}
             tag_y={@tag_ys[i] - y}
@@ -34,8 +43,8 @@ pub view Ladder(stage: Stage, heights: [Height], target: [Height], lit: [Height]
           />
         } else {
           <path class="guide" d="M {@half_width} 0 H {2.0 * stage.width}"/>
-          if has_label(height, stage, @tag_ys) {
-            <text class="label" x={-@half_width - 24.0}>{harmony.note_name(height)}</text>
+          if has_label(height, in_key, stage, @tag_ys) {
+            <text class="label" x={-@half_width - 24.0}>{name}</text>
           }
         }
       </g>
@@ -54,21 +63,21 @@ pub view Ladder(stage: Stage, heights: [Height], target: [Height], lit: [Height]
 }
 
 // Labels thin out as the rungs get closer, and make way for the target's.
-fn has_label(height: Int, stage: Stage, tag_ys: [F64]) -> Bool {
+fn has_label(height: Int, key: Key, stage: Stage, tag_ys: [F64]) -> Bool {
   is_clear = tag_ys.all(y => (y - stage.y(F64(height))).abs() > 15.0)
   is_clear
-    and harmony.is_white_key(height)
-    and (stage.step() >= 12.0 or harmony.note_name(height).starts_with("C"))
+    and harmony.is_white_key(height, key: key)
+    and (stage.step() >= 12.0 or harmony.note_name(height, key: key).starts_with("C"))
 }
 
 // `tag_y` is how far the tag with its name is below the line.
-view TargetLine(height: Int, from: F64, to: F64, tag_y: F64, is_met: Bool) {
+view TargetLine(name: Str, from: F64, to: F64, tag_y: F64, is_met: Bool) {
   <g class="target" class.met={is_met}>
     <path class="glow" d="M {from} 0 H {to}"/>
     <path class="edge" d="M {from} 0 H {to}"/>
     <path class="line" d="M {from} 0 H {to}"/>
     <path class="thread" d="M {from - 6.0} {tag_y} L {from} 0"/>
     <rect x={from - 43.0} y={tag_y - tag_height / 2.0} width="38" height={tag_height} rx="9"/>
-    <text x={from - 24.0} y={tag_y}>{harmony.note_name(height)}</text>
+    <text x={from - 24.0} y={tag_y}>{name}</text>
   </g>
 }

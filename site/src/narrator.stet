@@ -6,7 +6,8 @@ import ./paper { kite_name }
 import ./standing
 import ./workshop
 
-live words = standing.describe(game.flight.swings(), game.rig.heights, game.puzzle.goal?.notes)
+live words =
+  standing.describe(game.flight.swings(), game.rig.heights, game.puzzle.goal?.notes, key: game.key)
 
 pub view Narrator() {
   <div class="narrator sr-only">

@@ -4,6 +4,7 @@ import ./kite { wing }
 import ./paper { paper_of }
 import ./picture { place_of }
 import ./rig { Rig }
+import ./scene
 import ./stage { Point }
 
 pub view Preview(rig: Rig, head: Int) {
@@ -38,7 +39,7 @@ view Outline(kite: Int, height: Int, place: Point) {
   >
     <path d={wing} transform="scale({picture.stage.kite_scale()})"/>
     <text>
-      if height < 1 { "✕" } else { {harmony.note_name(height)} }
+      if height < 1 { "✕" } else { {harmony.note_name(height, key: scene.key)} }
     </text>
   </g>
 }

@@ -67,6 +67,16 @@ pub fn pick(tab: BrowserTab, colors: [Str]) {
 
 pub fn title(tab: BrowserTab) -> Text { tab.texts(css(".title")).join("") }
 
+// What's beside the title, which is nothing in a puzzle's own key.
+pub fn key_shown(tab: BrowserTab) -> Text { tab.texts(css(".key-name")).join("") }
+
+// Presses Key up this many times, or Key down if it's negative.
+pub fn change_key(tab: BrowserTab, semitones: Int) {
+  for _ in 0..semitones.abs() {
+    tab.click(if semitones > 0 { "Key up" } else { "Key down" })
+  }
+}
+
 // The workshop's verdict, once it has been worked out.
 pub fn verdict(tab: BrowserTab) -> Text {
   expect becomes_true(1s, () => tab.count(css(".verdict.pending")) == 0)

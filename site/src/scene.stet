@@ -3,10 +3,12 @@ import ./game
 import ./hands
 import ./mode { Mode }
 import ./rig { Height, Rig }
+import ./transposition { Key, own_key }
 import ./workshop
 
 pub live rig: Rig = if workshop.is_open { workshop.draft.rig } else { game.rig }
 pub live mode: Mode = if workshop.is_open { workshop.mode } else { game.mode }
+pub live key: Key = if workshop.is_open { own_key } else { game.key }
 
 // It's empty if there's no target.
 pub live target: List<Height> = if workshop.is_open {

@@ -27,4 +27,6 @@
 
 @media (max-width: 699px) {
   .invitation { left: auto; right: 0.8rem; translate: none }
+  .invitation.beside-keys { right: 8.4rem }
+  .beside-keys :global(svg) { display: none }
 }

@@ -53,6 +53,7 @@ pub view Sky() {
       if game.is_solved { <Egrets stage={@stage}/> }
       <Ladder
         stage={@stage}
+        in_key={scene.key}
         heights={@rig.heights}
         target={scene.target}
         lit={sound.spelled else []}
@@ -70,7 +71,7 @@ pub view Sky() {
       }
     </svg>
     if not sound.is_awake and not sound.is_muted {
-      <button class="invitation primary" on.click={sound.wake()}>
+      <button class="invitation primary" class.beside-keys={game.has_keys} on.click={sound.wake()}>
         <Icon name={icons.wind}/>
         "Hear the kites hum"
       </button>
@@ -146,12 +147,14 @@ view Kite(kite: Int, height: Int, place: Point, ...g) {
     // A near miss counts as a tap, but only within the kite's own column.
     <ellipse class="reach" rx={min(@ring.x, @stage.column_width() / 2.0)} ry={@ring.y}/>
     <KiteShape
-      note={harmony.note_name(height)}
+      note={note_name(height)}
       scale={@stage.kite_scale()}
       is_humming={sound.is_on and sound.spelled is none}
     />
   </g>
 }
+
+fn note_name(height: Int) -> Text { harmony.note_name(height, key: scene.key) }
 
 fn is_offered(kite: Int) -> Bool { scene.mode.offers(@rig.ties, kite) }
 
@@ -169,7 +172,7 @@ fn hinted_kite() -> Int? {
 // This gives a screen reader what the picture gives the eye.
 fn describe(kite: Int) -> Text {
   height = @rig.heights[kite]
-  var parts: List<Text> = [kite_name(kite), harmony.note_name(height), describe_knot(kite)]
+  var parts: List<Text> = [kite_name(kite), note_name(height), describe_knot(kite)]
   if not scene.target.is_empty() {
     parts.push(if scene.target.has(height) { "on target" } else { "off target" })
   }
@@ -191,8 +194,8 @@ fn describe_swing(head: Int) -> Text {
   match forecast_of(@rig, head) {
     :would_ground(kite) => "would ground {kite_name(kite)}"
     :swings_to(height, beyond) => {
-      swing = "swings to {harmony.note_name(height)}"
-      taken = beyond.map(it => "{paper_of(it.kite).name} to {harmony.note_name(it.height)}")
+      swing = "swings to {note_name(height)}"
+      taken = beyond.map(it => "{paper_of(it.kite).name} to {note_name(it.height)}")
       if taken.is_empty() { swing } else { "{swing}, taking {taken.join(", ")}" }
     }
   }

@@ -18,7 +18,9 @@ pub live is_on = @is_awake and @is_in_view and not @is_muted
 pub var spelled: List<Height>? = none
 
 live heights = if @spelled is some(notes) { notes.map(note => F64(note)) } else { scene.heights }
-live frequencies: List<F64> = if @is_on { @heights.map(harmony.frequency) } else { [] }
+live frequencies: List<F64> = if @is_on { @heights.map(frequency_of) } else { [] }
+
+fn frequency_of(height: F64) -> F64 { harmony.frequency(height, key: scene.key) }
 
 pub fn wake() {
   if Speaker.wake() { @is_awake = true }
@@ -66,7 +68,7 @@ task hear_moves {
 
 fn pluck(heights: [Int]) {
   if @is_on {
-    Speaker.pluck(heights.map(height => harmony.frequency(F64(height))))
+    Speaker.pluck(heights.map(height => frequency_of(F64(height))))
   }
 }
 

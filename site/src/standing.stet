@@ -1,6 +1,7 @@
 // How the sky stands against the target, in words.
 import ./harmony { note_names }
 import ./rig { Height }
+import ./transposition { Key, own_key }
 
 data Difference { missing: List<Height>, extra: List<Height> }
 
@@ -24,12 +25,17 @@ fn difference(sounding: [Height], target: [Height]) -> Difference {
 }
 
 // A free flight has no target.
-pub fn describe(swings: Int, sounding: [Height], target: List<Height>?) -> Text {
-  var words = "{swings.with_noun("swing", "swings")}. {harmony.chord_label(sounding)}."
-  notes = target else return "{words} {note_names(sounding)}."
+pub fn describe(
+  swings: Int,
+  sounding: [Height],
+  target: List<Height>?,
+  key: Key = own_key,
+) -> Text {
+  var words = "{swings.with_noun("swing", "swings")}. {harmony.chord_label(sounding, key: key)}."
+  notes = target else return "{words} {note_names(sounding, key: key)}."
 
   Difference { missing, extra } = difference(sounding, notes)
-  if not missing.is_empty() { words.add(" Missing {note_names(missing)}.") }
-  if not extra.is_empty() { words.add(" Extra {note_names(extra)}.") }
+  if not missing.is_empty() { words.add(" Missing {note_names(missing, key: key)}.") }
+  if not extra.is_empty() { words.add(" Extra {note_names(extra, key: key)}.") }
   words
 }

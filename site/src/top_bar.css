@@ -10,7 +10,9 @@ header {
 }
 
 h1 { margin: 0; font-size: 1.35rem; font-weight: 600; line-height: 1.25; color: inherit }
-.title { margin: 0; color: inherit; opacity: 0.9 }
+.caption { display: flex; flex-wrap: wrap; column-gap: 0.5rem; margin: 0; color: inherit }
+.title { opacity: 0.9 }
+.key-name { white-space: nowrap }
 nav { display: flex; justify-content: end }
 
 .chords {
@@ -33,7 +35,7 @@ button.chord:hover { background: rgb(255 255 255 / 0.1) }
 
 @media (max-width: 1000px) {
   h1 { font-size: 1rem }
-  .title { font-size: 0.85rem }
+  .caption { font-size: 0.85rem }
   .chords { grid-template-columns: 9rem auto 9rem; height: 3.4rem }
   .chord strong { font-size: 1rem }
 }
@@ -47,4 +49,9 @@ button.chord:hover { background: rgb(255 255 255 / 0.1) }
 @media (max-height: 500px) and (min-width: 560px) {
   header { grid-template-columns: 1fr auto 1fr; padding: 0.3rem 0.8rem }
   .chords { grid-area: auto; grid-template-columns: 9rem auto 9rem; height: 3rem }
+}
+
+/* Where the key may need a line of its own, the heading shrinks to leave the picture its room. */
+@media (max-width: 359px), (max-height: 500px) and (min-width: 560px) and (max-width: 759px) {
+  hgroup:has(.key-name) h1 { font-size: 0.8rem }
 }

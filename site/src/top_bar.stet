@@ -8,13 +8,17 @@ import ./outing
 import ./rig { Height }
 import ./scene
 import ./sound
+import ./transposition { key_name, own_key }
 import ./workshop
 
 pub view TopBar(on.choose, on.help) {
   <header>
     <hgroup>
       <h1>"Chords on a Kite String"</h1>
-      <p class="title">{game.puzzle.title}</p>
+      <p class="caption">
+        <span class="title">{game.puzzle.title}</span>
+        if scene.key != own_key { " " <strong class="key-name">{key_name(scene.key)}</strong> }
+      </p>
     </hgroup>
     <div class="chords">
       <Chord label="In the sky" heights={scene.rig.heights}/>
@@ -68,15 +72,16 @@ action share() {
 
 // With `lists_notes`, a screen reader gets the chord's notes after its name.
 view Chord(label: Str, heights: List<Height>, lists_notes: Bool = false, ...button) {
-  live notes = if lists_notes { " {harmony.note_names(heights)}." } else { "" }
+  live name = harmony.chord_label(heights, key: scene.key)
+  live notes = if lists_notes { " {harmony.note_names(heights, key: scene.key)}." } else { "" }
 
   <button
     class="chord plain"
-    aria-label="{label}: {harmony.chord_label(heights)}.{@notes} Listen"
+    aria-label="{label}: {@name}.{@notes} Listen"
     on.click={sound.listen_to(heights)}
     ...
   >
     <small>{label}<Icon name={icons.play}/></small>
-    <strong>{harmony.chord_label(heights)}</strong>
+    <strong>{@name}</strong>
   </button>
 }

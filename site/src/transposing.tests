@@ -1,0 +1,157 @@
+// Page tests of playing a puzzle in another key.
+import test_tabs { css, open_tab, wait }
+import ./flutes { Speaker }
+import ./reading {
+  FakeSpeaker, change_key, chords, drag_through, hum, intervals, is_on_rung, key_shown, met_notes,
+  notes, parents, pick, retie, solve_by_hints, stars, status, swing_count, target_notes, title,
+}
+
+with test_tabs, Speaker = FakeSpeaker {}
+
+test "a solution two semitones up earns the puzzle's stars, and the next opens in its own key" {
+  tab = open_tab("/?puzzle=1")
+  change_key(tab, 2)
+  wait(20ms)
+  expect notes(tab) == ["A4", "F4", "D4"] and hum() == ["440.0", "349.2", "293.7"]
+  expect chords(tab) == ["D minor", "A major"] and target_notes(tab) == ["A4", "C♯5", "E5"]
+  expect key_shown(tab) == "Key +2" and tab.is_disabled("Undo") and tab.is_disabled("Start over")
+  expect swing_count(tab) == "0 swings" and tab.is_visible("par 1")
+
+  pick(tab, ["red"])
+  expect stars(tab) == 3 and status(tab) == "A major in 1 swing, the fewest possible."
+  tab.click("Puzzles")
+  expect tab.texts(css(".tile[aria-current] small")) == ["G major"]
+  expect tab.count(css(".tile[aria-current] .earned")) == 3
+  tab.click("Close")
+  expect key_shown(tab) == "Key +2"
+  tab.click("Next")
+  expect title(tab) == "2. Only in part" and notes(tab)[0] == "G4" and key_shown(tab) == ""
+}
+
+test "a retie outlasts a change of key, and the key outlasts Start over" {
+  tab = open_tab("/?puzzle=9")
+  retie(tab, "violet", "red")
+  change_key(tab, 1)
+  expect notes(tab) == ["E4", "A♭4", "B4", "C♯4"] and parents(tab)[2] == "red"
+  expect tab.is_disabled("Retied")
+  tab.click("Hint")
+  expect status(tab) == "Swing the violet kite. You're 1 swing away."
+  pick(tab, ["violet"])
+  expect notes(tab)[3] == "E♭5" and stars(tab) == 3
+  tab.click("Start over")
+  expect notes(tab) == ["E4", "A♭4", "B4", "C♯4"] and parents(tab)[2] == "white"
+  expect key_shown(tab) == "Key +1"
+}
+
+test "after a reload, an attempt resumes in the puzzle's own key" {
+  tab = open_tab("/?puzzle=3")
+  change_key(tab, -1)
+  pick(tab, ["red"])
+
+  // A page falls silent as it's left, by which time it can't reach a fake speaker.
+  tab.hide()
+  tab.reload()
+  tab.show()
+  expect notes(tab) == ["G4", "B4", "E4", "D5"] and swing_count(tab) == "1 swing"
+  expect key_shown(tab) == ""
+}
+
+test "the key isn't in a home-made puzzle's address, and Edit uses the puzzle's own" {
+  address = "/?kites=13-17-20&knots=0-1&chord=6-9-13"
+  tab = open_tab(address)
+  change_key(tab, 3)
+  expect chords(tab) == ["B♭ major", "E♭ minor"] and tab.address() == address
+  tab.click("Edit")
+  wait(20ms)
+  expect notes(tab) == ["G4", "B4", "D5"] and chords(tab) == ["G major", "C minor"]
+  expect hum() == ["392.0", "493.9", "587.3"] and key_shown(tab) == ""
+  expect not tab.is_visible("Key up") and not tab.is_visible("Key down")
+  tab.press("up")
+  expect notes(tab) == ["A♭4", "B4", "D5"] and target_notes(tab) == ["C4", "E♭4", "G4"]
+  tab.back()
+  expect chords(tab) == ["G major", "C minor"] and key_shown(tab) == ""
+}
+
+test "a wild puzzle and a challenge are solved at par in the furthest keys" {
+  tab = open_tab(each("/?wind=2", "/?challenge=7&chord=6-11-13-16-20"))
+  (semitones, name, spent) = each((6, "Key +6", "Key up"), (-6, "Key −6", "Key down"))
+  change_key(tab, semitones)
+  expect key_shown(tab) == name and tab.is_disabled(spent)
+  solve_by_hints(tab)
+  expect stars(tab) == 3 and met_notes(tab) == target_notes(tab)
+}
+
+test "Key down grounds no kite, even from the lowest step" {
+  tab = open_tab("/?puzzle=13")
+  lengths = intervals(tab)
+  change_key(tab, -6)
+  wait(2s)
+  expect notes(tab) == ["A♭3", "C♯3", "B3", "E3", "E4", "C♯4"] and intervals(tab) == lengths
+  expect is_on_rung(tab, ".kite.red", 1)
+}
+
+test "Key up allows no swing that would beat par" {
+  tab = open_tab("/?puzzle=4")
+  change_key(tab, 6)
+  pick(tab, ["green"])
+  expect status(tab) == "That swing would bring the violet kite down in the rice."
+  expect swing_count(tab) == "0 swings"
+}
+
+test "the ladder's rungs and a swing's preview follow the key" {
+  tab = open_tab("/?puzzle=1")
+  change_key(tab, 1)
+  expect tab.texts(css(".ladder .label"))[..4] == ["A3", "B3", "C4", "D4"]
+  expect tab.texts(css(".ladder > g:nth-of-type(5) .label")) == ["C4"]
+  expect tab.count(css(".ladder > g:nth-of-type(6) .sharp")) == 1
+  tab.hover(css(".kite.red"))
+  expect tab.texts(css(".outline")) == ["C5", "E♭5"]
+}
+
+test "a change of key ends a hint, a refusal and a half-made retie" {
+  tab = open_tab("/?puzzle=9")
+  advice = status(tab)
+  match each("hint", "refusal", "retie") {
+    "hint" => tab.click("Hint")
+    "refusal" => pick(tab, ["white"])
+    else => {
+      tab.click("Retie")
+      pick(tab, ["violet"])
+    }
+  }
+
+  expect status(tab) != advice
+  change_key(tab, -1)
+  expect status(tab) == advice and tab.count(css(".hinted, .offered, .untied")) == 0
+  expect not tab.is_disabled("Retie")
+}
+
+test "a change of key ends a drag, even if it's changed straight back" {
+  tab = open_tab("/?puzzle=1")
+  drag_through(tab, "green", [11])
+  for label in ["Key up", "Key down"] { tab.press_in(label, "enter") }
+  wait(2s)
+  expect is_on_rung(tab, ".kite.green", 6)
+  tab.pointer_up()
+  expect swing_count(tab) == "0 swings"
+}
+
+test "a chord that's being spelled out goes on in the new key" {
+  tab = open_tab("/?puzzle=1")
+  tab.click("Target: G major. G4, B4, D5. Listen")
+  wait(800ms)
+  change_key(tab, 2)
+  wait(20ms)
+  expect hum() == ["440.0", "554.4"] and tab.is_visible("Target: A major. A4, C♯5, E5. Listen")
+}
+
+test "a retie and a solution are plucked in the key, and only once" {
+  tab = open_tab("/?puzzle=9")
+  change_key(tab, 2)
+  retie(tab, "violet", "red")
+  pick(tab, ["violet"])
+  change_key(tab, 1)
+  wait(1s)
+  expect Speaker.pluck.calls.map(call => call.args.frequencies.map(hertz => hertz.to_fixed(0)))
+    == [["294", "440"], ["698", "880", "1047", "1319"]]
+}
