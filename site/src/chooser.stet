@@ -1,6 +1,7 @@
 // The dialog that lists the puzzles.
 import ./controls { Panel, Stars }
 import ./day
+import ./game
 import ./harmony
 import ./outing { Outing }
 import ./puzzle { Hour, most_stars }
@@ -58,12 +59,16 @@ pub view Chooser(on.close) {
 
 view Tile(number: day.Number, on.pick) {
   live puzzle = day.puzzle(number)
+  live is_open = outing.current == :daily(number)
 
   <a
     class="tile"
     href={Outing.daily(number).address()}
-    aria-current={if outing.current == :daily(number) { "page" }}
-    on.click={on.pick()}
+    aria-current={if @is_open { "page" }}
+    on.click={
+      if @is_open { game.reopen() }
+      on.pick()
+    }
   >
     <strong>"{number}. {@puzzle.title}"</strong>
     <small>{harmony.chord_label(@puzzle.target())}</small>

@@ -12,7 +12,7 @@ import ./transposition { Key, Shift, own_key, shifted }
 pub type Hint = next(move: Move, swings_left: Int) | out_of_reach
 
 // What's announced to a screen reader.
-pub type News = standing | tied(head: Int, parent: Int)
+pub type News = standing | tied(head: Int, parent: Int) | new_key
 
 pub var puzzle: Puzzle = outing.current.puzzle()
 pub var flight = Flight(@puzzle.start)
@@ -63,17 +63,17 @@ task follow_outing {
     @history.change(edit @flight, flight => flight.make(move)) catch _ { break }
   }
 
-  announce_opening()
+  announce_opening(:standing)
 }
 
 // A screen reader only announces a change to something that it has already seen. So this waits for
 // it to take in a page that has just loaded, or that was behind a dialog.
-action announce_opening() {
+action announce_opening(news: News) {
   restart if running
 
   @news = none
   await sleep(500ms)
-  announce(:standing)
+  announce(news)
 }
 
 fn announce(news: News?) {
@@ -185,4 +185,14 @@ pub fn can_shift_key(shift: Shift) -> Bool { @has_keys and shifted(@key, shift) 
 pub fn shift_key(shift: Shift) {
   cancel()
   @key = shifted(@key, shift) else panic("the key can go no further")
+  announce(:new_key)
+}
+
+// Picking the puzzle that's already open changes no outing, but it too opens in its own key.
+pub fn reopen() {
+  if @key == own_key { return }
+
+  cancel()
+  @key = own_key
+  announce_opening(:new_key)
 }

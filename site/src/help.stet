@@ -28,6 +28,12 @@ pub view Help(on.close) {
           "Par is the fewest swings possible, and earns three stars. Up to two more earn two. Only "
           "the notes matter, so any kite may hum any of them, and several may share one."
         </p>
+        <h3>"Another key"</h3>
+        <p>
+          "To sing or play along, press Key up or Key down, or the Up and Down keys. Each moves the "
+          "whole puzzle by a semitone, up to six either way. The ground goes too, so the same swings "
+          "solve it, for the same stars."
+        </p>
         <h3>"Workshop"</h3>
         <p>
           "Tie your own puzzle in the workshop, which is in Puzzles. Pick a kite to choose it, and "
@@ -38,7 +44,7 @@ pub view Help(on.close) {
       <div class="keys">
         <h3>"Keys"</h3>
         <p>"Tab goes from kite to kite, and Enter picks one."</p>
-        <shortcuts.Sheet commands={keys.commands}/>
+        <shortcuts.Sheet commands={keys.commands + keys.key_changes}/>
       </div>
     </div>
   </Panel>

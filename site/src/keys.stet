@@ -8,7 +8,7 @@ import ./sound
 import ./tugging
 import ./workshop
 
-pub type Order = undo | redo | retie | cancel | hint | target | mute | next
+pub type Order = undo | redo | retie | cancel | hint | target | mute | next | key_up | key_down
 
 pub const commands: List<Command<Order>> = [
   Command { id: :undo, label: "Undo", keys: "z" },
@@ -19,6 +19,12 @@ pub const commands: List<Command<Order>> = [
   Command { id: :target, label: "Hear the target", keys: "t" },
   Command { id: :mute, label: "Mute or unmute", keys: "m" },
   Command { id: :next, label: "Next, once it's solved", keys: "n" },
+]
+
+// In a free flight, these are left to the browser.
+pub const key_changes: List<Command<Order>> = [
+  Command { id: :key_up, label: "Key up, in a puzzle", keys: "up" },
+  Command { id: :key_down, label: "Key down, in a puzzle", keys: "down" },
 ]
 
 // People try these without being told.
@@ -36,7 +42,8 @@ pub fn press(event: KeyEvent) {
     return workshop.move_chosen(steps)
   }
 
-  order = @listener.press(event, commands + habits) else return
+  available = if game.has_keys { commands + key_changes } else { commands }
+  order = @listener.press(event, available + habits) else return
   has_target = not scene.target.is_empty()
   match order {
     :undo => if workshop.is_open { workshop.take_back() } else { game.take_back() }
@@ -51,5 +58,7 @@ pub fn press(event: KeyEvent) {
     :target => if has_target { sound.listen_to(scene.target) }
     :mute => sound.set_muted(not sound.is_muted)
     :next => if game.is_solved { outing.go_on() }
+    :key_up => hands.shift_key(:up)
+    :key_down => hands.shift_key(:down)
   }
 }

@@ -4,6 +4,7 @@ import ./game
 import ./harmony { chord_label, note_name, note_names }
 import ./paper { kite_name }
 import ./standing
+import ./transposition { key_name }
 import ./workshop
 
 live words =
@@ -13,17 +14,18 @@ pub view Narrator() {
   <div class="narrator sr-only">
     <div role="status">
       // The key gives each piece of news its own element, so the same words can be said twice.
-      if game.news is some(news) and not game.is_solved {
+      if game.news is some(news) and (news == :new_key or not game.is_solved) {
         <p key={game.news_count}>
           match news {
             :standing => "{@words}"
             :tied(head, parent) => "{tied(head, parent)}"
+            :new_key => "{key_name(game.key)}.{if game.is_solved { "" } else { " {@words}" }}"
           }
         </p>
       }
     </div>
     // When the standing isn't the news, it's still here to be read.
-    if game.news != :standing and not game.is_solved { <p>{@words}</p> }
+    if game.news is not some(:standing | :new_key) and not game.is_solved { <p>{@words}</p> }
   </div>
 }
 

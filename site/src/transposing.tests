@@ -2,8 +2,9 @@
 import test_tabs { css, open_tab, wait }
 import ./flutes { Speaker }
 import ./reading {
-  FakeSpeaker, change_key, chords, drag_through, hum, intervals, is_on_rung, key_shown, met_notes,
-  notes, parents, pick, retie, solve_by_hints, stars, status, swing_count, target_notes, title,
+  FakeSpeaker, change_key, chords, description, drag_through, hum, intervals, is_on_rung, key_shown,
+  met_notes, narration, news, notes, parents, pick, retie, solve_by_hints, stars, status,
+  swing_count, target_notes, title,
 }
 
 with test_tabs, Speaker = FakeSpeaker {}
@@ -154,4 +155,97 @@ test "a retie and a solution are plucked in the key, and only once" {
   wait(1s)
   expect Speaker.pluck.calls.map(call => call.args.frequencies.map(hertz => hertz.to_fixed(0)))
     == [["294", "440"], ["698", "880", "1047", "1319"]]
+}
+
+test "the Up key stops at six semitones, and the way back is announced" {
+  tab = open_tab("/?puzzle=1")
+  for _ in 0..7 { tab.press("up") }
+  expect key_shown(tab) == "Key +6" and notes(tab) == ["C♯5", "A4", "F♯4"]
+  expect tab.is_disabled("Key up") and not tab.is_disabled("Key down")
+  change_key(tab, -6)
+  expect notes(tab) == ["G4", "E♭4", "C4"] and key_shown(tab) == ""
+
+  // The opening's news was still to come, and mustn't talk over it.
+  wait(1s)
+  expect news(tab) == "Original key. 0 swings. C minor. Missing B4, D5. Extra C4, E♭4."
+  expect narration(tab) == [news(tab)]
+  for _ in 0..2 { tab.press("down") }
+  expect notes(tab) == ["F4", "C♯4", "B♭3"] and chords(tab)[1] == "F major"
+}
+
+test "Undo, Redo and a playback are in the key, and a change of key ends the playback" {
+  tab = open_tab("/?puzzle=3")
+  pick(tab, ["red"])
+  change_key(tab, -1)
+  expect news(tab) == "Key −1. 1 swing. E♭ minor 7. Missing F5. Extra E♭4."
+  tab.click("Undo")
+  expect notes(tab) == ["F♯4", "D4", "A4", "C♯5"] and key_shown(tab) == "Key −1"
+  expect description(tab, "red")
+    == "the red kite, D4, 4 steps below the white kite, off target, swings to B♭4, taking green to E♭4"
+  tab.click("Redo")
+  wait(2s)
+  pick(tab, ["green"])
+  expect stars(tab) == 3 and narration(tab).is_empty()
+
+  tab.click("Play it back")
+  wait(20ms)
+  expect status(tab) == "D major 7 → E♭ minor 7 → F♯ major 7"
+  expect chords(tab)[0] == "D major 7" and hum() == ["370.0", "293.7", "440.0", "554.4"]
+  change_key(tab, 1)
+  always(() => chords(tab) == ["G major 7", "G major 7"], () => wait(5s))
+  expect status(tab) == "G major 7 in 2 swings, the fewest possible." and stars(tab) == 3
+
+  // A puzzle that's solved has no standing.
+  expect narration(tab) == ["Original key."] and news(tab) == "Original key."
+}
+
+test "a free flight has no key to change, even when it's opened from another key" {
+  tab = open_tab("/?free=7")
+  wait(1s)
+  before = (notes(tab), news(tab))
+  expect not tab.is_visible("Key up") and not tab.is_visible("Key down")
+  tab.press(each("up", "down"))
+  expect (notes(tab), news(tab)) == before and key_shown(tab) == ""
+
+  tab.click("Puzzles")
+  tab.click(css(".tile", showing: "Upside down"))
+  change_key(tab, 2)
+  tab.back()
+  wait(1s)
+  expect (notes(tab), news(tab)) == before and key_shown(tab) == ""
+}
+
+test "a key press that can go no further ends nothing" {
+  tab = open_tab("/?puzzle=1")
+  change_key(tab, -6)
+  tab.press("h")
+  tab.press("down")
+  expect key_shown(tab) == "Key −6" and status(tab) == "Swing the red kite. You're 1 swing away."
+}
+
+test "a kite keeps the focus and its preview through a change of key" {
+  tab = open_tab("/?puzzle=1")
+  tab.press_in(css(".kite.red"), "up")
+  expect tab.is_focused(css(".kite.red")) and tab.texts(css(".outline")) == ["C5", "E♭5"]
+}
+
+test "picking the open puzzle in Puzzles puts it back in its own key, and keeps the attempt" {
+  tab = open_tab("/?puzzle=3")
+  pick(tab, ["red"])
+  change_key(tab, 2)
+  tab.click("Puzzles")
+  tab.click(css(".tile", showing: "Twice turned"))
+  expect notes(tab) == ["G4", "B4", "E4", "D5"] and key_shown(tab) == "" and news(tab) == ""
+  wait(500ms)
+  expect news(tab) == "Original key. 1 swing. E minor 7. Missing F♯5. Extra E4."
+}
+
+test "the help mentions the key even on a phone, and Up doesn't change it from there" {
+  tab = open_tab("/")
+  tab.resize(390, 800)
+  tab.click("Help")
+  expect tab.has_text(css("dialog"), "press Key up or Key down, or the Up and Down keys.")
+  tab.press("up")
+  tab.click("Close")
+  expect key_shown(tab) == ""
 }
