@@ -13,6 +13,9 @@ pub port Speaker {
 
   // Plucks these notes, one after another.
   pluck(frequencies: [F64])
+
+  // Cuts short all that's been plucked, including notes that are still waiting their turn.
+  damp()
 }
 
 pub data WebSpeaker {}
@@ -40,6 +43,10 @@ pub WebSpeaker is Speaker {
       for i, frequency in frequencies { band.pluck(frequency, delay: 0.09 * F64(i)) }
     }
   }
+
+  fn damp(self) {
+    if edit flutes.band is some(band) { band.damp() }
+  }
 }
 
 action resume(context: AudioContext) {
@@ -49,8 +56,9 @@ action resume(context: AudioContext) {
   await context.resume() catch _ { return }
 }
 
-// Everything is played into `air`, which adds the echo from the hills.
-type Band { context: AudioContext, air: GainNode, wind: AudioBufferSourceNode, flutes: List<Flute> }
+// Everything is played into `air`, which adds the echo from the hills. Plucks get there by way
+// of `strings`, so that they can be damped together.
+type Band { context: AudioContext, air: GainNode, strings: GainNode, wind: AudioBufferSourceNode, flutes: List<Flute> }
 
 type Flute { tone: OscillatorNode, breath: BiquadFilterNode, volume: GainNode, is_sounding: Bool }
 
@@ -68,7 +76,13 @@ fn Band.new() -> Band {
     loop_value: true,
   )
   wind.start()
-  Band { context, air, wind, flutes: [] }
+  Band { context, air, strings: new_strings(context, air), wind, flutes: [] }
+}
+
+fn new_strings(context: AudioContext, air: GainNode) -> GainNode {
+  strings = GainNode(context)
+  strings.connect(air)
+  strings
 }
 
 // Makes white noise, which dies away more quickly the larger `fade` is.
@@ -155,7 +169,12 @@ fn Band.pluck(self, frequency: F64, delay: F64) {
   volume = GainNode(@context, gain: 0)
   volume.gain.set_target_at_time(0.14, start, 0.003)
   volume.gain.set_target_at_time(0, start + 0.015, 0.16)
-  tone.connect(volume).connect(@air)
+  tone.connect(volume).connect(@strings)
   tone.start(start)
   tone.stop(start + 1.5)
+}
+
+fn Band.damp(edit self) {
+  @strings.gain.set_target_at_time(0, @context.current_time, 0.01)
+  @strings = new_strings(@context, @air)
 }

@@ -10,6 +10,7 @@ pub FakeSpeaker is Speaker {
   fn wake(self) -> Bool { true }
   fn hum(self, _frequencies: [F64]) {}
   fn pluck(self, _frequencies: [F64]) {}
+  fn damp(self) {}
 }
 
 // The notes on the kites, starting with the white one.

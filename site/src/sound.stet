@@ -76,6 +76,13 @@ fn pluck(heights: [Int]) {
 pub fn thud() { pluck([-11, -12]) }
 pub fn twang(from: Height, to: Height) { pluck([from, to]) }
 
+// A solution rings for about a second, which mustn't go on in a key that's been left.
+task hear_key {
+  restart on scene.key
+
+  Speaker.damp()
+}
+
 task celebrate {
   run while game.is_solved
 

@@ -125,6 +125,33 @@ def seven_flutes_sound_at_once_and_at_any_height(player):
     player.hears("D4 G3 F4 B♭3 B♭4 G4", after=3)
 
 
+def the_flutes_follow_the_key(player):
+    player.visit("/?puzzle=1")
+    player.press(*["[aria-label='Key up']"] * 2)
+    player.hears("A4 F4 D4")
+
+    # The red kite is on the lowest step of the lowest key.
+    player.visit("/?puzzle=13")
+    player.press(*["[aria-label='Key down']"] * 6)
+    player.hears("A♭3 C♯3 B3 E3 E4 C♯4")
+
+
+def a_solution_never_rings_in_a_key_that_has_been_left(player):
+    player.visit("/?puzzle=1")
+    player.record(1)
+    player.pick("red")
+
+    # The sound's clock hasn't moved, so all three notes are still to come as the key changes.
+    player.tab.run("new Promise(done => setTimeout(done, 1000))")
+    player.press("[aria-label='Key up']")
+    player.hears("", after=0.4, least=RINGING, above="F5")
+    player.hears("A♭4 C5 E♭5")
+
+    player.press("[aria-label=Undo]", "[aria-label=Redo]")
+    player.tab.run("new Promise(done => setTimeout(done, 1000))")
+    player.hears("A♭5 C6 E♭6", after=0.4, least=RINGING, above="F5")
+
+
 def two_kites_on_one_note_never_cancel_out(player):
     player.visit("/?puzzle=7")
 
@@ -143,4 +170,6 @@ with open_tab(os.environ["SITE"], time_limit=300) as tab:
     each_kite_hums_its_height_until_muted(player)
     a_solution_rings_out_an_octave_up(player)
     seven_flutes_sound_at_once_and_at_any_height(player)
+    the_flutes_follow_the_key(player)
+    a_solution_never_rings_in_a_key_that_has_been_left(player)
     two_kites_on_one_note_never_cancel_out(player)
