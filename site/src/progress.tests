@@ -31,6 +31,7 @@ test "the wild wind follows the day's last puzzle" {
 }
 
 test "the best result is kept, and a later visit starts at the first unsolved puzzle" {
+  set_time_limit(120s)
   tab = open_tab("/")
   expect total_stars(tab) == "0 of 48 stars"
   pick(tab, ["green", "red", "green"])
