@@ -4,12 +4,14 @@
 import test_tabs { BrowserTab, css, open_tab, wait }
 import ./harmony { note_name }
 import ./paper { Paper, paper_of }
-import ./reading { chords, description, narration, notes, stars, status, swing_count, target_notes }
+import ./reading {
+  chords, description, key_shown, narration, notes, stars, status, swing_count, target_notes,
+}
 
 with test_tabs
 
 type Kite = Int where 0 <= it <= 6
-type Step = pick(Kite) | begin_retie | undo | redo | hint | play_back | pause
+type Step = pick(Kite) | begin_retie | undo | redo | hint | play_back | pause | key_up | key_down
 type Steps = List<Step> where it.size <= 12
 
 table Place | address: Str {
@@ -22,13 +24,23 @@ table Place | address: Str {
   challenge | "/?challenge=7&chord=20-6-13-11-16"
 }
 
-const ladder: List<Text> = List.filled_by(100, height => note_name(height))
+// It begins at the ground of the lowest key.
+const ladder: List<Text> = List.filled_by(112, i => note_name(i - 6))
 
 fn from_lowest(names: [Text]) -> Text { ladder.filter(name => names.has(name)).join(", ") }
 
+fn expect_true_target(tab: BrowserTab, target: [Text]) {
+  expect target.is_empty() or tab.name_of(css(".wanted")).ends_with(". {target.join(", ")}. Listen")
+}
+
 fn expect_true_standing(tab: BrowserTab, sounding: [Text], target: [Text]) {
+  // If a key is named at all, it's the one that's shown.
+  key = if key_shown(tab).is_empty() { "Original key." } else { "{key_shown(tab)}." }
+  told = narration(tab)
+    .filter(words => words != key)
+    .map(words => copy (words.strip_prefix("{key} ") else words))
   if stars(tab) > 0 {
-    expect narration(tab).is_empty()
+    expect told.is_empty()
     return
   }
 
@@ -44,7 +56,7 @@ fn expect_true_standing(tab: BrowserTab, sounding: [Text], target: [Text]) {
   }
 
   // It's there once, and no older one is left behind.
-  expect narration(tab).filter(words => not words.starts_with("Tied ")) == [standing]
+  expect told.filter(words => not words.starts_with("Tied ")) == [standing]
 }
 
 fn expect_true_kites(tab: BrowserTab, sounding: [Text], target: [Text]) {
@@ -98,8 +110,9 @@ test "what a screen reader is told agrees with the picture" (place: Place, steps
   set_time_limit(5m)
   tab = open_tab(place.address)
   tab.set_reduced_motion(true)
-  (kites, target) = (notes(tab).size, target_notes(tab))
-  expect target.is_empty() or tab.name_of(css(".wanted")).ends_with(". {target.join(", ")}. Listen")
+  kites = notes(tab).size
+  var target = target_notes(tab)
+  expect_true_target(tab, target)
   for step in steps {
     match step {
       :pick(kite) => pick_and_hold_to_its_word(tab, kite % kites)
@@ -111,9 +124,14 @@ test "what a screen reader is told agrees with the picture" (place: Place, steps
         tab.press_in("Play it back", "enter")
       }
       :pause => wait(1500ms)
+      :key_up | :key_down => {
+        tab.press(if step == :key_up { "up" } else { "down" })
+        target = target_notes(tab)
+      }
     }
 
     sounding = notes(tab)
+    expect_true_target(tab, target)
     expect_true_standing(tab, sounding, target)
     expect_true_kites(tab, sounding, target)
   }

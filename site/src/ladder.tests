@@ -4,6 +4,7 @@ import ./flight { Flight }
 import ./outing { Outing }
 import ./reading { place_of, rungs, target_notes }
 import ./rig { Move }
+import ./transposition { Key }
 import ./wind { Seed }
 
 with test_tabs
@@ -34,9 +35,10 @@ fn number_in(tab: BrowserTab, selector: Str, attribute: Str) -> F64 {
   tab.attribute(css(selector), attribute)?.to_float() else panic("it has no such number")
 }
 
-test "in any challenge and any window, the labels are in order and none covers another" (
+test "in any challenge, key and window, the labels are in order and none covers another" (
   seed: Seed,
   choices: Choices,
+  key: Key,
   width: WindowWidth,
   height: WindowHeight,
 ) {
@@ -56,7 +58,11 @@ test "in any challenge and any window, the labels are in order and none covers a
   tab = open_blank_tab()
   tab.resize(width, height)
   tab.visit("/{Outing.challenge(seed, notes).address()}")
-  expect target_notes(tab) == notes.map(harmony.note_name)
+  for _ in 0..key.abs() {
+    tab.press(if key > 0 { "up" } else { "down" })
+  }
+
+  expect target_notes(tab) == notes.map(note => harmony.note_name(note + key))
   spans = label_spans(tab)
   for i in 1..spans.size { expect spans[i].1 <= spans[i - 1].0 + 0.01 }
 }

@@ -4,20 +4,21 @@ import ./day
 import ./flutes { Speaker }
 import ./model { Model }
 import ./reading {
-  FakeSpeaker, chords, description, intervals, is_on_rung, met_notes, narration, news, notes, stars,
-  status, swing_count,
+  FakeSpeaker, chords, description, intervals, is_on_rung, key_shown, met_notes, narration, news,
+  notes, stars, status, swing_count, target_notes,
 }
 
 with test_tabs, Speaker = FakeSpeaker {}
 
 const colors: List<Text> = ["white", "red", "green", "violet", "orange", "blue", "pink"]
 
-// From the ground up.
+// From the ground up, in a puzzle's own key.
 const letters: List<Text> = ["F♯", "G", "A♭", "A", "B♭", "B", "C", "C♯", "D", "E♭", "E", "F"]
 
-fn name_of(height: Int) -> Text { "{letters[height % 12]}{3 + (height + 6) / 12}" }
-
 type Kite = Int where 0 <= it <= 6
+
+// So many presses of Up, or of Down if it's negative.
+type Presses = Int where -7 <= it <= 7
 
 type Step =
   | swing(Kite)
@@ -26,6 +27,7 @@ type Step =
   | undo
   | redo
   | start_over
+  | change_key(Presses)
   | reload
   | look_away
 
@@ -34,7 +36,19 @@ type Steps = List<Step> where it.size <= 16
 data Attempt { sky: Model, swings: Int = 0 }
 
 // `attempts[now]` is showing, and Undo and Redo go along the list.
-data Game { attempts: List<Attempt>, now: Int = 0, target: List<Int>, par: Int }
+data Game { attempts: List<Attempt>, now: Int = 0, target: List<Int>, par: Int, semitones: Int = 0 }
+
+fn Game.name_of(self, height: Int) -> Text {
+  note = height + @semitones
+  "{letters[note.floor_mod(12)]}{3 + (note + 6) / 12}"
+}
+
+fn Game.names_of(self, heights: [Int]) -> List<Text> { heights.map(height => @name_of(height)) }
+
+fn Game.key_words(self) -> Text {
+  if @semitones == 0 { return "" }
+  "Key {if @semitones > 0 { "+" } else { "−" }}{@semitones.abs()}"
+}
 
 fn Game.sky(self) -> Model { @attempts[@now].sky }
 
@@ -50,6 +64,7 @@ fn Game.go_to(edit self, attempt: Attempt) {
 
 // A player who comes back finds the moves that led to this sky, unless they solved the puzzle.
 fn Game.come_back(edit self) {
+  @semitones = 0
   if @is_solved() { @now = 0 }
   began = @attempts[..=@now].find_last_where(attempt => attempt == @attempts[0]) else panic("lost")
   @attempts = copy @attempts[began..=@now]
@@ -77,6 +92,17 @@ fn Game.retie(edit self, tab: BrowserTab, kite: Int, parent: Int) {
   sky = @sky().retied(kite, parent) else return
   @go_to(Attempt { sky, swings: @swings() })
   expect news(tab) == "Tied the {colors[kite]} kite to the {colors[parent]} kite."
+}
+
+fn Game.change_key(edit self, tab: BrowserTab, presses: Int) {
+  for _ in 0..presses.abs() {
+    tab.press(if presses > 0 { "up" } else { "down" })
+    next = @semitones + (if presses > 0 { 1 } else { -1 })
+    if next.abs() > 6 { continue }
+    @semitones = next
+    key = if next == 0 { "Original key" } else { @key_words() }
+    expect news(tab) == "{key}. {@standing(tab)}".trim()
+  }
 }
 
 fn kite_after(words: Str, text: Str) -> Int? {
@@ -110,6 +136,7 @@ fn Game.play(edit self, tab: BrowserTab, step: Step) {
     :swing(kite) => @swing(tab, kite % kites)
     :retie(kite, parent) => @retie(tab, kite % kites, parent % kites)
     :follow_hint => @follow_hint(tab)
+    :change_key(presses) => @change_key(tab, presses)
     :undo => {
       tab.press("z")
       if @now == 0 { return }
@@ -158,7 +185,7 @@ fn Game.place_words(self, kite: Int) -> Text {
   }
 
   aim = if @target.has(heights[kite]) { "on" } else { "off" }
-  "the {colors[kite]} kite, {name_of(heights[kite])}, {knot}, {aim} target"
+  "the {colors[kite]} kite, {@name_of(heights[kite])}, {knot}, {aim} target"
 }
 
 fn Game.swing_words(self, head: Int) -> Text {
@@ -169,16 +196,16 @@ fn Game.swing_words(self, head: Int) -> Text {
     return ", would ground the {colors[kite]} kite"
   }
 
-  var words = ", swings to {name_of(landed[head])}"
+  var words = ", swings to {@name_of(landed[head])}"
   for i, kite in @sky().branch(head)[1..].sorted() {
-    words.add("{if i == 0 { ", taking" } else { "," }} {colors[kite]} to {name_of(landed[kite])}")
+    words.add("{if i == 0 { ", taking" } else { "," }} {colors[kite]} to {@name_of(landed[kite])}")
   }
 
   words
 }
 
-fn listed(word: Str, heights: [Int]) -> Text {
-  if heights.is_empty() { "" } else { " {word} {heights.map(name_of).join(", ")}." }
+fn Game.listed(self, word: Str, heights: [Int]) -> Text {
+  if heights.is_empty() { "" } else { " {word} {@names_of(heights).join(", ")}." }
 }
 
 // The model doesn't name chords, so this takes the name from the top bar.
@@ -187,14 +214,17 @@ fn Game.standing(self, tab: BrowserTab) -> Text {
 
   sounding = @sky().notes()
   "{@swings().with_noun("swing", "swings")}. {chords(tab)[0]}."
-    + listed("Missing", @target.filter(note => not sounding.has(note)))
-    + listed("Extra", sounding.filter(note => not @target.has(note)))
+    + @listed("Missing", @target.filter(note => not sounding.has(note)))
+    + @listed("Extra", sounding.filter(note => not @target.has(note)))
 }
 
 fn Game.expect_to_show_in(self, tab: BrowserTab) {
   Model { heights, parents, .. } = @sky()
-  expect notes(tab) == heights.map(name_of)
-  expect met_notes(tab) == @target.filter(note => heights.has(note)).map(name_of)
+  expect notes(tab) == @names_of(heights) and target_notes(tab) == @names_of(@target)
+  expect met_notes(tab) == @names_of(@target.filter(note => heights.has(note)))
+  expect key_shown(tab) == @key_words()
+  expect tab.is_disabled("Key up") == (@semitones == 6)
+  expect tab.is_disabled("Key down") == (@semitones == -6)
   for kite in 1..heights.size {
     expect intervals(tab)[kite - 1] == "{(heights[kite] - heights[parents[kite]]).abs()}"
   }
@@ -203,17 +233,20 @@ fn Game.expect_to_show_in(self, tab: BrowserTab) {
     expect description(tab, colors[kite]) == @place_words(kite) + @swing_words(kite)
   }
 
-  expect (narration(tab).last() else "") == @standing(tab)
+  // After a change of key, the standing comes behind the key's name.
+  told = narration(tab).last() else ""
+  key = if @semitones == 0 { "Original key." } else { "{@key_words()}." }
+  expect (told.strip_prefix(key) else told).trim() == @standing(tab)
   expect swing_count(tab) == @swings().with_noun("swing", "swings")
   over_par = @swings() - @par
   expect stars(tab)
     == if not @is_solved() { 0 } else if over_par == 0 { 3 } else if over_par <= 2 { 2 } else { 1 }
   expect status(tab).ends_with("the fewest possible.") == (stars(tab) == 3)
 
-  // Step 15 is the A at 440 Hz.
+  // In a puzzle's own key, step 15 is the A at 440 Hz.
   wait(20ms)
   expect Speaker.hum.calls.last().map(call => call.args.frequencies.map(hertz => hertz.to_fixed(1)))
-    == heights.map(height => (440.0 * 2.0.pow(F64(height - 15) / 12.0)).to_fixed(1))
+    == heights.map(height => (440.0 * 2.0.pow(F64(height + @semitones - 15) / 12.0)).to_fixed(1))
 }
 
 test "the page agrees with the model through any game" (number: day.Number, steps: Steps) {

@@ -178,6 +178,26 @@ def the_target_is_already_the_new_one_when_next_focuses_it(player):
         expect(player.tab.run("document.querySelectorAll('.lit').length"), 0)
 
 
+def each_change_of_key_is_said_once(player):
+    player.visit("/?puzzle=3")
+    player.pick("red")
+    player.press("Enter", on="[aria-label='Key down']")
+    expect(player.hear(), ["Key −1. 1 swing. E♭ minor 7. Missing F5. Extra E♭4."])
+    assert "Target: F♯ major 7. F♯4, B♭4, C♯5, F5. Listen" in player.names("button")
+
+    # A solved puzzle has no standing, but its praise names the chord anew.
+    player.pick("green")
+    player.press("Enter", on="[aria-label='Key up']")
+    expect(player.hear(), ["Original key.", "3 of 3 stars G major 7 in 2 swings, the fewest possible."])
+
+    # Key up disables itself while it has the focus, and the keys still work.
+    for _ in range(6):
+        player.press("Enter")
+    player.hear()
+    player.press("z")
+    expect(player.hear()[0], "1 swing. B♭ minor 7. Missing C6. Extra B♭4.")
+
+
 def each_edit_is_said_once_with_its_verdict(player):
     player.visit("/?kites=13-17-20&knots=0-1&chord=6-9-13")
     player.press("Enter", on="[aria-label=Edit]")
@@ -212,4 +232,5 @@ with open_tab(os.environ["SITE"], time_limit=300) as tab:
     a_playback_says_nothing_more(player)
     the_standing_waits_for_the_dialog_to_go(player)
     the_target_is_already_the_new_one_when_next_focuses_it(player)
+    each_change_of_key_is_said_once(player)
     each_edit_is_said_once_with_its_verdict(player)
