@@ -58,7 +58,13 @@ action resume(context: AudioContext) {
 
 // Everything is played into `air`, which adds the echo from the hills. Plucks get there by way
 // of `strings`, so that they can be damped together.
-type Band { context: AudioContext, air: GainNode, strings: GainNode, wind: AudioBufferSourceNode, flutes: List<Flute> }
+type Band {
+  context: AudioContext,
+  air: GainNode,
+  strings: GainNode,
+  wind: AudioBufferSourceNode,
+  flutes: List<Flute>,
+}
 
 type Flute { tone: OscillatorNode, breath: BiquadFilterNode, volume: GainNode, is_sounding: Bool }
 

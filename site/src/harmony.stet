@@ -53,6 +53,12 @@ pub proof fn ordered_notes_stay(notes: [Height]) {
 // A height's MIDI number. Every name and every frequency comes from this.
 fn pitch(height: Int, key: Key) -> Int { ground_note + key + height }
 
+// A key moves every note by its own number of semitones, and so keeps every interval.
+pub proof fn a_key_keeps_every_interval(a: Height, b: Height, key: Key) {
+  claim pitch(a, key) - pitch(a, own_key) == key
+  claim pitch(a, key) - pitch(b, key) == a - b
+}
+
 // This is 0 for any C, 1 for any C♯, and so on.
 fn pitch_class(height: Int, key: Key) -> Int { pitch(height, key).floor_mod(octave) }
 

@@ -44,7 +44,7 @@ pub view Help(on.close) {
       <div class="keys">
         <h3>"Keys"</h3>
         <p>"Tab goes from kite to kite, and Enter picks one."</p>
-        <shortcuts.Sheet commands={keys.commands + keys.key_changes}/>
+        <shortcuts.Sheet commands={keys.listed}/>
       </div>
     </div>
   </Panel>

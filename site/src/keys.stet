@@ -10,7 +10,7 @@ import ./workshop
 
 pub type Order = undo | redo | retie | cancel | hint | target | mute | next | key_up | key_down
 
-pub const commands: List<Command<Order>> = [
+const commands: List<Command<Order>> = [
   Command { id: :undo, label: "Undo", keys: "z" },
   Command { id: :redo, label: "Redo", keys: "y" },
   Command { id: :retie, label: "Retie", keys: "r" },
@@ -22,10 +22,12 @@ pub const commands: List<Command<Order>> = [
 ]
 
 // In a free flight, these are left to the browser.
-pub const key_changes: List<Command<Order>> = [
+const key_changes: List<Command<Order>> = [
   Command { id: :key_up, label: "Key up, in a puzzle", keys: "up" },
   Command { id: :key_down, label: "Key down, in a puzzle", keys: "down" },
 ]
+
+pub const listed: List<Command<Order>> = commands + key_changes
 
 // People try these without being told.
 const habits: List<Command<Order>> = [
@@ -42,7 +44,7 @@ pub fn press(event: KeyEvent) {
     return workshop.move_chosen(steps)
   }
 
-  available = if game.has_keys { commands + key_changes } else { commands }
+  available = if game.has_keys { listed } else { commands }
   order = @listener.press(event, available + habits) else return
   has_target = not scene.target.is_empty()
   match order {

@@ -17,7 +17,9 @@ pub view TopBar(on.choose, on.help) {
       <h1>"Chords on a Kite String"</h1>
       <p class="caption">
         <span class="title">{game.puzzle.title}</span>
-        if scene.key != own_key { " " <strong class="key-name">{key_name(scene.key)}</strong> }
+        if scene.key != own_key {
+          " " <strong class="key-name">{key_name(scene.key)}</strong>
+        }
       </p>
     </hgroup>
     <div class="chords">
