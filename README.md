@@ -89,6 +89,8 @@ Where its ticket was silent:
 - Up or Down does nothing at all when its button is unavailable, so a hint or a playback goes on.
 - Picking the puzzle that's already open, in Puzzles, puts it back in its own key.
 - A chord that's being played note by note goes on in the new key. A solution's ringing is cut short.
+  As after a swing, the flutes glide to their new notes, and the echo takes a moment to die away.
+- The buttons are on a tab above the dock, which has no room for them on a phone.
 
 ## The workshop
 
@@ -190,6 +192,15 @@ on the page comes near that. They're about the rules, and stop short of what's d
 - The height that's worked out for it is above every kite, every note of the target, and anywhere
   that the next swing could put a kite. That the page draws it so tall is only tested.
 
+**Another key**
+
+- The key is within six semitones of the puzzle's own. A step up or down is one semitone, is refused
+  just at the ends, and is undone by a step the other way.
+- The pitch that's worked out for a height moves by just the key's semitones, so every interval is
+  kept. The rules for moves, par and stars are never given the key, so all of the above holds in any.
+- The rest is only tested: turning a pitch into a name or a frequency, giving the same key to all
+  that's shown, heard and told, and that a press leaves the attempt alone.
+
 **Without sight**
 
 - The notes that are worked out as missing are just the target's that no kite hums, and the extra
@@ -220,15 +231,16 @@ on the page comes near that. They're about the rules, and stop short of what's d
 ## What's only tested
 
 - **The page.** Random games on the sixteen puzzles are played beside a slow model, which shares no
-  code with the rules. After each swing, retie, hint, Undo, Redo, Start over, reload or look at
-  another puzzle, the notes, strings, count, stars and frequencies have to agree. Examples cover
-  taps, drags, previews, playback, chord names, saving from two tabs, and fitting six sizes of
-  window. After every event in a test, the attempt has to have begun at the open puzzle's start.
+  code with the rules. After each swing, retie, hint, Undo, Redo, Start over, change of key, reload
+  or look at another puzzle, the notes, strings, count, stars, key and frequencies have to agree.
+  Examples cover taps, drags, previews, playback, chord names, saving from two tabs, the cases for
+  another key, and fitting six sizes of window. After every event in a test, the attempt has to have
+  begun at the open puzzle's start, and a free flight or the workshop has to be in its own key.
 - **Without sight.** No real screen reader was used, and no blind player has tried it. So nobody has
   heard how one pronounces ♯ and ♭, or whether it keeps the single-letter keys for itself.
   - The model's games compare each kite's whole description, the standing and what's announced.
-  - Other random games, which include a free flight, playbacks and half-made reties, compare those
-    words with the picture, and hold each swing to what its kite said.
+  - Other random games, which include a free flight, playbacks, half-made reties and other keys,
+    compare those words with the picture, and hold each swing to what its kite said.
   - site/test/overhear.py plays the built page by Chromium's keyboard, reads its accessibility tree,
     and records each change to a live region. It checks that a change is said once, even in the same
     words as the last, that a refusal, a hint, a playback and a solution add nothing, and that the
@@ -240,17 +252,17 @@ on the page comes near that. They're about the rules, and stop short of what's d
   handle.py times a verdict and Ideas for seven kites, and holds the search back to check that a drag
   goes on with no stale par. overhear.py checks that an edit is said once. Smoothness was measured
   by hand: a drag of seven kites lost no frame, and ran at half the rate on a CPU slowed four times.
-- **The ladder's labels.** In random challenges and sizes of window, none may cover another.
+- **The ladder's labels.** In random challenges, keys and sizes of window, none may cover another.
 - **Par, a second way.** The model works out par for all sixteen puzzles, for a sample of wild ones,
   and from partway through a flight of seven kites. Each of the sixteen is also solved at par on the
   page, by following its hints.
 - **Links.** The sixteen puzzles, 500 wild ones and 2,000 free skies are compared with what their
   links first opened. The other seeds were run once by hand, and each gave a puzzle.
 - **The sound.** site/test/listen.py plays the built page in Chromium, renders its real synthesizer
-  to memory, and measures what comes out. In chords from G3 to B6, each kite's note has to be
+  to memory, and measures what comes out. In chords from C♯3 to B6, each kite's note has to be
   audible and within a tenth of a semitone, with no stray note or clipping. It also checks Mute, a
-  solution's ringing, and two kites on one note. Nobody has listened to it, and no test has a real
-  sound device.
+  solution's ringing, two kites on one note, and that a change of key retunes the flutes and stops
+  the ringing. Nobody has listened to it, and no test has a real sound device.
 - **The mouse and keys.** site/test/handle.py uses Chromium's own. It presses a kite with each
   button, moves it along nine paths, and lets go, presses Escape or loses the release. Only a tap or
   a drag across may swing it. It also covers which kite a tap goes to on a small screen, which first
@@ -262,18 +274,18 @@ They're in site/src, with their tests and style sheets beside them.
 
 | | |
 |-|-|
-| The rules | ties, rig, flight, harmony, puzzle, scores, and mode for a retie's two picks |
+| The rules | ties, rig, flight, harmony, transposition (the key), puzzle, scores, and mode for a retie's two picks |
 | The workshop's rules | draft, survey (every chord in reach), verdict, home_made (its links) |
 | For a screen reader | standing, forecast, and the view narrator |
 | Puzzles | day has the sixteen, wind makes up others, and solver finds par |
 | State | game, outing (the address), hands (taps and drags), workshop, tugging (its drags), scene (whose sky it is), keys, sound, picture |
 | Geometry | stage, motion, fold, slack |
-| Views | app, top_bar, dock, advice, sky, ladder, rungs, kite, paper, preview, scenery, egrets, chooser, ideas, help, controls |
+| Views | app, top_bar, dock, key_tools, advice, sky, ladder, rungs, kite, paper, preview, scenery, egrets, chooser, ideas, help, controls |
 | The synthesizer | flutes |
 | Checks | proofs/solver has the solver's lemmas, and model.tests the slow model |
 
 It uses Stet's look, icons, dialog, toasts, tooltips, shortcuts and extra/undo. It leaves out tabs,
-since all the puzzles fit in one dialog, and the shortcuts' palette, since there are only eight.
+since all the puzzles fit in one dialog, and the shortcuts' palette, since there are only ten.
 Ideas isn't an extra/data_table, since each entry is one button in a fixed order, with nothing to
 sort or filter. The rungs don't use list_keys, since Up and Down belong to the kites, so Tab goes
 through them.
