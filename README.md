@@ -153,8 +153,13 @@ Where its ticket was silent:
 
 ## What's proved
 
-These hold for any string of kites. They say nothing of a move that overflows an Int, but no height
-on the page comes near that. They're about the rules, and stop short of what's drawn and heard.
+These rules hold for any string of kites, short of heights too large for the computer to count,
+which the page never comes near. The proofs cover the rules alone, so these are only tested:
+
+- that the page gives a rule the sky that's showing, and draws, sounds or words its answer rightly
+- that Undo, Redo and a reload bring back the right attempt or draft, and that anything is saved
+- that a link's address is written and read rightly
+- that the search for a hint, a par or a wild puzzle finishes, and how soon
 
 **Moves**
 
@@ -167,66 +172,63 @@ on the page comes near that. They're about the rules, and stop short of what's d
 - The string is always one tree, with no loop and no loose branch. A branch may be retied to any
   kite outside it but its parent. That changes one kite's parent and no height, and an attempt has
   at most one retie.
-- An attempt's kites are where its moves lead from its start, and the count is the swings among
-  those moves. A playback's stages go from the start to those kites, a move at a time.
+- The kites are always where the attempt's moves have put them, and the count is the number of its
+  swings. A playback's stages are those same moves, in order from the start.
 - A target is met just when the notes sounding are its notes, whichever kites hum them.
 
 **Par and hints**
 
-- From anywhere in an attempt, the solver's moves are allowed and reach the target, and no other way
-  has fewer swings. It says that a target is out of reach only if it is. That it finishes, and how
-  soon, is only tested.
+- From anywhere in an attempt, the way that's found for a hint is allowed and reaches the target,
+  and no other way has fewer swings. If no way is found, there isn't one.
 - A wild puzzle's or a challenge's par can be met and can't be beaten. The sixteen puzzles' pars are
-  written by hand, and a test compares each with the solver's.
+  written by hand, and are only tested.
 - A challenge starts as its free flight did, and any new chord that can be reached there makes one.
 
 **Stars**
 
 - A solution at par earns three stars, one or two swings more earn two, and any longer one earns one.
-- A result is recorded only for an attempt that solves that puzzle from its own start. It's never
-  lost or made worse by another, and no other puzzle's result changes. A puzzle with no result has
-  no stars. Saving them is only tested, and results that were edited by hand are believed.
+- Each of the sixteen puzzles gets a result only from an attempt that solves it from its own start,
+  and has no stars until then. A new result never replaces a better one, or changes another
+  puzzle's. Saved results aren't checked again, so any that were edited by hand are believed.
 
 **The ladder**
 
-- The height that's worked out for it is above every kite, every note of the target, and anywhere
-  that the next swing could put a kite. That the page draws it so tall is only tested.
+- In play, its top is above every kite, every note of the target, and anywhere that the next swing
+  could put a kite.
 
 **Another key**
 
 - The key is within six semitones of the puzzle's own. A step up or down is one semitone, is refused
   just at the ends, and is undone by a step the other way.
-- The pitch that's worked out for a height moves by just the key's semitones, so every interval is
-  kept. The rules for moves, par and stars are never given the key, so all of the above holds in any.
-- The rest is only tested: turning a pitch into a name or a frequency, giving the same key to all
-  that's shown, heard and told, and that a press leaves the attempt alone.
+- A key moves every note by the same number of semitones, so every interval is kept. Turning a note
+  into its name or its frequency is only tested.
+- It's only tested that what's heard, shown and told is all in one key, and that a change of key
+  leaves the attempt, its par and its stars alone.
 
 **Without sight**
 
-- The notes that are worked out as missing are just the target's that no kite hums, and the extra
-  ones are just those sounding that aren't the target's. There's at least one unless the target is
-  met.
-- A kite's forecast says that it would ground a kite just when its swing would be refused, and names
-  one that would come down. Otherwise it gives the height where the kite would land, and the same for
-  each kite beyond it, in order. No other kite would move.
-- Putting these into words for the sky that's showing is only tested. So is naming the same kite as
-  the refusal does, when several would come down.
+- The missing notes are just the target's that no kite hums, and the extra ones are just those
+  sounding that aren't the target's. Until the target is met, some note is missing or extra.
+- A kite warns of grounding just when its swing would be refused, and names a kite that would come
+  down. If several would, it's only tested that the refusal names the same one.
+- Otherwise a kite gives the heights where it and each kite beyond it would land, in order. No other
+  kite would move.
 
 **The workshop**
 
 - A draft always has two to seven kites on one string, and at most seven lines, all from G3 to C6.
-- A move changes one kite's height and nothing else, and stops at the ladder's ends. Add and Remove
-  leave the other kites' heights and the target alone, and change just the knots that they should.
-  A rung changes only its own line, and is refused just when that would be the eighth.
-- The verdict that's worked out for a draft is the first that applies, and never comes from a search
-  of another sky. Its par can be met and can't be beaten, it's "with the retie" just when swings
-  alone can't do it in so few, and "Out of reach" means that no play gets there.
-- The ideas that are worked out for a sky are just the named chords on the ladder that would have a
-  par, once each and with that par. Their order, and which chords have names, are only tested.
-- A draft's three lists of numbers read back as the same kites, knots and target. The par that's
-  worked out for them is the verdict's, and there's none if the verdict has none.
-- The rest is only tested: the verdict's words, handing these rules the sky that's showing, putting
-  the lists in an address or in storage, and refusing lists that the workshop couldn't have written.
+- Moving a kite changes its height and nothing else, and stops at the ladder's ends.
+- Add ties a new kite to a parent, at the parent's height. Remove ties a kite's children to its
+  parent. Neither changes any other knot, any other kite's height or the target.
+- A rung changes only its own line, and is refused just when that would be the eighth.
+- The verdict is the first that applies, and never comes from a search of another sky. Its par can
+  be met and can't be beaten, it's "with the retie" just when swings alone can't do it in so few, and
+  "Out of reach" means that no play gets there.
+- Ideas has just the named chords on the ladder that would have a par, once each and with that par.
+  Their order, and which chords have names, are only tested.
+- The numbers that are written for a link read back as the same kites, knots and target. They give
+  the verdict's par, or none if it has none. Opening a puzzle with these is only tested, and so is
+  refusing numbers that the workshop couldn't have written.
 
 ## What's only tested
 
