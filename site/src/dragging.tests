@@ -1,7 +1,7 @@
 // Page tests of previewing a swing, and of dragging a kite.
 import test_tabs { BrowserTab, css, open_tab, wait }
 import ./flutes { Speaker }
-import ./reading { FakeSpeaker, is_on_rung, notes, pick, place_of, swing_count }
+import ./reading { FakeSpeaker, is_on_rung, notes, pick, place_of, stars, status, swing_count }
 
 with test_tabs, Speaker = FakeSpeaker {}
 
@@ -124,5 +124,62 @@ test "a second finger doesn't pull the kite that the first is holding" {
   expect is_on_rung(tab, ".kite.green", 6)
   tab.finger_up(finger: 2)
   tab.finger_up()
+  expect swing_count(tab) == "0 swings"
+}
+
+type Pointer = mouse | finger
+
+// Takes hold of a kite by its middle, pulls it up by each number of steps in turn, and lets go.
+fn pull(tab: BrowserTab, pointer: Pointer, color: Str, path: [F64]) {
+  (x, y) = place_of(tab, ".kite.{color}")
+  step = green_at(tab, 1).1 - green_at(tab, 2).1
+  match pointer {
+    :mouse => {
+      tab.point_at(picture, x, y)
+      tab.pointer_down()
+      for steps in path { tab.point_at(picture, x, y - steps * step) }
+      tab.pointer_up()
+    }
+    :finger => {
+      tab.finger_down(picture, x, y)
+      for steps in path { tab.finger_move(picture, x, y - steps * step) }
+      tab.finger_up()
+    }
+  }
+
+  wait(2s)
+}
+
+test "a kite that's let go a step short of its parent falls back, even if it had been past" {
+  pointer = each(Pointer.mouse, Pointer.finger)
+  tab = open_tab("/?puzzle=1")
+  pull(tab, pointer, "red", [3.0])
+  expect is_on_rung(tab, ".kite.red", 9) and swing_count(tab) == "0 swings"
+  pull(tab, pointer, "red", [5.0, 3.0])
+  expect is_on_rung(tab, ".kite.red", 9) and swing_count(tab) == "0 swings"
+  pull(tab, pointer, "red", [5.0])
+  expect notes(tab) == ["G4", "B4", "D5"] and stars(tab) == 3
+}
+
+test "it's the pull that asks for a swing, even where the ground holds the branch back" {
+  pointer = each(Pointer.mouse, Pointer.finger)
+  tab = open_tab("/?puzzle=4")
+  advice = status(tab)
+  pull(tab, pointer, "green", [-2.0])
+  expect is_on_rung(tab, ".kite.green", 9) and status(tab) == advice
+  pull(tab, pointer, "green", [-4.0])
+  expect status(tab) == "That swing would bring the violet kite down in the rice."
+  expect swing_count(tab) == "0 swings"
+}
+
+test "a short drag isn't taken for a tap if a key changed the sky before it began to move" {
+  tab = open_tab("/?puzzle=1")
+  pick(tab, ["green"])
+  (x, y) = green_at(tab, 12)
+  tab.point_at(picture, x, y)
+  tab.pointer_down()
+  tab.press("z")
+  tab.point_at(picture, x, green_at(tab, 13).1)
+  tab.pointer_up()
   expect swing_count(tab) == "0 swings"
 }
