@@ -1,6 +1,11 @@
 // Page tests of previewing a swing, and of dragging a kite.
+import random
 import test_tabs { BrowserTab, css, open_tab, wait }
+import ./day
 import ./flutes { Speaker }
+import ./harmony { note_name }
+import ./model { Model }
+import ./paper { paper_of }
 import ./reading { FakeSpeaker, is_on_rung, notes, pick, place_of, stars, status, swing_count }
 
 with test_tabs, Speaker = FakeSpeaker {}
@@ -182,4 +187,45 @@ test "a short drag isn't taken for a tap if a key changed the sky before it bega
   tab.point_at(picture, x, green_at(tab, 13).1)
   tab.pointer_up()
   expect swing_count(tab) == "0 swings"
+}
+
+test "a kite that's level with its parent is swung by a pull of a step and a half, either way" {
+  (steps, count) = each((1.2, "0 swings"), (-1.2, "0 swings"), (1.5, "1 swing"), (-1.5, "1 swing"))
+  tab = open_tab("/?kites=13-13-17&knots=0-1&chord=9-13")
+  pull(tab, :mouse, "red", [steps])
+  expect swing_count(tab) == count
+}
+
+// Each run needs Chromium, so this draws from a seed, where parameters would make hundreds of runs.
+test "in every puzzle, a drag asks for a swing just when it's let go at the parent or beyond" {
+  set_time_limit(120s)
+  number = day.numbers[each(0..day.numbers.size)]
+  tab = open_tab("/?puzzle={number}")
+  tab.set_reduced_motion(true)
+  tab.set_frame_rate(4)
+  var rng = random.new(number), sky = Model.of(day.puzzle(number).start), swings = 0
+  for _ in 0..8 {
+    kite = rng.between(1, sky.heights.size - 1)
+    to_parent = F64(sky.heights[sky.parents[kite]] - sky.heights[kite])
+
+    // These are in eighths of the way to the parent. Going the wrong way first makes it no tap.
+    (through, to) = (rng.between(-2, 12), rng.between(4, 10))
+    path = [-2.0 * to_parent / to_parent.abs()]
+      + [through, to].map(eighths => to_parent * F64(eighths) / 8.0)
+    earlier = status(tab)
+    pull(tab, Pointer.all[rng.below(2)], paper_of(kite).name, path)
+    if to < 8 {
+      expect status(tab) == earlier
+    } else if sky.swung(kite).is_aloft() {
+      sky = sky.swung(kite)
+      swings += 1
+    } else {
+      expect status(tab).ends_with("down in the rice.")
+      tab.press("escape")
+    }
+
+    expect notes(tab) == sky.heights.map(note_name)
+    expect swing_count(tab) == swings.with_noun("swing", "swings")
+    if stars(tab) > 0 { return }
+  }
 }
