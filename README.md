@@ -143,6 +143,10 @@ Where its ticket was silent:
 - A retie moves no kite, and isn't counted as a swing. Par is the fewest swings with its help.
 - The target's notes have to be in their own octaves. Several kites may share one. Only one of them
   then plays at full strength, since two equal flutes can cancel each other out.
+- A drag asks for a swing only if it's let go having pulled as far as the parent's height, to the
+  nearest pixel. Short of that, the kite falls back, with no swing and no refusal. It's the pull that
+  counts, even where the ground holds the branch back. A kite that's level with its parent needs a
+  pull of about a step and a third, either way. A press that moves under ten pixels is a tap.
 - Once the target is sounding, the kites hold still until you undo, start over or go on.
 - Asking to hear a chord turns Mute off.
 - Undo takes a swing off the count, and hints cost nothing.
@@ -254,6 +258,8 @@ which the page never comes near. The proofs cover the rules alone, so these are 
   handle.py times a verdict and Ideas for seven kites, and holds the search back to check that a drag
   goes on with no stale par. overhear.py checks that an edit is said once. Smoothness was measured
   by hand: a drag of seven kites lost no frame, and ran at half the rate on a CPU slowed four times.
+- **Drags.** Random ones are made by mouse and finger, of any kite in the sixteen puzzles. Each has to
+  swing, or be refused, just when it's let go at the parent or beyond.
 - **The ladder's labels.** In random challenges, keys and sizes of window, none may cover another.
 - **Par, a second way.** The model works out par for all sixteen puzzles, for a sample of wild ones,
   and from partway through a flight of seven kites. Each of the sixteen is also solved at par on the

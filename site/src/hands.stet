@@ -9,11 +9,15 @@ import ./workshop
 // A press that moves further than this many pixels is a drag.
 const tap_slop = 10.0
 
-// A kite that's let go before this much of its swing falls back.
-const tipping_point = 0.34
+// A kite that's level with its parent falls back if it's let go before this much of its fold.
+const level_tipping_point = 0.34
+
+// A mouse goes by whole pixels, so the one that's nearest to the parent's height counts as level.
+const half_a_pixel = 0.5
 
 // `rig` is the sky as it was at the press. `folded` is none until the press becomes a drag.
-data Grip { kite: Int, press: PointerEvent, rig: Rig, folded: F64? = none }
+// `is_asking` says whether letting go now would ask for the swing.
+data Grip { kite: Int, press: PointerEvent, rig: Rig, folded: F64? = none, is_asking: Bool = false }
 
 var grip: Grip? = none
 var pointed_at: Int? = none
@@ -73,7 +77,11 @@ pub fn drag(event: PointerEvent, pixels_per_step: F64) {
 
   pulled = last.press.client_y - event.client_y
   @was_dragged = true
-  @grip = Grip { ..last, folded: fold.amount_for(last.rig, last.kite, pulled / pixels_per_step) }
+  @grip = Grip {
+    ..last,
+    folded: fold.amount_for(last.rig, last.kite, pulled / pixels_per_step),
+    is_asking: asks_for_swing(last, pulled, pixels_per_step),
+  }
 }
 
 // A context menu can swallow a mouse's release, which then only shows as a loss of pressure.
@@ -87,13 +95,24 @@ pub fn is_within_a_tap(press: PointerEvent, event: PointerEvent) -> Bool {
 }
 
 pub fn release(event: PointerEvent) {
-  if @grip?.press.id != event.id { return }
+  last = copy @grip else return
+  if event.id != last.press.id { return }
 
-  if @held is some(grip) and (grip.folded else 0.0) >= tipping_point {
-    pick_and_look_away(grip.kite)
+  // A grip that counts for nothing isn't followed, but that doesn't make its drag a tap.
+  if can_swing(last.kite) and not is_within_a_tap(last.press, event) { @was_dragged = true }
+  if @is_holding and last.is_asking { pick_and_look_away(last.kite) }
+  @grip = none
+}
+
+// `pulled` is in pixels, upward. It counts in full, even where the ground holds the branch back.
+fn asks_for_swing(grip: Grip, pulled: F64, pixels_per_step: F64) -> Bool {
+  rise = grip.rig.rise(grip.kite)
+  if rise == 0 {
+    return fold.amount_for(grip.rig, grip.kite, pulled / pixels_per_step) >= level_tipping_point
   }
 
-  @grip = none
+  toward_parent = if rise < 0 { pulled } else { -pulled }
+  toward_parent + half_a_pixel >= F64(rise.abs()) * pixels_per_step
 }
 
 // Lets go without swinging.
