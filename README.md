@@ -111,11 +111,15 @@ kites and up to seven golden lines, all from G3 to C6, and begins as G4, B4 and 
   heights, the parent of each kite after white, and the target. It plays as a challenge does, and
   only its Edit button changes the draft. One that the workshop couldn't have given is refused,
   though its target's notes may be in any order, or repeated.
+- **Edit** first asks "Replace your draft?", unless the draft is the first sky, or already has this
+  puzzle's kites, knots and target. The draft that counts is the latest, from whichever tab. Keep my
+  draft has the focus, and it or Escape leaves the draft and the attempt alone. Replace is one edit.
 - **A screen reader** reads kites as in play, without the swing, and rungs as their notes, on or
   off. Each edit is announced with the verdict.
 
-Two rules must always hold.
+Three rules must always hold.
 
+- Edit never replaces a draft that someone tied unless they agree.
 - The verdict and Ideas are true of the sky that's showing. Each par can be met and can't be beaten,
   and "Out of reach" means that no play gets there.
 - A copied link opens exactly the kites, knots, target and par that the workshop showed, for anyone.
@@ -131,7 +135,8 @@ Where its ticket was silent:
   Down buttons too, since a phone has no arrow keys and a screen reader may keep them for itself.
 - Whatever leaves the draft as it was is no edit, such as Edit on the puzzle that's already there.
   Escape drops a drag, and so does any other edit.
-- Two tabs share one draft. An edit in one shows in the other, and clears that one's Undo.
+- Two tabs share one draft. An edit in one shows in the other, and clears that one's Undo. If that
+  happens while Edit is asking, Replace replaces the newer draft, and Undo brings that one back.
 - A link's numbers have to be written as the workshop writes them, so "013" is refused.
 
 ## Where the brief was silent
@@ -258,6 +263,8 @@ which the page never comes near. The proofs cover the rules alone, so these are 
   handle.py times a verdict and Ideas for seven kites, and holds the search back to check that a drag
   goes on with no stale par. overhear.py checks that an edit is said once. Smoothness was measured
   by hand: a drag of seven kites lost no frame, and ran at half the rate on a CPU slowed four times.
+- **Edit's question.** Other tabs save random drafts before the press and during the question, heard
+  or not. It has to ask just when the latest would be lost, and only Replace may change that draft.
 - **Drags.** Random ones are made by mouse and finger, of any kite in the sixteen puzzles. Each has to
   swing, or be refused, just when it's let go at the parent or beyond.
 - **The ladder's labels.** In random challenges, keys and sizes of window, none may cover another.

@@ -1,4 +1,5 @@
 // Chords on a Kite String. README.md says how the files fit together.
+import widgets/dialog
 import widgets/toasts
 import widgets/tooltips
 import ./chooser { Chooser }
@@ -35,6 +36,7 @@ view Page() {
     if @open == :chooser { <Chooser on.close={@open = none}/> }
     if @open == :help { <Help on.close={@open = none}/> }
     if @open == :ideas { <Ideas on.close={@open = none}/> }
+    <dialog.ConfirmDialog/>
     <toasts.ToastList/>
     <tooltips.Tooltips/>
   </main>

@@ -1,18 +1,22 @@
 // Page tests of Edit, which puts a home-made puzzle in place of the workshop's draft.
 import test_tabs { BrowserTab, css, open_blank_tab, open_tab }
 import ./flutes { Speaker }
-import ./reading { FakeSpeaker, notes, pick, swing_count, target_notes, title, verdict }
+import ./reading { FakeSpeaker, ideas, notes, pick, swing_count, target_notes, title, verdict }
 
 with test_tabs, Speaker = FakeSpeaker {}
 
 const link = "/?kites=6-13-9-16&knots=0-0-2&chord=3-6-10-13"
 
-fn is_asking(tab: BrowserTab) -> Bool { tab.is_visible("Replace your draft?") }
+fn is_asking(tab: BrowserTab) -> Bool {
+  tab.count(css("dialog"), showing: "Replace your draft?") == 1
+}
 
 // Ties a draft, and then opens a friend's link, swings a kite and presses Edit.
 fn edit_over_a_draft() -> BrowserTab {
   tab = open_tab("/?workshop")
-  for label in ["Add", "Up", "Up"] { tab.click(label) }
+
+  // A page that's humming falls silent as it's left, by which time it can't reach a fake speaker.
+  for label in ["Mute", "Add", "Up", "Up"] { tab.click(label) }
   tab.visit(link)
   pick(tab, ["violet"])
   tab.click("Edit")
@@ -135,4 +139,17 @@ test "Edit asks about a draft that couldn't be saved, and Undo brings that back"
   tab.click("Replace")
   tab.press("z")
   expect notes(tab) == ["C♯4", "G4", "E♭4", "B♭4"]
+}
+
+test "Back takes the question away, and replaces nothing" {
+  tab = open_tab("/?workshop")
+  expect ideas(tab).size == 1
+  tab.click(css(".idea"))
+  expect verdict(tab) == "Par 1."
+  tab.click("Play")
+  tab.store(:local, "draft", Saved.link_moved.text())
+  tab.click("Edit")
+  expect is_asking(tab)
+  tab.back()
+  expect not is_asking(tab) and sky_in(tab) == Saved.link_moved.sky
 }

@@ -44,7 +44,7 @@ test "Edit puts a puzzle's start in the workshop as one edit, and only opening i
   pick(tab, ["violet"])
   expect tab.stored(:local, "draft") == earlier
 
-  tab.click("Edit")
+  for label in ["Edit", "Replace"] { tab.click(label) }
   expect notes(tab) == ["C4", "G4", "E♭4", "B♭4"] and verdict(tab) == "Par 2."
   retie(tab, "red", "violet")
   expect verdict(tab) == "Par 2, with the retie."

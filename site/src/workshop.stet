@@ -1,5 +1,6 @@
 // The draft that's in the workshop, and what its maker can do to it.
 import storage
+import widgets/dialog
 import worker
 import extra/undo
 import ./draft { Draft, Rung }
@@ -232,7 +233,23 @@ pub fn aim_at(notes: [Height]) {
 
 pub fn start_over() { change_to(Bench { draft: Draft() }, :started_over) }
 
-pub fn open_with(draft: Draft) {
+// Undo doesn't outlast a reload, so this asks before it replaces anything that its maker tied.
+pub action open_with(draft: Draft) {
+  skip if running
+
+  @saved.read_again()
+  if @bench.draft != Draft() and @bench.draft != draft {
+    is_agreed = await dialog.confirm(
+      "Replace your draft?",
+      accept: "Replace",
+      decline: "Keep my draft",
+      is_destructive: true,
+    )
+    if not is_agreed { return }
+
+    @saved.read_again()
+  }
+
   change_to(Bench { draft }, :opened)
   outing.go_to(:workshop)
 }
