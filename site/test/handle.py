@@ -8,77 +8,7 @@ import time
 
 sys.dont_write_bytecode = True
 from chromium import open_tab
-
-BUTTON_BITS = {"none": 0, "left": 1, "right": 2, "middle": 4}
-KEY_CODES = {
-    "Alt": 18, "Control": 17, "Meta": 91, "Shift": 16, "CapsLock": 20, "Escape": 27,
-    "Tab": 9, "Enter": 13, "ArrowUp": 38, " ": 32, "h": 72, "t": 84,
-}
-
-
-class Player:
-    def __init__(self, tab):
-        self.tab = tab
-
-        # This has the kites go straight to their rungs.
-        less_motion = {"name": "prefers-reduced-motion", "value": "reduce"}
-        tab.call("Emulation.setEmulatedMedia", features=[less_motion])
-
-    def visit(self, address, window=(1280, 800)):
-        """Opens the page as a first visit would."""
-        self.tab.call("Storage.clearDataForOrigin", origin=self.tab.site, storageTypes="all")
-        size = {"width": window[0], "height": window[1], "deviceScaleFactor": 1, "mobile": False}
-        self.tab.call("Emulation.setDeviceMetricsOverride", **size)
-        self.tab.visit(address)
-        self.wait_until("document.querySelector('.kite')")
-
-    def settle(self):
-        self.tab.run("(async () => { for (const _ of 'four') await new Promise(requestAnimationFrame) })()")
-
-    def wait_until(self, condition, case=""):
-        for _ in range(150):
-            self.settle()
-            if self.tab.run(f"Boolean({condition})"):
-                return
-        raise AssertionError(f"this never came true: {condition} {case}")
-
-    def text(self, selector):
-        return self.tab.run(f"$$(`{selector}`).map(it => it.textContent).join(' ')")
-
-    def middle_of(self, selector):
-        box = self.tab.run(f"$$(`{selector}`)[0].getBoundingClientRect().toJSON()")
-        return box["x"] + box["width"] / 2, box["y"] + box["height"] / 2
-
-    def mouse(self, kind, place, button="none"):
-        held = 0 if kind == "Released" else BUTTON_BITS[button]
-        force = 0.5 if held else 0  # This is what a real mouse reports.
-        event = {"button": button, "buttons": held, "force": force, "clickCount": int(kind != "Moved")}
-        self.tab.call("Input.dispatchMouseEvent", type=f"mouse{kind}", x=place[0], y=place[1], **event)
-
-    def click_at(self, place):
-        self.mouse("Moved", place)
-        self.mouse("Pressed", place, "left")
-        self.mouse("Released", place, "left")
-        self.settle()
-
-    def click(self, *selectors):
-        for selector in selectors:
-            self.click_at(self.middle_of(selector))
-
-    def press(self, key):
-        for kind in ["keyDown", "keyUp"]:
-            self.tab.call("Input.dispatchKeyEvent", type=kind, key=key, windowsVirtualKeyCode=KEY_CODES[key])
-        self.settle()
-
-    def edit(self, link):
-        """Puts a home-made puzzle in the workshop, and waits for its verdict."""
-        self.visit(f"/{link}")
-        self.click("[aria-label=Edit]")
-        self.wait_until("$$('.verdict:not(.pending)').length")
-
-    def pick(self, colors):
-        self.click(*(f".kite.{color} .note" for color in colors.split()))
-
+from player import KEY_CODES, Player
 
 # Each way that the green kite might be moved, in pixels, and whether that asks for a swing.
 PATHS = {
@@ -237,18 +167,11 @@ def only_a_finished_drag_moves_a_workshop_kite(player):
 
 def a_finger_drags_a_kite_and_presses_a_rung_on_a_phone(player):
     player.visit("/?workshop", (390, 800))
-
-    def touch(*places):
-        for kind, points in [("Start", places[:1]), *(("Move", [it]) for it in places[1:]), ("End", [])]:
-            points = [{"x": x, "y": y} for x, y in points]
-            player.tab.call("Input.dispatchTouchEvent", type=f"touch{kind}", touchPoints=points)
-            player.settle()
-
     x, y = player.middle_of(".kite.white .note")
-    touch((x, y), (x, y + 40), (x, player.middle_of("[aria-label=G3]")[1]))
+    player.touch((x, y), (x, y + 40), (x, player.middle_of("[aria-label=G3]")[1]))
     assert player.text(".kite .note") == "G3 B4 D5"
     for note in ["G3", "A♭3", "C6"]:
-        touch(player.middle_of(f"[aria-label='{note}']"))
+        player.touch(player.middle_of(f"[aria-label='{note}']"))
     player.wait_until("$$('.target').length == 3")
     assert player.text(".target text") == "G3 A♭3 C6"
 
@@ -302,8 +225,6 @@ def a_drag_never_waits_for_its_verdict(player):
 
 
 with open_tab(os.environ["SITE"], time_limit=300) as tab:
-    select = "window.$$ = selector => [...document.querySelectorAll(selector)]"
-    tab.call("Page.addScriptToEvaluateOnNewDocument", source=select)
     player = Player(tab)
     only_a_tap_or_a_drag_across_swings_a_kite(player)
     a_drag_ends_if_its_release_is_never_heard(player)

@@ -1,0 +1,80 @@
+"""Works the built page with Chromium's own mouse, finger and keys."""
+
+BUTTON_BITS = {"none": 0, "left": 1, "right": 2, "middle": 4}
+KEY_CODES = {
+    "Alt": 18, "Control": 17, "Meta": 91, "Shift": 16, "CapsLock": 20, "Escape": 27,
+    "Tab": 9, "Enter": 13, "ArrowUp": 38, " ": 32, "h": 72, "t": 84,
+}
+
+
+class Player:
+    def __init__(self, tab):
+        self.tab = tab
+        select = "window.$$ = selector => [...document.querySelectorAll(selector)]"
+        tab.call("Page.addScriptToEvaluateOnNewDocument", source=select)
+
+        # This has the kites go straight to their rungs.
+        less_motion = {"name": "prefers-reduced-motion", "value": "reduce"}
+        tab.call("Emulation.setEmulatedMedia", features=[less_motion])
+
+    def visit(self, address, window=(1280, 800)):
+        """Opens the page as a first visit would."""
+        self.tab.call("Storage.clearDataForOrigin", origin=self.tab.site, storageTypes="all")
+        size = {"width": window[0], "height": window[1], "deviceScaleFactor": 1, "mobile": False}
+        self.tab.call("Emulation.setDeviceMetricsOverride", **size)
+        self.tab.visit(address)
+        self.wait_until("document.querySelector('.kite')")
+
+    def settle(self):
+        self.tab.run("(async () => { for (const _ of 'four') await new Promise(requestAnimationFrame) })()")
+
+    def wait_until(self, condition, case=""):
+        for _ in range(150):
+            self.settle()
+            if self.tab.run(f"Boolean({condition})"):
+                return
+        raise AssertionError(f"this never came true: {condition} {case}")
+
+    def text(self, selector):
+        return self.tab.run(f"$$(`{selector}`).map(it => it.textContent).join(' ')")
+
+    def middle_of(self, selector):
+        box = self.tab.run(f"$$(`{selector}`)[0].getBoundingClientRect().toJSON()")
+        return box["x"] + box["width"] / 2, box["y"] + box["height"] / 2
+
+    def mouse(self, kind, place, button="none"):
+        held = 0 if kind == "Released" else BUTTON_BITS[button]
+        force = 0.5 if held else 0  # This is what a real mouse reports.
+        event = {"button": button, "buttons": held, "force": force, "clickCount": int(kind != "Moved")}
+        self.tab.call("Input.dispatchMouseEvent", type=f"mouse{kind}", x=place[0], y=place[1], **event)
+
+    def click_at(self, place):
+        self.mouse("Moved", place)
+        self.mouse("Pressed", place, "left")
+        self.mouse("Released", place, "left")
+        self.settle()
+
+    def click(self, *selectors):
+        for selector in selectors:
+            self.click_at(self.middle_of(selector))
+
+    def press(self, key):
+        for kind in ["keyDown", "keyUp"]:
+            self.tab.call("Input.dispatchKeyEvent", type=kind, key=key, windowsVirtualKeyCode=KEY_CODES[key])
+        self.settle()
+
+    def touch(self, *places):
+        """Puts a finger down, slides it through the other places, and lifts it."""
+        for kind, points in [("Start", places[:1]), *(("Move", [it]) for it in places[1:]), ("End", [])]:
+            points = [{"x": x, "y": y} for x, y in points]
+            self.tab.call("Input.dispatchTouchEvent", type=f"touch{kind}", touchPoints=points)
+            self.settle()
+
+    def edit(self, link):
+        """Puts a home-made puzzle in the workshop, and waits for its verdict."""
+        self.visit(f"/{link}")
+        self.click("[aria-label=Edit]")
+        self.wait_until("$$('.verdict:not(.pending)').length")
+
+    def pick(self, colors):
+        self.click(*(f".kite.{color} .note" for color in colors.split()))
