@@ -12,15 +12,21 @@ class Player:
         self.tab = tab
         select = "window.$$ = selector => [...document.querySelectorAll(selector)]"
         tab.call("Page.addScriptToEvaluateOnNewDocument", source=select)
+        self.set_theme("light")
 
-        # This has the kites go straight to their rungs.
-        less_motion = {"name": "prefers-reduced-motion", "value": "reduce"}
-        tab.call("Emulation.setEmulatedMedia", features=[less_motion])
+    def set_theme(self, scheme, is_forced=False):
+        """Less motion has the kites go straight to their rungs."""
+        features = {
+            "prefers-reduced-motion": "reduce",
+            "prefers-color-scheme": scheme,
+            "forced-colors": "active" if is_forced else "none",
+        }
+        self.tab.call("Emulation.setEmulatedMedia", features=[{"name": k, "value": v} for k, v in features.items()])
 
-    def visit(self, address, window=(1280, 800)):
+    def visit(self, address, window=(1280, 800), sharpness=1):
         """Opens the page as a first visit would."""
         self.tab.call("Storage.clearDataForOrigin", origin=self.tab.site, storageTypes="all")
-        size = {"width": window[0], "height": window[1], "deviceScaleFactor": 1, "mobile": False}
+        size = {"width": window[0], "height": window[1], "deviceScaleFactor": sharpness, "mobile": False}
         self.tab.call("Emulation.setDeviceMetricsOverride", **size)
         self.tab.visit(address)
         self.wait_until("document.querySelector('.kite')")

@@ -1,0 +1,72 @@
+#!/usr/bin/env python3
+"""Looks at the built page's pixels, in light and dark themes, with and without forced colors."""
+import os
+import sys
+
+sys.dont_write_bytecode = True
+from chromium import open_tab
+from player import Player
+
+# Gives the luminance of each pixel in some boxes of a screenshot, row by row.
+LUMINANCES = """async (png, boxes) => {
+  const picture = await createImageBitmap(new Blob([Uint8Array.from(atob(png), it => it.charCodeAt(0))]))
+  const canvas = new OffscreenCanvas(picture.width, picture.height).getContext("2d", { willReadFrequently: true })
+  canvas.drawImage(picture, 0, 0)
+  const linear = byte => byte <= 10 ? byte / 3294.6 : ((byte / 255 + 0.055) / 1.055) ** 2.4
+  return boxes.map(box => {
+    const sides = [box.x, box.y, box.width, box.height].map(it => Math.round(it * devicePixelRatio))
+    const { data, width, height } = canvas.getImageData(...sides)
+    const at = i => 0.2126 * linear(data[i]) + 0.7152 * linear(data[i + 1]) + 0.0722 * linear(data[i + 2])
+    const row = y => Array.from({ length: width }, (_, x) => +at(4 * (y * width + x)).toFixed(3))
+    return Array.from({ length: height }, (_, y) => row(y))
+  })
+}"""
+
+
+def look_at(player, boxes):
+    """`boxes` is a script that lists them. They have to be in the window."""
+    player.mouse("Moved", (0, 0))
+    player.tab.run("document.getAnimations().forEach(it => it.finish())")
+    png = player.tab.call("Page.captureScreenshot", optimizeForSpeed=True)["data"]
+    return player.tab.run(f"({LUMINANCES})('{png}', {boxes})")
+
+
+def ink_in(rows, contrast):
+    """The pixels that have this much contrast with the background, which is most of the box."""
+    shades = sorted(shade for row in rows for shade in row)
+    behind = shades[len(shades) // 2] + 0.05
+    ratio = lambda shade: max((shade + 0.05) / behind, behind / (shade + 0.05))
+    return [(x, y) for y, row in enumerate(rows) for x, shade in enumerate(row) if ratio(shade) >= contrast]
+
+
+def is_solid(rows):
+    """This goes by shape alone, so even a faint star is solid if its middle is filled."""
+    ink = ink_in(rows, contrast=1.2)
+    assert ink, "a star can't be seen"
+    return tuple(round(sum(along) / len(ink)) for along in zip(*ink)) in ink
+
+
+def stars_seen(player, place):
+    """How many solid stars each row of three has."""
+    boxes = f"$$('{place} .stars > *').map(star => star.getBoundingClientRect())"
+    solid = [is_solid(rows) for rows in look_at(player, boxes)]
+    return [sum(solid[first : first + 3]) for first in range(0, len(solid), 3)]
+
+
+def one_star_looks_like_one_in_high_contrast(player):
+    for scheme in ["dark", "light"]:
+        player.set_theme(scheme, is_forced=True)
+        player.visit("/?puzzle=1", (900, 900), sharpness=2)
+        player.pick("green green green green red")
+        assert stars_seen(player, "footer") == [1], scheme
+        player.click(".main.primary", "[aria-label=Puzzles]")
+        assert player.text(".title") == "2. Only in part"
+        assert stars_seen(player, ".tile") == [1] + [0] * 15, scheme
+        player.click(".tile")
+        player.pick("green green red")
+        assert stars_seen(player, "footer") == [2], scheme
+
+
+with open_tab(os.environ["SITE"], time_limit=300) as tab:
+    player = Player(tab)
+    one_star_looks_like_one_in_high_contrast(player)
