@@ -1,11 +1,15 @@
 #!/usr/bin/env python3
 """Looks at the built page's pixels, in light and dark themes, with and without forced colors."""
+import itertools
 import os
 import sys
 
 sys.dont_write_bytecode = True
 from chromium import open_tab
 from player import Player
+
+# Each is a color scheme, and whether its colors are forced.
+THEMES = list(itertools.product(["light", "dark"], [False, True]))
 
 # Gives the luminance of each pixel in some boxes of a screenshot, row by row.
 LUMINANCES = """async (png, boxes) => {
@@ -67,6 +71,21 @@ def one_star_looks_like_one_in_high_contrast(player):
         assert stars_seen(player, "footer") == [2], scheme
 
 
+def the_solid_stars_are_those_that_were_earned(player):
+    for theme in THEMES:
+        player.set_theme(*theme)
+        player.visit("/?puzzle=1", (900, 900), sharpness=2)
+        for stars, swings in [(1, "green green green green red"), (2, "green green red"), (3, "red")]:
+            player.pick(swings)
+            assert stars_seen(player, "footer") == [stars], theme
+
+            # The open puzzle's tile has colors of its own, and the first test sees it when it isn't open.
+            player.click("[aria-label=Puzzles]")
+            assert stars_seen(player, ".tile") == [stars] + [0] * 15, theme
+            player.click("[aria-label=Close]", "[aria-label='Start over']")
+
+
 with open_tab(os.environ["SITE"], time_limit=300) as tab:
     player = Player(tab)
     one_star_looks_like_one_in_high_contrast(player)
+    the_solid_stars_are_those_that_were_earned(player)
