@@ -154,6 +154,7 @@ Where its ticket was silent:
   pull of about a step and a third, either way. A press that moves under ten pixels is a tap.
 - Once the target is sounding, the kites hold still until you undo, start over or go on.
 - Asking to hear a chord turns Mute off.
+- A star that was earned is solid, and one that wasn't is an outline, with or without forced colors.
 - Undo takes a swing off the count, and hints cost nothing.
 - An unfinished puzzle or a free flight opens where it was left, and Undo goes back through its
   moves. What had been undone isn't kept, and a puzzle that was left solved opens afresh. If two

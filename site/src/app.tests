@@ -55,6 +55,7 @@ test "a longer way earns fewer stars, and the kites then hold the chord" {
   pick(tab, ["red", "green", "red"])
   expect swing_count(tab) == "3 swings" and notes(tab) == ["G4", "B4", "D5"]
   expect status(tab) == "G major in 3 swings. It can be done in 1." and stars(tab) == 2
+  expect tab.texts(css("footer .stars")) == ["★★☆"]
 }
 
 test "the white kite doesn't swing, and trying costs nothing" {

@@ -1,7 +1,7 @@
 button { min-height: 2.6rem; white-space: nowrap }
 button:enabled { color: inherit }
 
-.stars { color: rgb(255 255 255 / 0.22); letter-spacing: 0.1em; white-space: nowrap }
+.stars { color: rgb(255 255 255 / 0.6); letter-spacing: 0.1em; white-space: nowrap }
 .earned { color: var(--gold) }
 
 .panel { width: min(54rem, 100% - 1rem); max-width: none; background: #10202b }

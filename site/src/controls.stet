@@ -11,9 +11,12 @@ pub view Tool(label: Str, icon: icons.Drawing, tip: Str? = none, ...button) {
   </button>
 }
 
+// Forced colors make them all one color, so they differ in shape too.
 pub view Stars(count: Int) {
   <span class="stars" role="img" aria-label="{count} of {most_stars} stars">
-    for star in 0..most_stars { <span class.earned={star < count}>"★"</span> }
+    for star in 0..most_stars {
+      if star < count { <span class="earned">"★"</span> } else { <span>"☆"</span> }
+    }
   </span>
 }
 

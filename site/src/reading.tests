@@ -39,7 +39,7 @@ pub fn is_on_rung(tab: BrowserTab, selector: Str, height: Int) -> Bool {
 }
 
 pub fn status(tab: BrowserTab) -> Text {
-  tab.texts(css("footer [role=status]")).join("").replace("★", "").trim()
+  tab.texts(css("footer [role=status]")).join("").replace("★", "").replace("☆", "").trim()
 }
 
 pub fn stars(tab: BrowserTab) -> Int { tab.count(css("footer .earned")) }
