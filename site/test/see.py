@@ -85,7 +85,38 @@ def the_solid_stars_are_those_that_were_earned(player):
             player.click("[aria-label=Close]", "[aria-label='Start over']")
 
 
+# Each icon and each line of words on some buttons, with the button's name.
+MARKS = """$$(`%s`).flatMap(button => {
+  const boxes = [...button.querySelectorAll("svg")].map(icon => icon.getBoundingClientRect())
+  const texts = document.createTreeWalker(button, NodeFilter.SHOW_TEXT), range = new Range()
+  while (texts.nextNode()) {
+    range.selectNode(texts.currentNode)
+    if (texts.currentNode.data.trim()) boxes.push(...range.getClientRects())
+  }
+  const name = button.ariaLabel ?? button.textContent
+  return boxes.filter(box => box.width && box.bottom <= innerHeight).map(box => ({ ...box.toJSON(), name }))
+})"""
+
+
+def faint_buttons(player, selector):
+    """Those with an icon or words that have under 3 to 1 of contrast with what's right behind them."""
+    marks = player.tab.run(MARKS % selector)
+    assert marks, f"there's no {selector}"
+    looks = zip(marks, look_at(player, MARKS % selector))
+    return [mark["name"] for mark, rows in looks if len(ink_in(rows, 3)) < 0.03 * len(rows) * len(rows[0])]
+
+
+def the_top_bars_icons_stand_out_in_high_contrast(player):
+    for case in itertools.product(["light", "dark"], [1, 16], [(1100, 700), (390, 800)]):
+        scheme, number, window = case
+        player.set_theme(scheme, is_forced=True)
+        player.visit(f"/?puzzle={number}", window, sharpness=2)
+        faint = faint_buttons(player, "nav button")
+        assert not faint, (faint, case)
+
+
 with open_tab(os.environ["SITE"], time_limit=300) as tab:
     player = Player(tab)
     one_star_looks_like_one_in_high_contrast(player)
     the_solid_stars_are_those_that_were_earned(player)
+    the_top_bars_icons_stand_out_in_high_contrast(player)
