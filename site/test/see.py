@@ -30,7 +30,7 @@ LUMINANCES = """async (png, boxes) => {
 def look_at(player, boxes):
     """`boxes` is a script that lists them. They have to be in the window."""
     player.mouse("Moved", (0, 0))
-    player.tab.run("document.getAnimations().forEach(it => it.finish())")
+    player.tab.run("document.getAnimations().forEach(it => it.cancel())")
     png = player.tab.call("Page.captureScreenshot", optimizeForSpeed=True)["data"]
     return player.tab.run(f"({LUMINANCES})('{png}', {boxes})")
 
@@ -115,8 +115,42 @@ def the_top_bars_icons_stand_out_in_high_contrast(player):
         assert not faint, (faint, case)
 
 
+def every_button_stands_out_in_every_theme_at_every_hour(player):
+    places = ["?puzzle=1", "?puzzle=5", "?puzzle=9", "?puzzle=16", "?workshop"]
+    for case in itertools.product(THEMES, places, [(1280, 720), (667, 375)]):
+        (scheme, is_forced), place, window = case
+        player.set_theme(scheme, is_forced)
+        player.visit(f"/{place}", window)
+
+        # Without forced colors, a button that's unavailable is meant to fade.
+        faint = faint_buttons(player, "button" if is_forced else "button:enabled")
+        player.tab.run("$$('.retie')[0].click()")
+        player.settle()
+        faint += faint_buttons(player, ".retie")
+        assert not faint, (faint, case)
+
+
+def so_does_every_button_in_a_dialog(player):
+    for theme in THEMES:
+        player.set_theme(*theme)
+        player.visit("/?workshop", (900, 900))
+        player.click("[aria-label=Ideas]")
+        player.wait_until("$$('.idea').length")
+        faint = faint_buttons(player, "dialog button")
+        player.click(".idea")
+        player.tab.visit("/?kites=18-30-18&knots=0-1&chord=6-18")
+        player.wait_until("$$('.kite').length")
+        for label in ["Edit", "Puzzles"]:
+            player.click(f"[aria-label={label}]")
+            faint += faint_buttons(player, "dialog button, dialog a strong")
+            player.press("Escape")
+        assert not faint, (faint, theme)
+
+
 with open_tab(os.environ["SITE"], time_limit=300) as tab:
     player = Player(tab)
     one_star_looks_like_one_in_high_contrast(player)
     the_solid_stars_are_those_that_were_earned(player)
     the_top_bars_icons_stand_out_in_high_contrast(player)
+    every_button_stands_out_in_every_theme_at_every_hour(player)
+    so_does_every_button_in_a_dialog(player)
