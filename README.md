@@ -155,6 +155,7 @@ Where its ticket was silent:
 - Once the target is sounding, the kites hold still until you undo, start over or go on.
 - Asking to hear a chord turns Mute off.
 - A star that was earned is solid, and one that wasn't is an outline, with or without forced colors.
+- With forced colors, every button has a solid background, and an unavailable one a dashed edge.
 - Undo takes a swing off the count, and hints cost nothing.
 - An unfinished puzzle or a free flight opens where it was left, and Undo goes back through its
   moves. What had been undone isn't kept, and a puzzle that was left solved opens afresh. If two
@@ -279,6 +280,10 @@ which the page never comes near. The proofs cover the rules alone, so these are 
   audible and within a tenth of a semitone, with no stray note or clipping. It also checks Mute, a
   solution's ringing, two kites on one note, and that a change of key retunes the flutes and stops
   the ringing. Nobody has listened to it, and no test has a real sound device.
+- **Stars and contrast.** site/test/see.py reads the built page's pixels, in light and dark themes,
+  with and without forced colors. The solid stars have to be those that were earned. At each of the
+  four hours, a button's icon and words need a contrast of 3 to 1 with what's behind them, unless
+  it's unavailable and colors aren't forced. Forced colors are only emulated.
 - **The mouse and keys.** site/test/handle.py uses Chromium's own. It presses a kite with each
   button, moves it along nine paths, and lets go, presses Escape or loses the release. Only a tap or
   a drag across may swing it. It also covers which kite a tap goes to on a small screen, which first

@@ -32,3 +32,11 @@
 }
 
 .field .toasts { --toasts-inset: 7.5rem 1rem auto auto }
+
+/* Forced colors leave the picture alone, and keep a background as clear as it was. So nothing that
+   they color may let the picture through. */
+@media (forced-colors: active) {
+  :root { --panel: Canvas }
+  button:not([aria-pressed="true"]) { background-color: ButtonFace }
+  button:disabled { border-style: dashed; opacity: 1 }
+}

@@ -75,3 +75,8 @@ footer {
   .verdict { margin-right: 0.5rem; font-size: 1rem }
   .tools { grid-column: 1 / 3 }
 }
+
+@media (forced-colors: active) {
+  footer { background: var(--panel) }
+  .retie[aria-pressed="true"] { background: Highlight; color: HighlightText }
+}
