@@ -23,11 +23,14 @@ class Player:
         }
         self.tab.call("Emulation.setEmulatedMedia", features=[{"name": k, "value": v} for k, v in features.items()])
 
+    def resize(self, window, sharpness=1):
+        size = {"width": window[0], "height": window[1], "deviceScaleFactor": sharpness, "mobile": False}
+        self.tab.call("Emulation.setDeviceMetricsOverride", **size)
+
     def visit(self, address, window=(1280, 800), sharpness=1):
         """Opens the page as a first visit would."""
         self.tab.call("Storage.clearDataForOrigin", origin=self.tab.site, storageTypes="all")
-        size = {"width": window[0], "height": window[1], "deviceScaleFactor": sharpness, "mobile": False}
-        self.tab.call("Emulation.setDeviceMetricsOverride", **size)
+        self.resize(window, sharpness)
         self.tab.visit(address)
         self.wait_until("document.querySelector('.kite')")
 
