@@ -2,6 +2,7 @@
 """Checks that the built page fits its window, with larger text and on a short phone."""
 import os
 import pathlib
+import random
 import sys
 
 sys.dont_write_bytecode = True
@@ -45,7 +46,44 @@ def larger_text_hides_no_button(player):
         expect_no_fault(player, (390, 800), 24)
 
 
+# Between them, these have the longest titles, chords' names, messages, counts and verdicts.
+FULL_SKY = "?kites=13-17-20-24-10-6-15&knots=0-1-2-0-4-0&chord=4-6-9-11-13-16-20"
+GAMES = [
+    ["?puzzle=15", "[aria-label='Key down']"],
+    ["?puzzle=5", "[aria-label='Key up']", ".retie", ".kite.green", ".kite.violet"],
+    ["?puzzle=9", ".retie", ".kite.red", ".kite.green", *[".kite.red"] * 10, "[aria-label=Hint]"],
+    ["?puzzle=1", *[".kite.green"] * 10, ".kite.red"],
+    ["?challenge=7&chord=6-11-13-16-20", "[aria-label='Key up']"],
+    ["?kites=15-18-21-25&knots=0-1-2&chord=5-9-12-15", "[aria-label='Key up']"],
+    ["?kites=14-16-9-12-11-10-13&knots=0-0-0-0-0-0&chord=9-10-11-12-14-15", "[aria-label='Key down']"],
+    ["?free=8", *[".kite.red"] * 5, "[aria-label='Play it back']"],
+]
+WORKSHOPS = [
+    [FULL_SKY, "[aria-label=Edit]", "[aria-label=C6]"],
+    ["?kites=18-30-18&knots=0-1&chord=6-18", "[aria-label=Edit]", "[aria-label=Up]", ".kite.green", *["[aria-label=Down]"] * 2],
+]
+DIALOGS = [
+    ["?puzzle=1", "[aria-label=Puzzles]"],
+    ["?puzzle=1", "[aria-label=Help]"],
+    [FULL_SKY, "[aria-label=Edit]", "[aria-label=Ideas]"],
+    ["?workshop", "[aria-label=Add]", LINK, "[aria-label=Edit]"],
+]
+
+
+def nothing_is_cut_off_or_covered_within_the_limits(player):
+    rng = random.Random(2)
+    for steps in GAMES + WORKSHOPS + DIALOGS:
+        stage(player, *steps)
+        for window, text_size in [((390, 320), 24), ((390, 800), 24), ((1280, 800), 32), ((1280, 1024), 32)]:
+            expect_no_fault(player, window, text_size)
+        for _ in range(10):
+            width = rng.choice([rng.randint(390, 700), rng.randint(700, 1280), rng.randint(1280, 2000)])
+            text_size = rng.randint(16, 32 if width >= 1280 else 24)
+            expect_no_fault(player, (width, rng.randint(320, 1100)), text_size)
+
+
 with open_tab(os.environ["SITE"], time_limit=300) as tab:
     tab.call("Page.addScriptToEvaluateOnNewDocument", source=pathlib.Path(__file__).with_name("faults.js").read_text())
     player = Player(tab)
     larger_text_hides_no_button(player)
+    nothing_is_cut_off_or_covered_within_the_limits(player)
