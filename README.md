@@ -139,6 +139,17 @@ Where its ticket was silent:
   happens while Edit is asking, Replace replaces the newer draft, and Undo brings that one back.
 - A link's numbers have to be written as the workshop writes them, so "013" is refused.
 
+## Windows, text and themes
+
+- **Larger text.** Nothing in the top bar or the dock is cut off at the side, or covers anything else
+  there, with text of up to 24 pixels in a window at least 390 wide, or up to 32 in one at least 1280
+  wide. The page may scroll up and down. The picture's own labels don't grow with the text.
+- **Stars** that were earned are solid, and the others are outlines, with or without forced colors.
+- **With forced colors,** every button has a solid background, and an unavailable one a dashed edge.
+
+One rule must always hold: within these limits, every button can be seen and pressed, and the stars
+that are seen are those that were earned.
+
 ## Where the brief was silent
 
 - A step is a semitone, so that a swing keeps each interval's size to the ear as well as on the
@@ -154,8 +165,6 @@ Where its ticket was silent:
   pull of about a step and a third, either way. A press that moves under ten pixels is a tap.
 - Once the target is sounding, the kites hold still until you undo, start over or go on.
 - Asking to hear a chord turns Mute off.
-- A star that was earned is solid, and one that wasn't is an outline, with or without forced colors.
-- With forced colors, every button has a solid background, and an unavailable one a dashed edge.
 - Undo takes a swing off the count, and hints cost nothing.
 - An unfinished puzzle or a free flight opens where it was left, and Undo goes back through its
   moves. What had been undone isn't kept, and a puzzle that was left solved opens afresh. If two

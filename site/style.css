@@ -11,6 +11,9 @@
   --gold: #ffd257;
   --bamboo: #e3cb8b;
   --panel: rgb(13 27 36 / 0.72);
+
+  /* How much larger than usual the browser's text is. The bars' media queries follow it, being in ems. */
+  --enlarged: max(0px, 1rem - 16px);
 }
 
 .white { --paper: #fffaf0 }
@@ -21,11 +24,12 @@
 .blue { --paper: #86dcff }
 .pink { --paper: #ffa9d6 }
 
-/* The stage's drawing spills out of its row, to lie behind the bars above and below it. */
+/* The stage's drawing spills out of its row, to lie behind the bars above and below it. Where
+   larger text makes the page scroll, the stage keeps enough of the window for kites to be pressed. */
 .field {
   position: relative;
   display: grid;
-  grid-template: auto minmax(220px, 1fr) auto / minmax(0, 1fr);
+  grid-template: auto minmax(clamp(220px, 220px + 35 * var(--enlarged), 62dvh), 1fr) auto / minmax(0, 1fr);
   min-height: 100dvh;
   overflow: clip;
   color: var(--cream);

@@ -26,6 +26,6 @@ h3 { margin: 0.9rem 0 0.35rem; font-size: 1rem }
 .tile:hover { filter: brightness(1.15) }
 .tile[aria-current] { border-color: var(--gold) }
 
-@media (max-width: 699px) {
+@media (max-width: 43.6875em) {
   .tiles { grid-template-columns: repeat(2, 1fr) }
 }

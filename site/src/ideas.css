@@ -1,5 +1,5 @@
 p { margin: 1rem 0 0 }
-ul { display: grid; grid-template-columns: repeat(auto-fill, minmax(15rem, 1fr)); gap: 0.5rem; margin: 1rem 0 0; padding: 0; list-style: none }
+ul { display: grid; grid-template-columns: repeat(auto-fill, minmax(min(15rem, 100%), 1fr)); gap: 0.5rem; margin: 1rem 0 0; padding: 0; list-style: none }
 li { display: grid; margin: 0 }
 
 .idea {

@@ -1,7 +1,17 @@
-.stage { position: relative; grid-row: 2 }
+/* The verge is more field under the picture, so that the buttons there don't cover a low kite. */
+.stage { --verge: calc(5 * var(--enlarged)); position: relative; grid-row: 2; margin-bottom: var(--verge) }
 .stage > svg { position: absolute; inset: 0; width: 100%; height: 100%; overflow: visible; user-select: none; touch-action: pinch-zoom }
 
-.invitation { position: absolute; bottom: 0.5rem; left: 50%; translate: -50%; border-radius: 2rem; white-space: nowrap; box-shadow: 0 2px 14px rgb(0 0 0 / 0.3) }
+.invitation {
+  position: absolute;
+  bottom: calc(0.5rem - var(--verge));
+  left: 50%;
+  translate: -50%;
+  border-radius: 2rem;
+  line-height: 1.1;
+  white-space: normal;
+  box-shadow: 0 2px 14px rgb(0 0 0 / 0.3);
+}
 
 /* Each kite rocks at its own pace. */
 .red { --gust: 2.3s }
@@ -25,8 +35,14 @@
 .kite:focus-visible .ring { stroke: white; stroke-dasharray: none }
 .untied { opacity: 0.3 }
 
-@media (max-width: 699px) {
+@media (max-width: 43.6875em) {
   .invitation { left: auto; right: 0.8rem; translate: none }
-  .invitation.beside-keys { right: 8.4rem }
+  .invitation.beside-keys { right: 8.4rem; max-width: calc(100% - 8.7rem) }
   .beside-keys :global(svg) { display: none }
+}
+
+/* A short window shrinks the picture, and its strip of field too. */
+@media (max-height: 35em) {
+  .stage { --verge: calc(1.1rem + var(--enlarged)) }
+  .invitation { bottom: calc(0.1rem - var(--verge)); min-height: 1.9rem }
 }

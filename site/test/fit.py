@@ -28,6 +28,7 @@ def expect_no_fault(player, window, text_size, must_fit=False):
     player.tab.call("Page.setFontSizes", fontSizes={"standard": text_size})
     player.resize(window)
     player.settle()
+    assert player.tab.run("getComputedStyle(document.body).fontSize") == f"{text_size}px"
     faults = player.tab.run(f"faults({str(must_fit).lower()})")
     assert not faults, f"{player.text('.title')}, at {window} with text of {text_size}: {faults}"
 
