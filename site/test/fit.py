@@ -47,6 +47,36 @@ def larger_text_hides_no_button(player):
         expect_no_fault(player, (390, 800), 24)
 
 
+SHORT_PHONES = [(568, 320), (667, 331), (844, 340)]
+
+
+def play_fits_a_short_phone(player):
+    for address in [*(f"?puzzle={number}" for number in range(1, 17)), LINK, "?free=7"]:
+        stage(player, address)
+        for window in SHORT_PHONES:
+            expect_no_fault(player, window, 16, must_fit=True)
+
+
+def swipe_up(player, place):
+    """Returns how far that scrolled the page."""
+    before = player.tab.run("scrollY")
+    player.touch(*((place[0], place[1] - pixels) for pixels in range(0, 101, 20)))
+    return player.tab.run("scrollY") - before
+
+
+def a_swipe_brings_the_workshops_play_into_sight(player):
+    for window in SHORT_PHONES:
+        stage(player, "?workshop")
+        expect_no_fault(player, window, 16)
+        swipe_up(player, player.middle_of(".kite.green .note"))
+        assert player.tab.run("scrollY") == 0 and player.text(".kite .note") == "G4 B4 C6", window
+        player.tab.run("$$('[aria-label=Undo]')[0].click()")
+
+        swipe_up(player, (window[0] / 2, 190))
+        player.wait_until("$$('.main.primary')[0].getBoundingClientRect().bottom <= innerHeight", window)
+        assert player.tab.run("$$('[aria-label=Undo]')[0].disabled"), "the swipe was an edit"
+
+
 # Between them, these have the longest titles, chords' names, messages, counts and verdicts.
 FULL_SKY = "?kites=13-17-20-24-10-6-15&knots=0-1-2-0-4-0&chord=4-6-9-11-13-16-20"
 GAMES = [
@@ -88,3 +118,5 @@ with open_tab(os.environ["SITE"], time_limit=300) as tab:
     player = Player(tab)
     larger_text_hides_no_button(player)
     nothing_is_cut_off_or_covered_within_the_limits(player)
+    play_fits_a_short_phone(player)
+    a_swipe_brings_the_workshops_play_into_sight(player)
