@@ -144,6 +144,10 @@ Where its ticket was silent:
 - **Larger text.** Nothing in the top bar or the dock is cut off at the side, or covers anything else
   there, with text of up to 24 pixels in a window at least 390 wide, or up to 32 in one at least 1280
   wide. The page may scroll up and down. The picture's own labels don't grow with the text.
+- **A short phone on its side.** With text of the usual size, play fits without scrolling, down to 568
+  by 320. The workshop may scroll there.
+- **A swipe** on the picture scrolls the page whenever that's taller than the window, unless it begins
+  on a kite.
 - **Stars** that were earned are solid, and the others are outlines, with or without forced colors.
 - **With forced colors,** every button has a solid background, and an unavailable one a dashed edge.
 

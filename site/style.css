@@ -27,13 +27,22 @@
 /* The stage's drawing spills out of its row, to lie behind the bars above and below it. Where
    larger text makes the page scroll, the stage keeps enough of the window for kites to be pressed. */
 .field {
+  --least: 220px;
   position: relative;
   display: grid;
-  grid-template: auto minmax(clamp(220px, 220px + 35 * var(--enlarged), 62dvh), 1fr) auto / minmax(0, 1fr);
+  grid-template: auto minmax(clamp(var(--least), var(--least) + 35 * var(--enlarged), 62dvh), 1fr) auto / minmax(0, 1fr);
   min-height: 100dvh;
   overflow: clip;
   color: var(--cream);
 }
+
+/* On a phone on its side, play has to fit. The workshop's rungs need the height, so it scrolls. */
+@media (max-height: 31.25em) and (min-width: 35em) {
+  .field:not(:has(.workshop)) { --least: 150px }
+}
+
+/* A swipe down the picture mustn't reload the page, which would clear the workshop's Undo. */
+:root { overscroll-behavior-y: none }
 
 .field .toasts { --toasts-inset: 7.5rem 1rem auto auto }
 

@@ -12,8 +12,7 @@ var motion = Motion(@pose)
 
 var window_size = Window.size()
 
-// The workshop's dock has one more row.
-live size = picture_size(@window_size.0, @window_size.1 - (if workshop.is_open { 48 } else { 0 }))
+live size = picture_size(@window_size.0, @window_size.1, workshop.is_open)
 
 pub live stage = Stage {
   width: @size.x,

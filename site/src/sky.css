@@ -1,6 +1,6 @@
 /* The verge is more field under the picture, so that the buttons there don't cover a low kite. */
 .stage { --verge: calc(5 * var(--enlarged)); position: relative; grid-row: 2; margin-bottom: var(--verge) }
-.stage > svg { position: absolute; inset: 0; width: 100%; height: 100%; overflow: visible; user-select: none; touch-action: pinch-zoom }
+.stage > svg { position: absolute; inset: 0; width: 100%; height: 100%; overflow: visible; user-select: none; touch-action: pan-y pinch-zoom }
 
 .invitation {
   position: absolute;
@@ -22,7 +22,9 @@
 .pink { --gust: 3.2s }
 
 .strings { pointer-events: none }
-.kite { cursor: pointer; outline: none; -webkit-tap-highlight-color: transparent }
+
+/* A finger on a kite drags it, and doesn't scroll. An inline element would ignore `touch-action`. */
+.kite { display: block; touch-action: pinch-zoom; cursor: pointer; outline: none; -webkit-tap-highlight-color: transparent }
 .reach { fill: transparent }
 .ring { fill: transparent; stroke-width: 2.5; pointer-events: none }
 

@@ -13,16 +13,21 @@ const headroom = 22.0
 
 // Fits the picture to what the bars leave of a window. It's magnified on a large screen, and only
 // shrunk on a very short one, so that its labels can be read.
-pub fn picture_size(window_width: Int, window_height: Int) -> Point {
-  height = F64(max(window_height - bars_height(window_width, window_height), 220))
+pub fn picture_size(window_width: Int, window_height: Int, is_workshop: Bool) -> Point {
+  height = F64(room_between_bars(window_width, window_height, is_workshop))
   zoom = height / height.clamp(360.0, 620.0)
   Point { x: (F64(window_width) / zoom).clamp(340.0, 1240.0).round(), y: (height / zoom).round() }
 }
 
 // This follows the style sheets roughly. If it's out, the picture is only a little smaller.
-fn bars_height(window_width: Int, window_height: Int) -> Int {
-  if window_height <= 500 and window_width >= 560 { return 125 }
-  if window_width < 700 { 250 } else { 200 }
+fn room_between_bars(window_width: Int, window_height: Int, is_workshop: Bool) -> Int {
+  // The workshop's dock has one more row.
+  height = window_height - (if is_workshop { 48 } else { 0 })
+  if height <= 500 and window_width >= 560 {
+    return max(height - 135, if is_workshop { 220 } else { 150 })
+  }
+
+  max(height - (if window_width < 700 { 250 } else { 200 }), 220)
 }
 
 pub fn Stage.is_narrow(self) -> Bool { @width < 700.0 }

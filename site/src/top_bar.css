@@ -59,6 +59,13 @@ button.chord:hover { background: rgb(255 255 255 / 0.1) }
   .chords { order: 0; grid-template-columns: 1fr auto 1fr; min-height: 3rem }
 }
 
+/* On a small one, the chords give up room to the title and the buttons. */
+@media (max-height: 31.25em) and (min-width: 35em) and (max-width: 39.9375em) {
+  .chords { gap: 0; padding-inline: 0.2rem }
+  .chord small { letter-spacing: 0 }
+  .chord strong { font-size: 0.85rem }
+}
+
 /* Where the key may need a line of its own, the heading shrinks to leave the picture its room. */
 @media (max-width: 22.4375em), (max-height: 31.25em) and (min-width: 35em) and (max-width: 47.4375em) {
   hgroup:has(.key-name) h1 { font-size: 0.8rem }

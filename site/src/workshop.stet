@@ -1,8 +1,8 @@
 // The draft that's in the workshop, and what its maker can do to it.
 import storage
-import widgets/dialog
 import worker
 import extra/undo
+import widgets/dialog
 import ./draft { Draft, Rung }
 import ./home_made { Written }
 import ./mode { Mode }
