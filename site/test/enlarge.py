@@ -28,7 +28,8 @@ def nothing_is_cut_off_or_covered_within_the_limits(player):
     rng = random.Random(2)
     for steps in GAMES + WORKSHOPS + DIALOGS:
         stage(player, *steps)
-        for window, text_size in [((390, 320), 24), ((390, 800), 24), ((1280, 800), 32), ((1280, 1024), 32)]:
+        corners = [((390, 320), 24), ((390, 800), 24), ((390, 1100), 16), ((1280, 800), 32), ((1280, 1024), 32)]
+        for window, text_size in corners:
             expect_no_fault(player, window, text_size)
         for _ in range(10):
             width = rng.choice([rng.randint(390, 700), rng.randint(700, 1280), rng.randint(1280, 2000)])
