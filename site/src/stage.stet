@@ -72,7 +72,11 @@ fn Stage.first_column(self) -> F64 {
   if @is_narrow() { 78.0 } else { @ladder() + @width * 0.16 }
 }
 
-pub fn Stage.column_width(self) -> F64 { (@width - 12.0 - @first_column()) / F64(@columns) }
+// On a narrow stage a kite can be wider than its column, so the last one needs more of a margin.
+pub fn Stage.column_width(self) -> F64 {
+  margin = if @is_narrow() { 16.0 } else { 12.0 }
+  (@width - margin - @first_column()) / F64(@columns)
+}
 
 // `across` runs from 0 at the start of the first column to 1 at the end of the last.
 pub fn Stage.x(self, across: F64) -> F64 {
