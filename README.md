@@ -29,6 +29,9 @@ It's written in Stet, whose pages are experimental. It has only been tried in Ch
 - A solution isn't kept to be played back later. A puzzle that was left solved opens afresh, and a
   solved wild puzzle or challenge leaves no record.
 - Saved stars are believed, even if their text was edited.
+- A retie may take a kite out of hearing.
+- Free flight always starts a new sky.
+- Each note has one spelling, whatever the chord, so E major reads E, A♭, B.
 - It can be played without sight, as the next section says.
 
 ## Without sight
@@ -139,6 +142,21 @@ Where its ticket was silent:
   happens while Edit is asking, Replace replaces the newer draft, and Undo brings that one back.
 - A link's numbers have to be written as the workshop writes them, so "013" is refused.
 
+## Dragging
+
+A drag asks for a swing only if it's let go having pulled as far as the parent's height, or beyond.
+Short of that, the kite falls back, with no swing and no refusal. It's the pull that counts, even
+where the ground holds the branch back. A kite that's level with its parent needs a pull of about a
+step and a third, either way.
+
+One rule must always hold: a drag that stops short of the kite's parent never swings it.
+
+Where its ticket was silent:
+
+- The pixel that's nearest to the parent's height counts as level with it.
+- A press that moves less than ten pixels is a tap, and not a drag. On a short phone, that can be
+  more than a step.
+
 ## Windows, text and themes
 
 - **Larger text.** Nothing in the top bar or the dock is cut off at the side, or covers anything else
@@ -163,10 +181,6 @@ that are seen are those that were earned.
 - A retie moves no kite, and isn't counted as a swing. Par is the fewest swings with its help.
 - The target's notes have to be in their own octaves. Several kites may share one. Only one of them
   then plays at full strength, since two equal flutes can cancel each other out.
-- A drag asks for a swing only if it's let go having pulled as far as the parent's height, to the
-  nearest pixel. Short of that, the kite falls back, with no swing and no refusal. It's the pull that
-  counts, even where the ground holds the branch back. A kite that's level with its parent needs a
-  pull of about a step and a third, either way. A press that moves under ten pixels is a tap.
 - Once the target is sounding, the kites hold still until you undo, start over or go on.
 - Asking to hear a chord turns Mute off.
 - Undo takes a swing off the count, and hints cost nothing.
@@ -293,6 +307,10 @@ which the page never comes near. The proofs cover the rules alone, so these are 
   audible and within a tenth of a semitone, with no stray note or clipping. It also checks Mute, a
   solution's ringing, two kites on one note, and that a change of key retunes the flutes and stops
   the ringing. Nobody has listened to it, and no test has a real sound device.
+- **Larger text and short phones.** site/test/enlarge.py and fit.py put the built page in random
+  windows within the limits, with its longest names and messages. No word or button may be cut off
+  or cover another, or a kite's wing, and every button has to take a press. fit.py also checks
+  that play doesn't scroll, and which swipes do. Fingers are only emulated, and fonts vary by device.
 - **Stars and contrast.** site/test/see.py reads the built page's pixels, in light and dark themes,
   with and without forced colors. The solid stars have to be those that were earned. At each of the
   four hours, a button's icon and words need a contrast of 3 to 1 with what's behind them, unless
