@@ -2,6 +2,7 @@
 // Unlike the model's games, these go to free flights, and stop partway through a retie or a
 // playback.
 import test_tabs { BrowserTab, css, open_tab, wait }
+import ./acting { pick }
 import ./harmony { note_name }
 import ./paper { Paper, paper_of }
 import ./reading {

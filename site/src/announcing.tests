@@ -1,6 +1,7 @@
 // Page tests of what a screen reader is told in the workshop.
 import test_tabs { BrowserTab, css, open_tab, wait }
-import ./reading { drag_through, ideas, narration, news, pick, press_rungs, retie, verdict }
+import ./acting { drag_through, ideas, pick, press_rungs, retie }
+import ./reading { narration, news, verdict }
 
 with test_tabs
 

@@ -1,8 +1,10 @@
 import test_tabs { css, open_tab, wait }
+import ./acting { pick }
 import ./flutes { Speaker }
+import ./hearing { FakeSpeaker }
 import ./reading {
-  FakeSpeaker, chords, intervals, is_on_rung, met_notes, notes, pick, place_of, stars, status,
-  swing_count, target_notes,
+  chords, intervals, is_on_rung, met_notes, notes, place_of, stars, status, swing_count,
+  target_notes,
 }
 
 with test_tabs, Speaker = FakeSpeaker {}

@@ -1,9 +1,7 @@
 // Tests in a real browser, with the real speaker.
 import test_tabs { BrowserTab, css, open_tab, role, wait }
-import ./reading {
-  change_key, ideas, is_chosen, key_shown, notes, pick, place_of, stars, target_notes, title,
-  verdict,
-}
+import ./acting { change_key, ideas, pick }
+import ./reading { is_chosen, key_shown, notes, place_of, stars, target_notes, title, verdict }
 
 with test_tabs
 

@@ -1,12 +1,14 @@
 // Page tests of previewing a swing, and of dragging a kite.
 import random
 import test_tabs { BrowserTab, css, open_tab, wait }
+import ./acting { pick }
 import ./day
 import ./flutes { Speaker }
 import ./harmony { note_name }
+import ./hearing { FakeSpeaker }
 import ./model { Model }
 import ./paper { paper_of }
-import ./reading { FakeSpeaker, is_on_rung, notes, pick, place_of, stars, status, swing_count }
+import ./reading { is_on_rung, notes, place_of, stars, status, swing_count }
 
 with test_tabs, Speaker = FakeSpeaker {}
 

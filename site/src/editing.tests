@@ -1,9 +1,11 @@
 // Page tests of the edits that can be made in the workshop.
 import test_tabs { css, open_tab, wait }
+import ./acting { drag_through, pick, press_rungs, retie }
 import ./flutes { Speaker }
+import ./hearing { FakeSpeaker, hum, plucks }
 import ./reading {
-  FakeSpeaker, chords, description, drag_through, hum, is_chosen, is_on_rung, notes, parents, pick,
-  place_of, retie, press_rungs, rungs, status, target_notes, title, verdict,
+  chords, description, is_chosen, is_on_rung, notes, parents, place_of, rungs, status, target_notes,
+  title, verdict,
 }
 
 with test_tabs, Speaker = FakeSpeaker {}
@@ -184,7 +186,7 @@ test "Retie has the rings and refusals of play, any number of times" {
   expect status(tab).starts_with("A branch needs a new parent") and tab.is_disabled("Undo")
   pick(tab, ["white"])
   expect parents(tab) == ["white", "white"] and tab.count(css(".offered")) == 0
-  expect Speaker.pluck.calls.size == 3
+  expect plucks().size == 3
 
   retie(tab, "red", "green")
   expect parents(tab) == ["green", "white"] and notes(tab) == ["G4", "B4", "D5"]

@@ -1,7 +1,8 @@
 // Page tests of the wild wind, free flight and challenges.
 import test_tabs { css, open_tab }
+import ./acting { pick, solve_by_hints }
 import ./harmony { note_name }
-import ./reading { notes, pick, solve_by_hints, stars, swing_count, target_notes, title }
+import ./reading { notes, stars, swing_count, target_notes, title }
 import ./wind { Seed }
 
 with test_tabs

@@ -1,8 +1,10 @@
 // Page tests of the hints.
 import test_tabs { css, open_tab }
+import ./acting { pick, solve_by_hints }
 import ./day
 import ./flutes { Speaker }
-import ./reading { FakeSpeaker, pick, solve_by_hints, stars, status }
+import ./hearing { FakeSpeaker }
+import ./reading { stars, status }
 
 with test_tabs, Speaker = FakeSpeaker {}
 

@@ -1,9 +1,8 @@
 // Page tests of the links that the workshop gives. People keep these, so their answers never
 // change.
 import test_tabs { css, open_tab }
-import ./reading {
-  description, notes, pick, solve_by_hints, stars, swing_count, target_notes, title,
-}
+import ./acting { pick, solve_by_hints }
+import ./reading { description, notes, stars, swing_count, target_notes, title }
 
 with test_tabs
 

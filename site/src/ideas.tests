@@ -1,6 +1,7 @@
 // Page tests of the workshop's Ideas.
 import test_tabs { css, open_tab }
-import ./reading { drag_through, ideas, notes, parents, pick, retie, target_notes, verdict }
+import ./acting { drag_through, ideas, pick, retie }
+import ./reading { notes, parents, target_notes, verdict }
 
 with test_tabs
 

@@ -1,6 +1,7 @@
 // Page tests of coming back to the workshop's draft.
 import test_tabs { css, open_blank_tab, open_tab }
-import ./reading { notes, parents, pick, press_rungs, retie, target_notes, verdict }
+import ./acting { pick, press_rungs, retie }
+import ./reading { notes, parents, target_notes, verdict }
 
 with test_tabs
 

@@ -1,7 +1,8 @@
 // Page tests of the shortcuts that the help lists.
 import test_tabs { css, open_tab, wait }
 import ./flutes { Speaker }
-import ./reading { FakeSpeaker, status, swing_count, title }
+import ./hearing { FakeSpeaker }
+import ./reading { status, swing_count, title }
 
 with test_tabs, Speaker = FakeSpeaker {}
 

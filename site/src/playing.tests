@@ -1,16 +1,16 @@
 // Plays random games on the page and on the slow model, and compares them after every step.
 import test_tabs { BrowserTab, css, open_tab, wait }
+import ./acting { change_key, retie, tap }
 import ./day
 import ./flutes { Speaker }
+import ./hearing { FakeSpeaker, hum }
 import ./model { Model }
 import ./reading {
-  FakeSpeaker, chords, description, intervals, is_on_rung, key_shown, met_notes, narration, news,
-  notes, stars, status, swing_count, target_notes,
+  chords, colors, description, intervals, is_on_rung, key_shown, met_notes, narration, news, notes,
+  stars, status, swing_count, target_notes,
 }
 
 with test_tabs, Speaker = FakeSpeaker {}
-
-const colors: List<Text> = ["white", "red", "green", "violet", "orange", "blue", "pink"]
 
 // From the ground up, in a puzzle's own key.
 const letters: List<Text> = ["F♯", "G", "A♭", "A", "B♭", "B", "C", "C♯", "D", "E♭", "E", "F"]
@@ -70,8 +70,6 @@ fn Game.come_back(edit self) {
   @attempts = copy @attempts[began..=@now]
   @now -= began
 }
-
-fn tap(tab: BrowserTab, kite: Int) { tab.press_in(css(".kite.{colors[kite]}"), "enter") }
 
 fn Game.swing(edit self, tab: BrowserTab, kite: Int) {
   tap(tab, kite)
@@ -245,7 +243,7 @@ fn Game.expect_to_show_in(self, tab: BrowserTab) {
 
   // In a puzzle's own key, step 15 is the A at 440 Hz.
   wait(20ms)
-  expect Speaker.hum.calls.last().map(call => call.args.frequencies.map(hertz => hertz.to_fixed(1)))
+  expect hum()
     == heights.map(height => (440.0 * 2.0.pow(F64(height + @semitones - 15) / 12.0)).to_fixed(1))
 }
 

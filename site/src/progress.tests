@@ -1,6 +1,7 @@
 // Page tests of going from puzzle to puzzle, and of the scores that are kept.
 import test_tabs { BrowserTab, css, open_blank_tab, open_tab }
-import ./reading { chords, notes, pick, solve_by_hints, stars, status, swing_count, title }
+import ./acting { pick, solve_by_hints }
+import ./reading { chords, notes, stars, status, swing_count, title }
 
 // These use the real speaker, since a page that's being left can't reach a fake one.
 with test_tabs

@@ -1,7 +1,9 @@
 // Page tests of Edit, which puts a home-made puzzle in place of the workshop's draft.
 import test_tabs { BrowserTab, css, open_blank_tab, open_tab }
+import ./acting { ideas, pick }
 import ./flutes { Speaker }
-import ./reading { FakeSpeaker, ideas, notes, pick, swing_count, target_notes, title, verdict }
+import ./hearing { FakeSpeaker }
+import ./reading { notes, swing_count, target_notes, title, verdict }
 
 with test_tabs, Speaker = FakeSpeaker {}
 

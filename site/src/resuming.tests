@@ -1,6 +1,7 @@
 // Page tests of coming back to an attempt that wasn't finished.
 import test_tabs { css, open_blank_tab, open_tab }
-import ./reading { notes, pick, swing_count }
+import ./acting { pick }
+import ./reading { notes, swing_count }
 
 // These use the real speaker, since a page that's being left can't reach a fake one.
 with test_tabs

@@ -1,9 +1,9 @@
 // Page tests of the spare retie.
 import test_tabs { BrowserTab, css, open_tab, wait }
+import ./acting { pick }
 import ./flutes { Speaker }
-import ./reading {
-  FakeSpeaker, intervals, is_on_rung, notes, pick, place_of, rungs, status, swing_count,
-}
+import ./hearing { FakeSpeaker }
+import ./reading { intervals, is_on_rung, notes, place_of, rungs, status, swing_count }
 
 with test_tabs, Speaker = FakeSpeaker {}
 

@@ -1,8 +1,7 @@
 // Page tests of going between the workshop and the puzzles that it makes.
 import test_tabs { BrowserTab, css, open_tab }
-import ./reading {
-  ideas, notes, parents, pick, press_rungs, retie, stars, status, target_notes, title, verdict,
-}
+import ./acting { ideas, pick, press_rungs, retie }
+import ./reading { notes, parents, stars, status, target_notes, title, verdict }
 
 with test_tabs
 

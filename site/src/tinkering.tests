@@ -1,16 +1,14 @@
 // Makes random edits in the workshop and on a slow model, and compares them after every step.
 import test_tabs { BrowserTab, becomes_true, css, open_blank_tab, open_tab }
+import ./acting { ideas, press_rungs, retie, tap }
 import ./flutes { Speaker }
 import ./harmony { chord_name, note_name, note_names }
+import ./hearing { FakeSpeaker }
 import ./model { Model }
-import ./reading {
-  FakeSpeaker, ideas, is_chosen, news, notes, parents, press_rungs, target_notes, verdict,
-}
+import ./reading { colors, is_chosen, news, notes, parents, target_notes, verdict }
 import ./rig { Height }
 
 with test_tabs, Speaker = FakeSpeaker {}
-
-const colors: List<Text> = ["white", "red", "green", "violet", "orange", "blue", "pink"]
 
 type Kite = Int where 0 <= it <= 6
 type Rung = Int where 1 <= it <= 30
@@ -80,10 +78,6 @@ fn Sketch.remove(edit self, gone: Int) {
 }
 
 fn dashed(numbers: [Int]) -> Text { numbers.map(number => "{number}").join("-") }
-
-fn tap(tab: BrowserTab, kite: Int, key: Str = "enter") {
-  tab.press_in(css(".kite.{colors[kite]}"), key)
-}
 
 fn Sketch.change(edit self, tab: BrowserTab, step: Step) {
   kites = @sky.heights.size

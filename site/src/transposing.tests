@@ -1,10 +1,11 @@
 // Page tests of playing a puzzle in another key.
 import test_tabs { css, open_tab, wait }
+import ./acting { change_key, drag_through, pick, retie, solve_by_hints }
 import ./flutes { Speaker }
+import ./hearing { FakeSpeaker, hum, plucks }
 import ./reading {
-  FakeSpeaker, change_key, chords, description, drag_through, hum, intervals, is_on_rung, key_shown,
-  met_notes, narration, news, notes, parents, pick, retie, solve_by_hints, stars, status,
-  swing_count, target_notes, title,
+  chords, description, intervals, is_on_rung, key_shown, met_notes, narration, news, notes, parents,
+  stars, status, swing_count, target_notes, title,
 }
 
 with test_tabs, Speaker = FakeSpeaker {}
@@ -153,8 +154,7 @@ test "a retie and a solution are plucked in the key, and only once" {
   pick(tab, ["violet"])
   change_key(tab, 1)
   wait(1s)
-  expect Speaker.pluck.calls.map(call => call.args.frequencies.map(hertz => hertz.to_fixed(0)))
-    == [["294", "440"], ["698", "880", "1047", "1319"]]
+  expect plucks() == [["293.7", "440.0"], ["698.5", "880.0", "1046.5", "1318.5"]]
 }
 
 test "the Up key stops at six semitones, and the way back is announced" {

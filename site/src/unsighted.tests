@@ -1,6 +1,7 @@
 // Page tests of what a screen reader is told.
 import test_tabs { css, open_tab, wait }
-import ./reading { description, narration, news, pick, solve_by_hints, status, title }
+import ./acting { pick, solve_by_hints }
+import ./reading { description, narration, news, status, title }
 
 // These use the real speaker, since a page that's being left can't reach a fake one.
 with test_tabs
