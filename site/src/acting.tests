@@ -1,6 +1,6 @@
 // Helpers that work the page, as a player would.
 import test_tabs { BrowserTab, becomes_true, css, wait }
-import ./reading { colors, place_of, stars, status }
+import ./reading { colors, place_of, rung_y, stars, status }
 
 // Clicks each kite in turn, and lets it come to rest.
 pub fn pick(tab: BrowserTab, kites: [Str]) {
@@ -50,13 +50,34 @@ pub fn solve_by_hints(tab: BrowserTab) {
   }
 }
 
-// Takes hold of a kite, and drags it to each height in turn without letting go.
-pub fn drag_through(tab: BrowserTab, color: Str, heights: [Int]) {
+// The pointer's places are given in this.
+pub const picture = css(".stage > svg")
+
+pub type Pointer = mouse | finger
+
+// Takes hold of a kite once it's at rest, and drags it to each height in turn without letting go.
+pub fn drag_through(tab: BrowserTab, color: Str, heights: [F64], pointer: Pointer = :mouse) {
   wait(2s)
   (x, y) = place_of(tab, ".kite.{color}")
-  (picture, first) = (css(".stage > svg"), place_of(tab, ".ladder > g:nth-of-type(1)").1)
-  step = first - place_of(tab, ".ladder > g:nth-of-type(2)").1
-  tab.point_at(picture, x, y)
-  tab.pointer_down()
-  for height in heights { tab.point_at(picture, x, first - F64(height - 1) * step) }
+  first = rung_y(tab, 1)
+  step = first - rung_y(tab, 2)
+  path = heights.map(height => first - (height - 1.0) * step)
+  match pointer {
+    :mouse => {
+      tab.point_at(picture, x, y)
+      tab.pointer_down()
+      for to in path { tab.point_at(picture, x, to) }
+    }
+    :finger => {
+      tab.finger_down(picture, x, y)
+      for to in path { tab.finger_move(picture, x, to) }
+    }
+  }
+}
+
+// The same, but then it lets go, and lets the kite come to rest.
+pub fn drag_and_drop(tab: BrowserTab, color: Str, heights: [F64], pointer: Pointer = :mouse) {
+  drag_through(tab, color, heights, pointer: pointer)
+  if pointer == :mouse { tab.pointer_up() } else { tab.finger_up() }
+  wait(2s)
 }

@@ -3,7 +3,7 @@ import ./acting { pick }
 import ./flutes { Speaker }
 import ./hearing { FakeSpeaker }
 import ./reading {
-  chords, intervals, is_on_rung, met_notes, notes, place_of, stars, status, swing_count,
+  chords, intervals, is_on_rung, met_notes, notes, place_of, rung_y, stars, status, swing_count,
   target_notes,
 }
 
@@ -45,8 +45,7 @@ test "the ladder names its rungs, and has a bead on each kite's" {
   pick(tab, ["green"])
   expect tab.texts(css(".ladder > g:nth-of-type(6) .label")) == ["C4"]
   for (color, height) in [("white", 13), ("red", 9), ("green", 12)] {
-    rung = place_of(tab, ".ladder > g:nth-of-type({height})")
-    expect tab.attribute(css(".bead.{color}"), "cy") == "{rung.1}"
+    expect tab.attribute(css(".bead.{color}"), "cy") == "{rung_y(tab, height)}"
   }
 }
 

@@ -1,9 +1,14 @@
 // Tests in a real browser, with the real speaker.
 import test_tabs { BrowserTab, css, open_tab, role, wait }
-import ./acting { change_key, ideas, pick }
+import ./acting { change_key, ideas, pick, picture }
 import ./reading { is_chosen, key_shown, notes, place_of, stars, target_notes, title, verdict }
 
 with test_tabs
+
+// These are two phones upright, two on their sides, a tablet and a desktop.
+const windows: List<(Int, Int)> = [
+  (320, 568), (390, 800), (667, 375), (844, 390), (768, 1024), (1920, 1080),
+]
 
 test "Web Audio accepts everything that the flutes ask of it" {
   tab = open_tab("/")
@@ -16,7 +21,7 @@ test "Web Audio accepts everything that the flutes ask of it" {
 
 test "every kite and control fits the window, on a phone either way up and on a desktop" {
   set_time_limit(120s)
-  (width, height) = each((320, 568), (390, 800), (667, 375), (844, 390), (768, 1024), (1920, 1080))
+  (width, height) = each(windows)
   tab = open_tab("/?puzzle=16")
   tab.resize(width, height)
   wait(1s)
@@ -32,7 +37,7 @@ test "every kite and control fits the window, on a phone either way up and on a 
 
 test "a full workshop fits those windows, and every kite, rung and button can be pressed" {
   set_time_limit(120s)
-  (width, height) = each((320, 568), (390, 800), (667, 375), (844, 390), (768, 1024), (1920, 1080))
+  (width, height) = each(windows)
   tab = open_tab("/?kites=13-17-20-24-10-6-15&knots=0-1-2-0-4-0&chord=4-6-9-11-13-16-20")
   tab.resize(width, height)
   wait(1s)
@@ -68,7 +73,7 @@ test "a full workshop fits those windows, and every kite, rung and button can be
 
 test "in another key, the title can be read and every button and kite pressed, in those windows" {
   set_time_limit(120s)
-  (width, height) = each((320, 568), (390, 800), (667, 375), (844, 390), (768, 1024), (1920, 1080))
+  (width, height) = each(windows)
   tab = open_tab("/?kites=13-17-20&knots=0-1&chord=6-9-13")
   tab.resize(width, height)
   wait(1s)
@@ -103,7 +108,7 @@ test "in another key, the title can be read and every button and kite pressed, i
 
 test "the key buttons don't cover a kite on the lowest step, in those windows" {
   set_time_limit(120s)
-  (width, height) = each((320, 568), (390, 800), (667, 375), (844, 390), (768, 1024), (1920, 1080))
+  (width, height) = each(windows)
 
   // Its long strings make the ladder as tall as a home-made puzzle's can be.
   tab = open_tab("/?kites=21-22-21-21-21-21-1&knots=0-0-0-0-0-0&chord=1-20-21")
@@ -145,7 +150,7 @@ test "on a phone, a tap on a kite's note doesn't swing the kite beside it" {
   expect notes(tab)[1..3] == ["C♯4", "D4"]
 
   (x, y) = place_of(tab, ".kite.red")
-  tab.point_at(css(".stage > svg"), x + 9.0, y - 2.0)
+  tab.point_at(picture, x + 9.0, y - 2.0)
   tab.pointer_down()
   tab.pointer_up()
   expect notes(tab)[1..3] == ["B4", "D4"]

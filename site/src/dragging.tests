@@ -1,32 +1,15 @@
 // Page tests of previewing a swing, and of dragging a kite.
 import random
 import test_tabs { BrowserTab, css, open_tab, wait }
-import ./acting { pick }
+import ./acting { Pointer, drag_and_drop, drag_through, pick, picture }
 import ./day
 import ./flutes { Speaker }
 import ./harmony { note_name }
-import ./hearing { FakeSpeaker }
+import ./hearing { FakeSpeaker, hum }
 import ./model { Model }
-import ./paper { paper_of }
-import ./reading { is_on_rung, notes, place_of, stars, status, swing_count }
+import ./reading { colors, is_on_rung, notes, place_of, rung_y, stars, status, swing_count }
 
 with test_tabs, Speaker = FakeSpeaker {}
-
-const picture = css(".stage > svg")
-
-// The point in the green kite's column that's level with a rung.
-fn green_at(tab: BrowserTab, height: Int) -> (F64, F64) {
-  (place_of(tab, ".kite.green").0, place_of(tab, ".ladder > g:nth-of-type({height})").1)
-}
-
-// The green kite starts on step 6, and would swing to 12.
-fn drag_green_to(tab: BrowserTab, height: Int) {
-  (x, from) = green_at(tab, 6)
-  tab.point_at(picture, x, from)
-  tab.pointer_down()
-  tab.point_at(picture, x, green_at(tab, height).1)
-  wait(2s)
-}
 
 test "pointing at a kite outlines where its branch would land, and moves nothing" {
   tab = open_tab("/")
@@ -51,15 +34,17 @@ test "an outline on the lowest step has its note, and one on the ground is cross
   expect other.texts(css(".outline")) == ["A3", "✕", "✕"] and other.count(css(".grounded")) == 2
 }
 
+// In the first puzzle, the green kite starts on step 6, and would swing across step 9 to 12.
 test "a kite follows a drag, and swings once when it's let go" {
   tab = open_tab("/")
   tab.click("Hear the kites hum")
-  drag_green_to(tab, 10)
-  expect place_of(tab, ".kite.green").1.is_near(green_at(tab, 10).1, 1.0)
+  drag_through(tab, "green", [10])
+  wait(2s)
+  expect place_of(tab, ".kite.green").1.is_near(rung_y(tab, 10), 1.0)
   expect swing_count(tab) == "0 swings"
 
   // Its flute has slid up to the E that it's level with.
-  expect Speaker.hum.calls.last() is some(call) and call.args.frequencies[2].is_near(329.6, 1.0)
+  expect hum()[2] == "329.6"
   tab.pointer_up()
   wait(2s)
   expect is_on_rung(tab, ".kite.green", 12) and swing_count(tab) == "1 swing"
@@ -71,7 +56,8 @@ test "a kite follows a drag, and swings once when it's let go" {
 
 test "a kite that's dragged only a little, or the wrong way, falls back" {
   tab = open_tab("/")
-  drag_green_to(tab, each(7, 2))
+  drag_through(tab, "green", [each(7.0, 2.0)])
+  wait(2s)
   tab.pointer_up()
   wait(2s)
   expect is_on_rung(tab, ".kite.green", 6) and swing_count(tab) == "0 swings"
@@ -79,7 +65,7 @@ test "a kite that's dragged only a little, or the wrong way, falls back" {
 
 test "sliding off a kite sideways isn't a tap" {
   tab = open_tab("/")
-  (x, y) = green_at(tab, 6)
+  (x, y) = place_of(tab, ".kite.green")
   tab.point_at(picture, x, y)
   tab.pointer_down()
   tab.point_at(picture, x - 200.0, y)
@@ -89,7 +75,8 @@ test "sliding off a kite sideways isn't a tap" {
 
 test "a drag counts for nothing if a key changes the sky meanwhile" {
   tab = open_tab("/")
-  drag_green_to(tab, 11)
+  drag_through(tab, "green", [11])
+  wait(2s)
   tab.press("enter")
   tab.pointer_up()
   expect swing_count(tab) == "1 swing"
@@ -97,7 +84,8 @@ test "a drag counts for nothing if a key changes the sky meanwhile" {
 
 test "Escape lets go of a drag" {
   tab = open_tab("/")
-  drag_green_to(tab, 11)
+  drag_through(tab, "green", [11])
+  wait(2s)
   tab.press("escape")
   tab.pointer_up()
   wait(2s)
@@ -106,15 +94,15 @@ test "Escape lets go of a drag" {
 
 test "a finger can tap or drag, and an interrupted drag swings nothing" {
   tab = open_tab("/")
-  (x, y) = green_at(tab, 6)
+  (x, y) = place_of(tab, ".kite.green")
   tab.finger_down(picture, x, y)
-  tab.finger_move(picture, x, green_at(tab, 11).1)
+  tab.finger_move(picture, x, rung_y(tab, 11))
   tab.cancel_touch()
   wait(2s)
   expect is_on_rung(tab, ".kite.green", 6) and swing_count(tab) == "0 swings"
 
   tab.finger_down(picture, x, y)
-  tab.finger_move(picture, x, green_at(tab, 11).1)
+  tab.finger_move(picture, x, rung_y(tab, 11))
   tab.finger_up()
   wait(2s)
   tab.tap(css(".kite.red"))
@@ -123,7 +111,7 @@ test "a finger can tap or drag, and an interrupted drag swings nothing" {
 
 test "a second finger doesn't pull the kite that the first is holding" {
   tab = open_tab("/")
-  (x, y) = green_at(tab, 6)
+  (x, y) = place_of(tab, ".kite.green")
   tab.finger_down(picture, x, y)
   tab.finger_down(picture, x - 100.0, y - 200.0, finger: 2)
   tab.finger_move(picture, x - 100.0, y - 205.0, finger: 2)
@@ -134,37 +122,16 @@ test "a second finger doesn't pull the kite that the first is holding" {
   expect swing_count(tab) == "0 swings"
 }
 
-type Pointer = mouse | finger
-
-// Takes hold of a kite by its middle, pulls it up by each number of steps in turn, and lets go.
-fn pull(tab: BrowserTab, pointer: Pointer, color: Str, path: [F64]) {
-  (x, y) = place_of(tab, ".kite.{color}")
-  step = green_at(tab, 1).1 - green_at(tab, 2).1
-  match pointer {
-    :mouse => {
-      tab.point_at(picture, x, y)
-      tab.pointer_down()
-      for steps in path { tab.point_at(picture, x, y - steps * step) }
-      tab.pointer_up()
-    }
-    :finger => {
-      tab.finger_down(picture, x, y)
-      for steps in path { tab.finger_move(picture, x, y - steps * step) }
-      tab.finger_up()
-    }
-  }
-
-  wait(2s)
-}
-
 test "a kite that's let go a step short of its parent falls back, even if it had been past" {
   pointer = each(Pointer.mouse, Pointer.finger)
   tab = open_tab("/?puzzle=1")
-  pull(tab, pointer, "red", [3.0])
+
+  // The red kite is on step 9, and its parent on 13.
+  drag_and_drop(tab, "red", [12], pointer: pointer)
   expect is_on_rung(tab, ".kite.red", 9) and swing_count(tab) == "0 swings"
-  pull(tab, pointer, "red", [5.0, 3.0])
+  drag_and_drop(tab, "red", [14, 12], pointer: pointer)
   expect is_on_rung(tab, ".kite.red", 9) and swing_count(tab) == "0 swings"
-  pull(tab, pointer, "red", [5.0])
+  drag_and_drop(tab, "red", [14], pointer: pointer)
   expect notes(tab) == ["G4", "B4", "D5"] and stars(tab) == 3
 }
 
@@ -172,9 +139,11 @@ test "it's the pull that asks for a swing, even where the ground holds the branc
   pointer = each(Pointer.mouse, Pointer.finger)
   tab = open_tab("/?puzzle=4")
   advice = status(tab)
-  pull(tab, pointer, "green", [-2.0])
+
+  // The green kite is on step 9, and its parent on 6.
+  drag_and_drop(tab, "green", [7], pointer: pointer)
   expect is_on_rung(tab, ".kite.green", 9) and status(tab) == advice
-  pull(tab, pointer, "green", [-4.0])
+  drag_and_drop(tab, "green", [5], pointer: pointer)
   expect status(tab) == "That swing would bring the violet kite down in the rice."
   expect swing_count(tab) == "0 swings"
 }
@@ -182,11 +151,11 @@ test "it's the pull that asks for a swing, even where the ground holds the branc
 test "a short drag isn't taken for a tap if a key changed the sky before it began to move" {
   tab = open_tab("/?puzzle=1")
   pick(tab, ["green"])
-  (x, y) = green_at(tab, 12)
+  (x, y) = place_of(tab, ".kite.green")
   tab.point_at(picture, x, y)
   tab.pointer_down()
   tab.press("z")
-  tab.point_at(picture, x, green_at(tab, 13).1)
+  tab.point_at(picture, x, rung_y(tab, 13))
   tab.pointer_up()
   expect swing_count(tab) == "0 swings"
 }
@@ -194,7 +163,7 @@ test "a short drag isn't taken for a tap if a key changed the sky before it bega
 test "a kite that's level with its parent is swung by a pull of a step and a half, either way" {
   (steps, count) = each((1.2, "0 swings"), (-1.2, "0 swings"), (1.5, "1 swing"), (-1.5, "1 swing"))
   tab = open_tab("/?kites=13-13-17&knots=0-1&chord=9-13")
-  pull(tab, :mouse, "red", [steps])
+  drag_and_drop(tab, "red", [13.0 + steps])
   expect swing_count(tab) == count
 }
 
@@ -215,7 +184,8 @@ test "in every puzzle, a drag asks for a swing just when it's let go at the pare
     path = [-2.0 * to_parent / to_parent.abs()]
       + [through, to].map(eighths => to_parent * F64(eighths) / 8.0)
     earlier = status(tab)
-    pull(tab, Pointer.all[rng.below(2)], paper_of(kite).name, path)
+    heights = path.map(steps => F64(sky.heights[kite]) + steps)
+    drag_and_drop(tab, colors[kite], heights, pointer: Pointer.all[rng.below(2)])
     if to < 8 {
       expect status(tab) == earlier
     } else if sky.swung(kite).is_aloft() {

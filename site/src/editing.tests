@@ -1,6 +1,6 @@
 // Page tests of the edits that can be made in the workshop.
 import test_tabs { css, open_tab, wait }
-import ./acting { drag_through, pick, press_rungs, retie }
+import ./acting { drag_through, pick, picture, press_rungs, retie }
 import ./flutes { Speaker }
 import ./hearing { FakeSpeaker, hum, plucks }
 import ./reading {
@@ -130,7 +130,6 @@ test "an Undo in the middle of a drag drops the drag" {
 
 test "a finger drags a kite, and a second finger doesn't take it over" {
   tab = open_tab("/?workshop")
-  picture = css(".stage > svg")
   (red, green) = (place_of(tab, ".kite.red"), place_of(tab, ".kite.green"))
   tab.finger_down(picture, red.0, red.1)
   tab.finger_move(picture, red.0, green.1)

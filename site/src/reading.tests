@@ -24,9 +24,12 @@ pub fn place_of(tab: BrowserTab, selector: Str) -> (F64, F64) {
   (x, y)
 }
 
+pub fn rung_y(tab: BrowserTab, height: Int) -> F64 {
+  place_of(tab, ".ladder > g:nth-of-type({height})").1
+}
+
 pub fn is_on_rung(tab: BrowserTab, selector: Str, height: Int) -> Bool {
-  rung = place_of(tab, ".ladder > g:nth-of-type({height})")
-  place_of(tab, selector).1.is_near(rung.1, 0.01)
+  place_of(tab, selector).1.is_near(rung_y(tab, height), 0.01)
 }
 
 pub fn status(tab: BrowserTab) -> Text {

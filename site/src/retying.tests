@@ -3,7 +3,7 @@ import test_tabs { BrowserTab, css, open_tab, wait }
 import ./acting { pick }
 import ./flutes { Speaker }
 import ./hearing { FakeSpeaker }
-import ./reading { intervals, is_on_rung, notes, place_of, rungs, status, swing_count }
+import ./reading { intervals, is_on_rung, notes, place_of, rung_y, rungs, status, swing_count }
 
 with test_tabs, Speaker = FakeSpeaker {}
 
@@ -30,7 +30,7 @@ test "the ladder grows to fit a kite that a retie lets fly higher, and shrinks w
   pick(tab, ["red", "pink", "red"])
   expect notes(tab)[1] == "B6" and rungs(tab) == 42 and is_on_rung(tab, ".kite.red", 41)
   expect place_of(tab, ".kite.red").1 > 0.0
-  expect tab.attribute(css(".bead.red"), "cy") == "{place_of(tab, ".ladder > g:nth-of-type(41)").1}"
+  expect tab.attribute(css(".bead.red"), "cy") == "{rung_y(tab, 41)}"
   tab.click("Start over")
   wait(2s)
   expect rungs(tab) == 25
