@@ -105,7 +105,7 @@ def the_invitation_outlasts_alt_tab(player):
 
 def the_kites_are_drawn_humming_just_when_they_can_be_heard(player):
     is_heard = "window.audio?.state == 'running'"
-    for key in KEY_CODES:
+    for key in [*KEY_CODES, " ", "h", "t"]:
         player.visit("/?puzzle=1")
         player.tab.run("AudioContext = class extends AudioContext { constructor() { window.audio = super() } }")
         player.press(key)

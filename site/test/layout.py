@@ -37,7 +37,7 @@ def stage(player, *steps):
             player.tab.visit(f"/{step}")
             player.wait_until("$$('.kite').length")
         else:
-            player.tab.run(f"$$(`{step}`)[0].dispatchEvent(new MouseEvent('click', {{ bubbles: true }}))")
+            player.activate(step, as_person=False)
         player.wait_until("!$$('.pending').length")
 
 

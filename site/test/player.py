@@ -1,23 +1,35 @@
-"""Works the built page with Chromium's own mouse, finger and keys."""
+"""Works the built page with Chromium's own mouse, finger and keys, or as a screen reader does."""
 
 BUTTON_BITS = {"none": 0, "left": 1, "right": 2, "middle": 4}
 KEY_CODES = {
     "Alt": 18, "Control": 17, "Meta": 91, "Shift": 16, "CapsLock": 20, "Escape": 27,
-    "Tab": 9, "Enter": 13, "ArrowUp": 38, " ": 32, "h": 72, "t": 84,
+    "Tab": 9, "Enter": 13, "ArrowUp": 38,
 }
+
+# A screen reader's click has no pointer. This waits for its target, and then for the page to act.
+ACTIVATE = """async selector => {
+  const nextFrame = () => new Promise(requestAnimationFrame)
+  while (!$$(selector).length) await nextFrame()
+  $$(selector)[0].dispatchEvent(new PointerEvent("click", { bubbles: true, cancelable: true }))
+  await nextFrame()
+  await nextFrame()
+}"""
 
 
 class Player:
-    def __init__(self, tab):
-        self.tab = tab
-        select = "window.$$ = selector => [...document.querySelectorAll(selector)]"
-        tab.call("Page.addScriptToEvaluateOnNewDocument", source=select)
+    def __init__(self, tab, picks_by="mouse", has_motion=False):
+        """Without motion, the kites go straight to their rungs."""
+        self.tab, self.picks_by, self.has_motion = tab, picks_by, has_motion
+        self.add_script("window.$$ = selector => [...document.querySelectorAll(selector)]")
         self.set_theme("light")
 
+    def add_script(self, source):
+        """This runs in each page that's visited, before the page's own script."""
+        self.tab.call("Page.addScriptToEvaluateOnNewDocument", source=source)
+
     def set_theme(self, scheme, is_forced=False):
-        """Less motion has the kites go straight to their rungs."""
         features = {
-            "prefers-reduced-motion": "reduce",
+            "prefers-reduced-motion": "no-preference" if self.has_motion else "reduce",
             "prefers-color-scheme": scheme,
             "forced-colors": "active" if is_forced else "none",
         }
@@ -67,9 +79,25 @@ class Player:
         for selector in selectors:
             self.click_at(self.middle_of(selector))
 
-    def press(self, key):
-        for kind in ["keyDown", "keyUp"]:
-            self.tab.call("Input.dispatchKeyEvent", type=kind, key=key, windowsVirtualKeyCode=KEY_CODES[key])
+    def activate(self, *selectors, as_person=True):
+        """Clicks as a screen reader does. Only a person's click can start the sound."""
+        for selector in selectors:
+            self.tab.run(f"({ACTIVATE})(`{selector}`)", as_person)
+
+    def focus(self, selector):
+        self.tab.run(f"$$(`{selector}`)[0].focus()")
+
+    def key(self, kind, key, is_repeat=False):
+        code = KEY_CODES.get(key) or ord(key.upper())
+        text = "\r" if key == "Enter" else "" if key in KEY_CODES else key
+        event = {"key": key, "text": text, "windowsVirtualKeyCode": code, "autoRepeat": is_repeat}
+        self.tab.call("Input.dispatchKeyEvent", type=f"key{kind}", **event)
+
+    def press(self, key, on=None):
+        if on:
+            self.focus(on)
+        self.key("Down", key)
+        self.key("Up", key)
         self.settle()
 
     def touch(self, *places):
@@ -86,4 +114,10 @@ class Player:
         self.wait_until("$$('.verdict:not(.pending)').length")
 
     def pick(self, colors):
-        self.click(*(f".kite.{color} .note" for color in colors.split()))
+        pick_one = {
+            "mouse": lambda kite: self.click(f"{kite} .note"),
+            "keyboard": lambda kite: self.press("Enter", on=kite),
+            "screen reader": self.activate,
+        }[self.picks_by]
+        for color in colors.split():
+            pick_one(f".kite.{color}")

@@ -33,13 +33,3 @@ window.AudioContext = class extends OfflineAudioContext {
     return Array.from(samples.slice(-count))
   }
 }
-
-// Clicks as a screen reader does, and gives the page a frame in which to act on it.
-window.press = async selector => {
-  const nextFrame = () => new Promise(requestAnimationFrame)
-  while (!document.querySelector(selector)) await nextFrame()
-  const click = new PointerEvent("click", { bubbles: true, cancelable: true })
-  document.querySelector(selector).dispatchEvent(click)
-  await nextFrame()
-  await nextFrame()
-}
