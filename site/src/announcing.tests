@@ -42,6 +42,13 @@ test "each edit is announced, with the verdict" {
   expect heard(tab) == "Redone. 3 kites, on G4, B4, D5. Set a target."
 }
 
+test "an edit in the first half second is all that's ever announced" {
+  tab = open_tab("/?workshop")
+  always(() => news(tab) == "", () => wait(400ms))
+  tab.press("up")
+  always(() => news(tab) == "Moved the white kite to A♭4. Set a target.", () => wait(2s))
+}
+
 test "a drag is announced once it's let go" {
   tab = open_tab("/?workshop")
   drag_through(tab, "green", [22, 23])

@@ -167,6 +167,16 @@ test "a kite that's level with its parent is swung by a pull of a step and a hal
   expect swing_count(tab) == count
 }
 
+test "the pull that swings it is between 1.3 and 1.4 steps" {
+  way = each(1.0, -1.0)
+  tab = open_tab("/?kites=13-13-17&knots=0-1&chord=9-13")
+  tab.resize(1280, 800)
+  drag_and_drop(tab, "red", [13.0 + 1.3 * way])
+  expect is_on_rung(tab, ".kite.red", 13) and swing_count(tab) == "0 swings"
+  drag_and_drop(tab, "red", [13.0 + 1.4 * way])
+  expect status(tab) == "E♭ G in 1 swing, the fewest possible."
+}
+
 // Each run needs Chromium, so this draws from a seed, where parameters would make hundreds of runs.
 test "in every puzzle, a drag asks for a swing just when it's let go at the parent or beyond" {
   set_time_limit(120s)

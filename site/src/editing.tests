@@ -1,6 +1,6 @@
 // Page tests of the edits that can be made in the workshop.
 import test_tabs { css, open_tab, wait }
-import ./acting { drag_through, pick, picture, press_rungs, retie }
+import ./acting { drag_and_drop, drag_through, pick, picture, press_rungs, retie }
 import ./flutes { Speaker }
 import ./hearing { FakeSpeaker, hum, plucks }
 import ./reading {
@@ -191,6 +191,16 @@ test "Retie has the rings and refusals of play, any number of times" {
   expect parents(tab) == ["green", "white"] and notes(tab) == ["G4", "B4", "D5"]
   tab.click("Undo")
   expect parents(tab) == ["white", "white"]
+}
+
+test "during a retie, a drag moves no kite and counts as a pick" {
+  tab = open_tab("/?workshop")
+  tab.click("Retie")
+  drag_and_drop(tab, "green", [23])
+  expect notes(tab) == ["G4", "B4", "D5"] and tab.is_disabled("Undo")
+  expect status(tab) == "Tie the green kite to which kite? Pick one that has a ring round it."
+  pick(tab, ["white"])
+  expect description(tab, "green") == "the green kite, D5, 7 steps above the white kite"
 }
 
 test "Escape, another edit or another puzzle drops a retie that's half chosen" {

@@ -1,6 +1,6 @@
 // Page tests of the hints.
 import test_tabs { css, open_tab }
-import ./acting { pick, solve_by_hints }
+import ./acting { pick, retie, solve_by_hints }
 import ./day
 import ./flutes { Speaker }
 import ./hearing { FakeSpeaker }
@@ -40,4 +40,25 @@ test "following the hints solves every puzzle at par" {
   tab.click("Puzzles")
   expect tab.count(css(".tile[href='?puzzle={number}'] .earned")) == 3
   expect tab.count(css(".tile .earned")) == 3
+}
+
+test "of several ways that are equally short, the hints keep to the same one" {
+  (address, way) = each(
+    ("/?puzzle=16", "red, violet to red, green, violet, orange, pink"),
+    ("/?kites=13-17-20-23&knots=0-1-2&chord=13-15-17-20", "green, violet to white, green, violet"),
+  )
+  tab = open_tab(address)
+  for move in way.split_text(", ") {
+    tab.press("h")
+    (kite, parent) = move.cut_text(" to ")
+    if parent is some(other) {
+      expect status(tab).starts_with("Press Retie, and tie the {kite} kite to the {other} kite.")
+      retie(tab, kite, other)
+    } else {
+      expect status(tab).starts_with("Swing the {kite} kite.")
+      pick(tab, [kite])
+    }
+  }
+
+  expect stars(tab) == 3
 }

@@ -205,3 +205,11 @@ test "the help says that it can be played with a screen reader, even on a phone"
   tab.click("Help")
   expect tab.has_text(css("dialog"), "The game can be played with a screen reader.")
 }
+
+test "a swing in the first half second is all that's ever announced" {
+  said = "1 swing. E minor 7. Missing F♯5. Extra E4."
+  tab = open_tab("/?puzzle=3")
+  always(() => news(tab) == "", () => wait(400ms))
+  tab.press_in(css(".kite.red"), "enter")
+  always(() => news(tab) == said, () => wait(2s))
+}

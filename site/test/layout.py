@@ -41,10 +41,14 @@ def stage(player, *steps):
         player.wait_until("!$$('.pending').length")
 
 
-def expect_no_fault(player, window, text_size, must_fit=False):
+def set_window(player, window, text_size):
     player.tab.call("Page.setFontSizes", fontSizes={"standard": text_size})
     player.resize(window)
     player.settle()
     assert player.tab.run("getComputedStyle(document.body).fontSize") == f"{text_size}px"
+
+
+def expect_no_fault(player, window, text_size, must_fit=False):
+    set_window(player, window, text_size)
     faults = player.tab.run(f"({FAULTS})({str(must_fit).lower()})")
     assert not faults, f"{player.text('.title')}, at {window} with text of {text_size}: {faults}"

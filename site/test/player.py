@@ -59,8 +59,11 @@ class Player:
     def text(self, selector):
         return self.tab.run(f"$$(`{selector}`).map(it => it.textContent).join(' ')")
 
+    def box_of(self, selector):
+        return self.tab.run(f"$$(`{selector}`)[0].getBoundingClientRect().toJSON()")
+
     def middle_of(self, selector):
-        box = self.tab.run(f"$$(`{selector}`)[0].getBoundingClientRect().toJSON()")
+        box = self.box_of(selector)
         return box["x"] + box["width"] / 2, box["y"] + box["height"] / 2
 
     def mouse(self, kind, place, button="none"):
