@@ -27,33 +27,19 @@ pub fn solve(flight: Flight, target: [Height]) -> List<Move>? {
     }
   }
 
-  (all_swings, all_reties) = (swings(flight.rig), reties(flight.rig))
-  var seen = Set.of([flight.rig])
-  var routes: List<Route> = [Route { rig: flight.rig, moves: [], has_spare: flight.has_spare() }]
-  spec var depth = 0
-  spec var searched = Set<Rig>()
+  var search = Search(flight)
+  while not search.routes.is_empty() {
+    invariant search.past.flight == flight and misses(search.past.searched, target)
 
-  // Each time round, the routes are one swing longer. Those that still have the spare come first.
-  while not routes.is_empty() {
-    invariant Search { depth, searched, seen, routes }.is_sound(flight, target)
-
-    if routes.first_where(route => harmony.is_match(route.rig.heights, target)) is some(found) {
+    if search.routes.first_where(route => harmony.is_match(route.rig.heights, target))
+        is some(found) {
       return found.moves
     }
 
-    spec search = Search { depth, searched, seen, routes }
-    retied = continued(routes.filter(route => route.has_spare), all_reties, edit seen)
-    routes += retied
-    proof after_reties(flight, target, search, all_reties, seen, retied)
-
-    spec level = Search { depth, searched, seen, routes }
-    routes = continued(routes, all_swings, edit seen)
-    proof after_swings(flight, target, level, all_swings, seen, routes)
-    spec searched = level.seen
-    spec depth += 1
+    _ = search.advance()
   }
 
-  proof nothing_is_left(flight, target, Search { depth, searched, seen, routes })
+  proof all_is_searched(flight, search.snapshot())
   none
 }
 
@@ -66,34 +52,19 @@ pub fn explore(flight: Flight) -> List<Route> {
     }
   }
 
-  (all_swings, all_reties) = (swings(flight.rig), reties(flight.rig))
-  var seen = Set.of([flight.rig])
-  var routes: List<Route> = [Route { rig: flight.rig, moves: [], has_spare: flight.has_spare() }]
+  var search = Search(flight)
   var found = List<Route>()
-  spec var depth = 0
-  spec var searched = Set<Rig>()
+  while not search.routes.is_empty() {
+    invariant search.past.flight == flight and search.snapshot().has_found(flight, found)
 
-  while not routes.is_empty() {
-    invariant Search { depth, searched, seen, routes }.is_sound(flight, [])
-    invariant Search { depth, searched, seen, routes }.has_found(flight, found)
-
-    spec search = Search { depth, searched, seen, routes }
-    retied = continued(routes.filter(route => route.has_spare), all_reties, edit seen)
-    routes += retied
-    proof nothing_matches_no_notes()
-    proof after_reties(flight, [], search, all_reties, seen, retied)
-
-    spec level = Search { depth, searched, seen, routes }
+    spec before = search.snapshot()
     spec earlier = found
-    found += routes
-    routes = continued(routes, all_swings, edit seen)
-    proof after_swings(flight, [], level, all_swings, seen, routes)
-    spec searched = level.seen
-    spec depth += 1
-    proof after_finding(flight, level, Search { depth, searched, seen, routes }, earlier, found)
+    finished = search.advance()
+    found += finished
+    proof after_finding(flight, before, search.snapshot(), earlier, finished, found)
   }
 
-  proof all_is_found(flight, Search { depth, searched, seen, routes }, found)
+  proof all_is_searched(flight, search.snapshot())
   found
 }
 
@@ -103,6 +74,53 @@ pub spec fn has_route_as_good(routes: [Route], way: [Move], end: Rig) -> Bool {
       and swings_in(route.moves) <= swings_in(way)
       and reties_in(route.moves) <= reties_in(way)
   }
+}
+
+// The search between two rounds. `routes` are the newest, which all have the same number of swings.
+// Those that still have the spare come first.
+type Search {
+  all_swings: List<Move>,
+  all_reties: List<Move>,
+  seen: Set<Rig>,
+  routes: List<Route>,
+  past: ProofOnly<Past>,
+}
+  claim are_the_swings(@all_swings, @past.flight.rig.size())
+  claim are_the_reties(@all_reties, @past.flight.rig.size())
+  claim @snapshot().is_sound(@past.flight)
+
+fn Search.new(flight: Flight) -> Search {
+  claim result.past.flight == flight
+  claim every rig: Rig { not result.past.searched.has(rig) }
+
+  Search {
+    all_swings: swings(flight.rig),
+    all_reties: reties(flight.rig),
+    seen: Set.of([flight.rig]),
+    routes: [Route { rig: flight.rig, moves: [], has_spare: flight.has_spare() }],
+    past: proof_only(Past { flight, depth: 0, searched: Set<Rig>() }),
+  }
+}
+
+// One round, which tries each retie and then each swing, and leaves the routes one swing longer.
+// It returns those that it has finished with. Its order decides between hints that are equally
+// good.
+fn Search.advance(edit self) -> List<Route> {
+  spec flight = old @past.flight
+  spec before = old @snapshot()
+  claim @past.flight == flight
+  claim are_true(flight, result, before.depth) and is_union(@past.searched, before.searched, result)
+  claim have_no_new_chord(result, before.routes)
+
+  retied = continued(@routes.filter(route => route.has_spare), @all_reties, edit @seen)
+  @routes += retied
+  proof after_reties(flight, before, @all_reties, @seen, retied)
+
+  spec halfway = Snapshot { ..before, seen: @seen, routes: @routes }
+  swung = continued(@routes, @all_swings, edit @seen)
+  proof after_swings(flight, halfway, @all_swings, @seen, swung)
+  @past = proof_only(Past { flight, depth: before.depth + 1, searched: halfway.seen })
+  replace(edit @routes, swung)
 }
 
 // Tries each move after each route, and keeps those that get somewhere new.

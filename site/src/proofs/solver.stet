@@ -1,5 +1,5 @@
 // Why the search misses no shorter way. After each round, `searched` holds every sky that's fewer
-// than `depth` swings away, and none of those is the target.
+// than `depth` swings away.
 part of solver
 
 spec fn are_the_swings(moves: [Move], kites: Int) -> Bool {
@@ -75,6 +75,12 @@ spec fn misses(rigs: Set<Rig>, target: [Height]) -> Bool {
   }
 }
 
+spec fn have_no_new_chord(routes: [Route], earlier: [Route]) -> Bool {
+  every route in routes {
+    any other in earlier { other.rig.heights == route.rig.heights }
+  }
+}
+
 spec fn holds_moves(rigs: Set<Rig>, from: Rig, moves: [Move]) -> Bool {
   every move in moves {
     every next: Rig {
@@ -112,16 +118,22 @@ spec fn holds_all_under(flight: Flight, rigs: Set<Rig>, depth: Int) -> Bool {
   }
 }
 
+// What the proof remembers of a search, and the code has no need of.
+spec data Past { flight: Flight, depth: Int, searched: Set<Rig> }
+
 // The search as it stands. `routes` are `depth` swings long, and lead to what's seen but not
 // searched.
-spec data Search { depth: Int, searched: Set<Rig>, seen: Set<Rig>, routes: List<Route> }
+spec data Snapshot { depth: Int, searched: Set<Rig>, seen: Set<Rig>, routes: List<Route> }
 
-spec fn Search.is_sound(self, flight: Flight, target: [Height]) -> Bool {
+spec fn Search.snapshot(self) -> Snapshot {
+  Snapshot { depth: @past.depth, searched: @past.searched, seen: @seen, routes: @routes }
+}
+
+spec fn Snapshot.is_sound(self, flight: Flight) -> Bool {
   are_true(flight, @routes, @depth)
     and @seen.has(flight.rig)
     and is_union(@seen, @searched, @routes)
     and holds_all_under(flight, @searched, @depth)
-    and misses(@searched, target)
     and holds_reties(flight, @searched)
     and holds_swings(@seen, @searched)
 }
@@ -142,14 +154,12 @@ spec fn is_continued(
 // The first half of a round. A retie moves no kite, so it brings no new chord.
 proof fn after_reties(
   flight: Flight,
-  target: [Height],
-  search: Search,
+  search: Snapshot,
   moves: [Move],
   seen: Set<Rig>,
   retied: [Route],
 ) {
-  require search.is_sound(flight, target) and are_the_reties(moves, flight.rig.size())
-  require every route in search.routes { not harmony.is_match(route.rig.heights, target) }
+  require search.is_sound(flight) and are_the_reties(moves, flight.rig.size())
   require is_continued(
     search.routes.filter(route => route.has_spare),
     moves,
@@ -157,14 +167,14 @@ proof fn after_reties(
     seen,
     retied,
   )
-  claim Search { ..search, seen, routes: search.routes + retied }.is_sound(flight, target)
-  claim misses(seen, target) and holds_reties(flight, seen)
+  claim Snapshot { ..search, seen, routes: search.routes + retied }.is_sound(flight)
+  claim have_no_new_chord(retied, search.routes) and holds_reties(flight, seen)
 
   spared = search.routes.filter(route => route.has_spare)
   prove every next in retied {
     next.is_true(flight, search.depth)
       and not may_retie(flight, next.rig)
-      and not harmony.is_match(next.rig.heights, target)
+      and any route in search.routes { route.rig.heights == next.rig.heights }
   } by {
     all_stay_true(flight, search.depth, spared, moves, next)
   }
@@ -185,17 +195,16 @@ proof fn after_reties(
 // The second half, after which all that had been seen has been searched.
 proof fn after_swings(
   flight: Flight,
-  target: [Height],
-  search: Search,
+  search: Snapshot,
   moves: [Move],
   seen: Set<Rig>,
   swung: [Route],
 ) {
-  require search.is_sound(flight, target) and are_the_swings(moves, flight.rig.size())
-  require misses(search.seen, target) and holds_reties(flight, search.seen)
+  require search.is_sound(flight) and are_the_swings(moves, flight.rig.size())
+  require holds_reties(flight, search.seen)
   require is_continued(search.routes, moves, search.seen, seen, swung)
-  claim Search { depth: search.depth + 1, searched: search.seen, seen, routes: swung }.is_sound(
-    flight, target,
+  claim Snapshot { depth: search.depth + 1, searched: search.seen, seen, routes: swung }.is_sound(
+    flight
   )
 
   prove every next in swung { next.is_true(flight, search.depth + 1) } by {
@@ -219,11 +228,11 @@ proof fn after_swings(
   }
 }
 
-proof fn nothing_is_left(flight: Flight, target: [Height], search: Search) {
-  require search.is_sound(flight, target) and search.routes.size == 0
+proof fn all_is_searched(flight: Flight, search: Snapshot) {
+  require search.is_sound(flight) and search.routes.size == 0
   claim every way: List<Move> {
     every end: Rig {
-      if flight.can_go(way, end) { not harmony.is_match(end.heights, target) }
+      if flight.can_go(way, end) { search.searched.has(end) }
     }
   } by {
     holds_the_end(flight, search.depth, search.searched, search.searched, way, end)
@@ -285,7 +294,7 @@ proof fn holds_the_end(
 
 // With no target, the search keeps its routes. `found` has one to each sky that has been searched,
 // and no way there is better.
-spec fn Search.has_found(self, flight: Flight, found: [Route]) -> Bool {
+spec fn Snapshot.has_found(self, flight: Flight, found: [Route]) -> Bool {
   (every route in found { flight.can_go(route.moves, route.rig) }) and every way: List<Move> {
     every end: Rig {
       if flight.can_go(way, end) and @searched.has(end) { has_route_as_good(found, way, end) }
@@ -293,37 +302,23 @@ spec fn Search.has_found(self, flight: Flight, found: [Route]) -> Bool {
   }
 }
 
-proof fn nothing_matches_no_notes() {
-  claim every rig: Rig { not harmony.is_match(rig.heights, []) }
-}
-
 proof fn after_finding(
   flight: Flight,
-  level: Search,
-  next: Search,
+  before: Snapshot,
+  next: Snapshot,
   earlier: [Route],
+  finished: [Route],
   found: [Route],
 ) {
-  require level.is_sound(flight, []) and level.has_found(flight, earlier)
-  require identical(next.searched, level.seen) and found == earlier + level.routes
+  require before.is_sound(flight) and before.has_found(flight, earlier)
+  require are_true(flight, finished, before.depth)
+    and is_union(next.searched, before.searched, finished)
+  require found == earlier + finished
   claim next.has_found(flight, found)
 
   prove every way: List<Move> {
     every end: Rig {
-      if flight.can_go(way, end) and level.seen.has(end) { has_route_as_good(found, way, end) }
+      if flight.can_go(way, end) and next.searched.has(end) { has_route_as_good(found, way, end) }
     }
-  }
-}
-
-proof fn all_is_found(flight: Flight, search: Search, found: [Route]) {
-  require search.is_sound(flight, [])
-    and search.has_found(flight, found)
-    and search.routes.size == 0
-  claim every way: List<Move> {
-    every end: Rig {
-      if flight.can_go(way, end) { has_route_as_good(found, way, end) }
-    }
-  } by {
-    holds_the_end(flight, search.depth, search.searched, search.searched, way, end)
   }
 }
