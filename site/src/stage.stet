@@ -1,4 +1,5 @@
 // Where things go in the picture.
+import ./reach { highest_reach, no_swing_lifts }
 import ./rig { Height, Rig }
 import ./ties { Ties, lead }
 
@@ -116,34 +117,4 @@ pub fn top_step(rig: Rig, target: [Height]) -> Int {
   var top: Int = max(target.max() else 1, 20)
   for kite in 0..rig.size() { top = max(top, highest_reach(rig, kite)) }
   top + 1
-}
-
-// The lead kite's height, plus the lengths of the strings out to this kite.
-pub spec fn stretched(rig: Rig, kite: Int) -> Int {
-  require rig.ties.has(kite)
-  decreases rig.ties.knots[kite].depth
-
-  if kite == lead { return rig.heights[lead] }
-  parent = rig.ties.parent(kite)
-  stretched(rig, parent) + (rig.heights[kite] - rig.heights[parent]).abs()
-}
-
-pub fn highest_reach(rig: Rig, kite: Int) -> Int {
-  require rig.ties.has(kite)
-  claim result == stretched(rig, kite)
-  claim result >= rig.heights[kite]
-  claim no_swing_lifts(rig, kite, above: result)
-
-  if kite == lead { return rig.heights[lead] }
-  highest_reach(rig, rig.ties.parent(kite)) + rig.rise(kite).abs()
-}
-
-spec fn no_swing_lifts(rig: Rig, kite: Int, above: Int) -> Bool {
-  require rig.ties.has(kite)
-
-  every head: Int {
-    every swung: Rig {
-      if rig.becomes(:swing(head), swung) { swung.heights[kite] <= above }
-    }
-  }
 }

@@ -1,8 +1,8 @@
 // Whether a draft makes a puzzle, and which targets would.
 import ./draft { Draft, top_rung }
 import ./harmony { chord_name, is_match, notes_of }
+import ./reach { reaches_above, stretched }
 import ./rig { Height, Rig }
-import ./stage { highest_reach, stretched }
 import ./survey { Par, Survey, is_out_of_reach }
 
 // This is C7.
@@ -23,11 +23,7 @@ pub fn Verdict.words(self) -> Text {
 pub fn is_too_long(rig: Rig) -> Bool {
   claim result == any kite in 0..rig.size() { stretched(rig, kite) > highest_allowed }
 
-  for kite in 0..rig.size() {
-    if highest_reach(rig, kite) > highest_allowed { return true }
-  }
-
-  false
+  reaches_above(rig, highest_allowed)
 }
 
 // Whether this is the first of the verdicts that applies.

@@ -5,9 +5,9 @@ import random { Rng }
 import ./flight { Flight, swings_in }
 import ./harmony
 import ./puzzle { Goal, Hour, Puzzle }
+import ./reach { reaches_above }
 import ./rig { Height, Rig }
 import ./solver
-import ./stage { top_step }
 
 pub const last_seed = 999_999
 pub type Seed = Int where 1 <= it <= last_seed
@@ -29,7 +29,7 @@ const basses: List<Int> = [1, 3, 4, 6, 8]
 
 // These keep the strings easy to count, and the rungs far enough apart to read.
 const longest_string = 7
-const tallest_ladder = 30
+const highest_allowed = 29
 
 pub fn free_flight(seed: Seed) -> Puzzle {
   Puzzle {
@@ -84,7 +84,7 @@ pub fn wild_puzzle(seed: Seed) -> Puzzle {
   loop {
     solved = tie_chord(edit rng) else continue
     start = tangle(solved, edit rng)
-    if has_clash(start) or top_step(start, solved.heights) > tallest_ladder { continue }
+    if has_clash(start) or reaches_above(start, highest_allowed) { continue }
 
     goal = goal_for(start, solved.heights) else continue
     if goal.par < 3 { continue }
@@ -133,7 +133,7 @@ fn tie_chord(edit rng: Rng) -> Rig? {
     rig.add(parent, note)
   }
 
-  if top_step(rig, []) > tallest_ladder { none } else { rig }
+  if reaches_above(rig, highest_allowed) { none } else { rig }
 }
 
 // Makes a dozen moves at random, of which one may be a retie.
