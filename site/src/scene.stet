@@ -23,3 +23,6 @@ pub live heights: List<F64> = if workshop.is_open {
 } else {
   hands.heights
 }
+
+// Whether this kite is one of a retie's choices, and so has a ring round it.
+pub fn is_offered(kite: Int) -> Bool { @mode.offers(@rig.ties, kite) }

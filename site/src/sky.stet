@@ -2,13 +2,13 @@
 import icons { Icon }
 import ./draft { top_rung }
 import ./egrets { Egrets }
-import ./forecast { forecast_of }
 import ./game
 import ./hands
 import ./harmony
 import ./kite { KiteShape, KiteString }
 import ./ladder { Ladder }
-import ./paper { kite_name, paper_of }
+import ./narrator { describe_kite }
+import ./paper { paper_of }
 import ./picture { lean_of, place_of, sag_of }
 import ./preview { Preview }
 import ./rungs { Rungs }
@@ -137,26 +137,22 @@ view Kite(kite: Int, height: Int, place: Point, ...g) {
   <g
     class="kite {paper_of(kite).name}"
     transform="translate({place.x} {place.y}) rotate({lean_of(kite)})"
-    class.offered={is_offered(kite)}
+    class.offered={scene.is_offered(kite)}
     role="button"
     tabindex="0"
-    aria-label={describe(kite)}
+    aria-label={describe_kite(kite)}
     ...
   >
     <ellipse class="ring" rx={@ring.x} ry={@ring.y}/>
     // A near miss counts as a tap, but only within the kite's own column.
     <ellipse class="reach" rx={min(@ring.x, @stage.column_width() / 2.0)} ry={@ring.y}/>
     <KiteShape
-      note={note_name(height)}
+      note={harmony.note_name(height, key: scene.key)}
       scale={@stage.kite_scale()}
       is_humming={sound.is_on and sound.spelled is none}
     />
   </g>
 }
-
-fn note_name(height: Int) -> Text { harmony.note_name(height, key: scene.key) }
-
-fn is_offered(kite: Int) -> Bool { scene.mode.offers(@rig.ties, kite) }
 
 // The kite to pick next, for a player who's following a hint.
 fn hinted_kite() -> Int? {
@@ -166,37 +162,5 @@ fn hinted_kite() -> Int? {
     (:retie(kite, parent), :choosing_parent(head)) => if head == kite { parent } else { none }
     (:retie(kite, _), _) => kite
     else => none
-  }
-}
-
-// This gives a screen reader what the picture gives the eye.
-fn describe(kite: Int) -> Text {
-  height = @rig.heights[kite]
-  var parts: List<Text> = [kite_name(kite), note_name(height), describe_knot(kite)]
-  if not scene.target.is_empty() {
-    parts.push(if scene.target.has(height) { "on target" } else { "off target" })
-  }
-
-  if hands.can_swing(kite) { parts.push(describe_swing(kite)) }
-  if is_offered(kite) { parts.push("has a ring") }
-  parts.join(", ")
-}
-
-fn describe_knot(kite: Int) -> Text {
-  if kite == lead { return "held from the ground" }
-
-  rise = @rig.rise(kite)
-  side = if rise < 0 { "below" } else { "above" }
-  "{rise.abs().with_noun("step", "steps")} {side} {kite_name(@rig.ties.parent(kite))}"
-}
-
-fn describe_swing(head: Int) -> Text {
-  match forecast_of(@rig, head) {
-    :would_ground(kite) => "would ground {kite_name(kite)}"
-    :swings_to(height, beyond) => {
-      swing = "swings to {note_name(height)}"
-      taken = beyond.map(it => "{paper_of(it.kite).name} to {note_name(it.height)}")
-      if taken.is_empty() { swing } else { "{swing}, taking {taken.join(", ")}" }
-    }
   }
 }
