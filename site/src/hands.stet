@@ -1,6 +1,7 @@
 // Turns what the player does to a kite into moves. They can tap it, or drag it across its parent.
 import ./fold
 import ./game
+import ./pull { asks_for_swing }
 import ./rig { Rig }
 import ./sound
 import ./transposition { Shift }
@@ -8,12 +9,6 @@ import ./workshop
 
 // A press that moves further than this many pixels is a drag.
 const tap_slop = 10.0
-
-// A kite that's level with its parent falls back if it's let go before this much of its fold.
-const level_tipping_point = 0.34
-
-// A mouse goes by whole pixels, so the one that's nearest to the parent's height counts as level.
-const half_a_pixel = 0.5
 
 // `rig` is the sky as it was at the press. `folded` is none until the press becomes a drag.
 // `is_asking` says whether letting go now would ask for the swing.
@@ -80,7 +75,7 @@ pub fn drag(event: PointerEvent, pixels_per_step: F64) {
   @grip = Grip {
     ..last,
     folded: fold.amount_for(last.rig, last.kite, pulled / pixels_per_step),
-    is_asking: asks_for_swing(last, pulled, pixels_per_step),
+    is_asking: asks_for_swing(last.rig, last.kite, pulled, pixels_per_step),
   }
 }
 
@@ -102,17 +97,6 @@ pub fn release(event: PointerEvent) {
   if can_swing(last.kite) and not is_within_a_tap(last.press, event) { @was_dragged = true }
   if @is_holding and last.is_asking { pick_and_look_away(last.kite) }
   @grip = none
-}
-
-// `pulled` is in pixels, upward. It counts in full, even where the ground holds the branch back.
-fn asks_for_swing(grip: Grip, pulled: F64, pixels_per_step: F64) -> Bool {
-  rise = grip.rig.rise(grip.kite)
-  if rise == 0 {
-    return fold.amount_for(grip.rig, grip.kite, pulled / pixels_per_step) >= level_tipping_point
-  }
-
-  toward_parent = if rise < 0 { pulled } else { -pulled }
-  toward_parent + half_a_pixel >= F64(rise.abs()) * pixels_per_step
 }
 
 // Lets go without swinging.
