@@ -5,7 +5,6 @@ import ./hands
 import ./outing
 import ./scene
 import ./sound
-import ./tugging
 import ./workshop
 
 pub type Order = undo | redo | retie | cancel | hint | target | mute | next | key_up | key_down
@@ -39,7 +38,7 @@ var listener = Listener()
 
 pub fn press(event: KeyEvent) {
   sound.wake()
-  if workshop.is_open and tugging.steps_for(event) is some(steps) {
+  if workshop.is_open and steps_for(event) is some(steps) {
     event.prevent_default()
     return workshop.move_chosen(steps)
   }
@@ -62,5 +61,15 @@ pub fn press(event: KeyEvent) {
     :next => if game.is_solved { outing.go_on() }
     :key_up => hands.shift_key(:up)
     :key_down => hands.shift_key(:down)
+  }
+}
+
+// How many steps this key moves a kite in the workshop, if it's Up or Down.
+pub fn steps_for(event: KeyEvent) -> Int? {
+  if event.shift or event.ctrl or event.alt or event.meta { return none }
+  match event.key {
+    "ArrowUp" => 1
+    "ArrowDown" => -1
+    else => none
   }
 }

@@ -5,6 +5,7 @@ import ./egrets { Egrets }
 import ./game
 import ./hands
 import ./harmony
+import ./keys
 import ./kite { KiteShape, KiteString }
 import ./ladder { Ladder }
 import ./narrator { describe_kite }
@@ -33,21 +34,9 @@ pub view Sky() {
       preserveAspectRatio="xMidYMax meet"
       role="group"
       aria-label="The kites"
-      on.pointermove={
-        if hands.is_holding {
-          hands.drag(event, @stage.pixels_per_step(event.width, event.height))
-        } else if workshop.is_dragging {
-          tugging.drag(event, @stage.pixels_per_step(event.width, event.height))
-        }
-      }
-      on.pointerup={
-        hands.release(event)
-        tugging.release(event)
-      }
-      on.pointercancel={
-        hands.drop()
-        workshop.drop()
-      }
+      on.pointermove={scene.drag(event, @stage.pixels_per_step(event.width, event.height))}
+      on.pointerup={scene.release(event)}
+      on.pointercancel={scene.drop()}
     >
       <Scenery stage={@stage} hour={game.puzzle.hour}/>
       if game.is_solved { <Egrets stage={@stage}/> }
@@ -107,7 +96,7 @@ view KiteInPlay(kite: Int, height: Int) {
     on.pointerleave={if not event.touch { hands.leave(kite) }}
     on.focus={hands.point_at(kite)}
     on.blur={hands.leave(kite)}
-    on.pointerdown={hands.press(kite, event)}
+    on.pointerdown={hands.grab(kite, event)}
     // With this handler, the kite keeps the pointer while it's dragged.
     on.pointermove={}
     on.click={hands.click(kite, event)}
@@ -129,7 +118,7 @@ view KiteInWorkshop(kite: Int, height: Int) {
     on.keydown.enter={if not event.repeat { tugging.pick(kite) }}
     on.keydown.space.prevent={if not event.repeat { tugging.pick(kite) }}
     // The key goes on to the page, which moves whichever kite is chosen.
-    on.keydown={if tugging.steps_for(event) is not none { workshop.choose(kite) }}
+    on.keydown={if keys.steps_for(event) is not none { workshop.choose(kite) }}
   />
 }
 
