@@ -1,5 +1,6 @@
 // The puzzle that's being played, and what the player can do to it.
 import extra/undo
+import ./announcer { announcer }
 import ./flight { Flight, swings_in }
 import ./harmony
 import ./mode { Mode }
@@ -29,9 +30,7 @@ pub var refusal: Refusal? = none
 pub var hint: Hint? = none
 var history = undo.History<Flight>.new()
 
-// The count goes up with each piece of news, even one that's the same as the last.
-pub var news: News? = none
-pub var news_count = 0
+pub live voice = announcer<News>()
 
 // While a solution is being played back, this is the stage that it has reached.
 var replayed: Rig? = none
@@ -63,23 +62,7 @@ task follow_outing {
     @history.change(edit @flight, flight => flight.make(move)) catch _ { break }
   }
 
-  announce_opening(:standing)
-}
-
-// A screen reader only announces a change to something that it has already seen. So this waits for
-// it to take in a page that has just loaded, or that was behind a dialog.
-action announce_opening(news: News) {
-  restart if running
-
-  @news = none
-  await sleep(500ms)
-  announce(news)
-}
-
-fn announce(news: News?) {
-  announce_opening.stop()
-  @news = news
-  @news_count += 1
+  @voice.say_soon(:standing)
 }
 
 // Call this whenever the player changes the flight. A puzzle that's been solved opens afresh.
@@ -113,7 +96,7 @@ fn make(move: Move) {
   cancel()
   if @is_solved { outing.record(@flight) }
   keep_attempt()
-  announce(if move is :retie(head, parent) { :tied(head, parent) } else { :standing })
+  @voice.say(if move is :retie(head, parent) { :tied(head, parent) } else { :standing })
 }
 
 pub fn toggle_retie() {
@@ -147,7 +130,7 @@ pub action replay() {
   @refusal = none
 
   // The standing changes with every stage, and that isn't news.
-  announce(none)
+  @voice.say(none)
   for stage in @flight.stages() {
     @replayed = stage
     await sleep(1400ms)
@@ -161,7 +144,7 @@ pub fn take_back() {
   if not @history.undo(edit @flight) { return }
 
   keep_attempt()
-  announce(:standing)
+  @voice.say(:standing)
 }
 
 pub fn redo() {
@@ -169,7 +152,7 @@ pub fn redo() {
   if not @history.redo(edit @flight) { return }
 
   keep_attempt()
-  announce(:standing)
+  @voice.say(:standing)
 }
 
 // This is a step like any other, so Undo brings the attempt back.
@@ -177,7 +160,7 @@ pub fn start_over() {
   cancel()
   @history.change(edit @flight, flight => flight = Flight(flight.start))
   keep_attempt()
-  announce(:standing)
+  @voice.say(:standing)
 }
 
 pub fn can_shift_key(shift: Shift) -> Bool { @has_keys and shifted(@key, shift) is not none }
@@ -185,7 +168,7 @@ pub fn can_shift_key(shift: Shift) -> Bool { @has_keys and shifted(@key, shift) 
 pub fn shift_key(shift: Shift) {
   cancel()
   @key = shifted(@key, shift) else panic("the key can go no further")
-  announce(:new_key)
+  @voice.say(:new_key)
 }
 
 // Picking the puzzle that's already open changes no outing, but it too opens in its own key.
@@ -194,5 +177,5 @@ pub fn reopen() {
 
   cancel()
   @key = own_key
-  announce_opening(:new_key)
+  @voice.say_soon(:new_key)
 }

@@ -18,8 +18,8 @@ pub view Narrator() {
   <div class="narrator sr-only">
     <div role="status">
       // The key gives each piece of news its own element, so the same words can be said twice.
-      if game.news is some(news) and (news == :new_key or not game.is_solved) {
-        <p key={game.news_count}>
+      if game.voice.news is some(news) and (news == :new_key or not game.is_solved) {
+        <p key={game.voice.count}>
           match news {
             :standing => "{@words}"
             :tied(head, parent) => "{tied(head, parent)}"
@@ -29,7 +29,7 @@ pub view Narrator() {
       }
     </div>
     // When the standing isn't the news, it's still here to be read.
-    if game.news is not some(:standing | :new_key) and not game.is_solved { <p>{@words}</p> }
+    if game.voice.news is not some(:standing | :new_key) and not game.is_solved { <p>{@words}</p> }
   </div>
 }
 
@@ -39,8 +39,8 @@ fn tied(head: Int, parent: Int) -> Text { "Tied {kite_name(head)} to {kite_name(
 pub view WorkshopNarrator() {
   <div class="narrator sr-only">
     <div role="status">
-      if workshop.news is some(news) and workshop.verdict is some(verdict) {
-        <p key={workshop.news_count}>"{tell(news, workshop.draft)} {verdict.words()}"</p>
+      if workshop.voice.news is some(news) and workshop.verdict is some(verdict) {
+        <p key={workshop.voice.count}>"{tell(news, workshop.draft)} {verdict.words()}"</p>
       }
     </div>
   </div>

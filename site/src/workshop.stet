@@ -3,6 +3,7 @@ import storage
 import worker
 import extra/undo
 import widgets/dialog
+import ./announcer { announcer }
 import ./draft { Draft, Rung }
 import ./home_made { Written }
 import ./mode { Mode }
@@ -52,9 +53,7 @@ pub var mode = Mode.idle
 // It's shown until the maker does anything else.
 pub var objection: Objection? = none
 
-// The count goes up with each piece of news, even one that's the same as the last.
-pub var news: News? = none
-pub var news_count = 0
+pub live voice = announcer<News>()
 
 // This lags a moment behind the sky, and the verdict and the ideas are none while they have to
 // wait.
@@ -88,22 +87,7 @@ task follow_outing {
   restart on @is_open
 
   cancel()
-  announce_soon(:opened)
-}
-
-// As in play, this waits for a screen reader to take in a page that's new, or was behind a dialog.
-action announce_soon(news: News) {
-  restart if running
-
-  @news = none
-  await sleep(500ms)
-  announce(news)
-}
-
-fn announce(news: News?) {
-  announce_soon.stop()
-  @news = news
-  @news_count += 1
+  @voice.say_soon(:opened)
 }
 
 // A damaged draft opens as the first sky.
@@ -116,7 +100,7 @@ fn follow_other_tab() {
   cancel()
   @history.clear()
   @bench = kept_bench()
-  announce(none)
+  @voice.say(none)
 }
 
 // Drops a drag, a retie that's half chosen, and whatever was being said.
@@ -134,12 +118,12 @@ fn change_to(next: Bench, news: News) {
   @history.record(@bench)
   @bench = next
   keep_draft()
-  announce(news)
+  @voice.say(news)
 }
 
 pub fn choose(kite: Int) {
   cancel()
-  if kite != @chosen { announce(:chose(kite)) }
+  if kite != @chosen { @voice.say(:chose(kite)) }
   @bench.chosen = kite
 }
 
@@ -204,7 +188,7 @@ pub fn drag_to(steps: Int) {
   if not @is_dragging or @dragged_by == steps { return }
 
   // The verdict changes as the kite goes, and isn't news until it's let go.
-  announce(none)
+  @voice.say(none)
   @dragged_by = steps
 }
 
@@ -228,7 +212,7 @@ pub fn toggle_line(rung: Rung) {
 pub fn aim_at(notes: [Height]) {
   aimed = Draft.of(@draft.rig, notes) else panic("an idea doesn't fit on the ladder")
   change_to(Bench { ..@bench, draft: aimed }, :aimed)
-  announce_soon(:aimed)
+  @voice.say_soon(:aimed)
 }
 
 pub fn start_over() { change_to(Bench { draft: Draft() }, :started_over) }
@@ -270,7 +254,7 @@ pub fn take_back() {
   if not @history.undo(edit @bench) { return }
 
   keep_draft()
-  announce(:undone)
+  @voice.say(:undone)
 }
 
 pub fn redo() {
@@ -278,5 +262,5 @@ pub fn redo() {
   if not @history.redo(edit @bench) { return }
 
   keep_draft()
-  announce(:redone)
+  @voice.say(:redone)
 }
