@@ -9,10 +9,10 @@ import ./help { Help }
 import ./ideas { Ideas }
 import ./keys
 import ./narrator { Narrator, WorkshopNarrator }
+import ./scene
 import ./sky { Sky }
 import ./sound
 import ./top_bar { TopBar }
-import ./workshop
 
 with Speaker = WebSpeaker {}
 
@@ -23,16 +23,16 @@ view Page() {
 
   // Back can leave the workshop while Ideas is open.
   task close_ideas {
-    run while @open == :ideas and not workshop.is_open
+    run while @open == :ideas and not scene.is_workshop
 
     @open = none
   }
 
   <main class="field dark" on.pointerup={sound.wake()} on.keydown={keys.press(event)}>
     <TopBar on.choose={@open = :chooser} on.help={@open = :help}/>
-    if workshop.is_open { <WorkshopNarrator/> } else { <Narrator/> }
+    if scene.is_workshop { <WorkshopNarrator/> } else { <Narrator/> }
     <Sky/>
-    if workshop.is_open { <WorkshopDock on.ideas={@open = :ideas}/> } else { <Dock/> }
+    if scene.is_workshop { <WorkshopDock on.ideas={@open = :ideas}/> } else { <Dock/> }
     if @open == :chooser { <Chooser on.close={@open = none}/> }
     if @open == :help { <Help on.close={@open = none}/> }
     if @open == :ideas { <Ideas on.close={@open = none}/> }

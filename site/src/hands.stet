@@ -6,7 +6,6 @@ import ./pull { asks_for_swing }
 import ./rig { Rig }
 import ./sound
 import ./transposition { Shift }
-import ./workshop
 
 // `rig` is the sky as it was at the press. `is_asking` says whether letting go now would ask for the swing.
 data Grip { kite: Int, rig: Rig, folded: F64 = 0.0, is_asking: Bool = false }
@@ -40,10 +39,7 @@ pub live heights = if @held is some(grip) {
 
 // Whether picking this kite asks for its swing, which may yet be refused.
 pub fn can_swing(kite: Int) -> Bool {
-  not workshop.is_open
-    and game.mode == :idle
-    and game.can_move
-    and game.flight.rig.ties.has_parent(kite)
+  game.mode == :idle and game.can_move and game.flight.rig.ties.has_parent(kite)
 }
 
 pub fn point_at(kite: Int) { @pointed_at = kite }
@@ -98,13 +94,6 @@ pub fn shift_key(shift: Shift) {
 
   let_go()
   game.shift_key(shift)
-}
-
-// The kites that were being pointed at have gone, without a word to say that the pointer left them.
-task look_away {
-  run while workshop.is_open
-
-  drop()
 }
 
 pub fn click(kite: Int, event: PointerEvent) {

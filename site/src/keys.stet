@@ -38,27 +38,23 @@ var listener = Listener()
 
 pub fn press(event: KeyEvent) {
   sound.wake()
-  if workshop.is_open and steps_for(event) is some(steps) {
+  if scene.is_workshop and steps_for(event) is some(steps) {
     event.prevent_default()
     return workshop.move_chosen(steps)
   }
 
-  available = if game.has_keys { listed } else { commands }
+  available = if scene.has_keys { listed } else { commands }
   order = @listener.press(event, available + habits) else return
   has_target = not scene.target.is_empty()
   match order {
-    :undo => if workshop.is_open { workshop.take_back() } else { game.take_back() }
-    :redo => if workshop.is_open { workshop.redo() } else { game.redo() }
-    :retie => if workshop.is_open { workshop.toggle_retie() } else { game.toggle_retie() }
-    :cancel => {
-      hands.drop()
-      game.cancel()
-      workshop.cancel()
-    }
-    :hint => if game.puzzle.goal is not none { game.ask_for_hint() }
+    :undo => scene.take_back()
+    :redo => scene.redo()
+    :retie => scene.toggle_retie()
+    :cancel => scene.cancel()
+    :hint => if scene.has_goal { game.ask_for_hint() }
     :target => if has_target { sound.listen_to(scene.target) }
     :mute => sound.set_muted(not sound.is_muted)
-    :next => if game.is_solved { outing.go_on() }
+    :next => if scene.is_solved { outing.go_on() }
     :key_up => hands.shift_key(:up)
     :key_down => hands.shift_key(:down)
   }

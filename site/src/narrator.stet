@@ -2,7 +2,6 @@
 import ./draft { Draft }
 import ./forecast { forecast_of }
 import ./game
-import ./hands
 import ./harmony { chord_label, note_name, note_names }
 import ./paper { kite_name, paper_of }
 import ./scene
@@ -76,7 +75,7 @@ pub fn describe_kite(kite: Int) -> Text {
     parts.push(if scene.target.has(height) { "on target" } else { "off target" })
   }
 
-  if hands.can_swing(kite) { parts.push(describe_swing(kite)) }
+  if scene.can_swing(kite) { parts.push(describe_swing(kite)) }
   if scene.is_offered(kite) { parts.push("has a ring") }
   parts.join(", ")
 }

@@ -1,23 +1,22 @@
 // What the picture shows in this frame, as it follows the scene and the window.
-import ./draft { top_rung }
 import ./motion { Motion, Pose, Spot }
 import ./scene
 import ./slack
 import ./stage { Point, Stage, columns_of, picture_size, top_step }
 import ./ties { lead }
-import ./workshop
 
 live pose = pose_now()
 var motion = Motion(@pose)
 
 var window_size = Window.size()
 
-live size = picture_size(@window_size.0, @window_size.1, workshop.is_open)
+live size = picture_size(@window_size.0, @window_size.1, scene.is_workshop)
 
 pub live stage = Stage {
   width: @size.x,
   height: @size.y,
-  top: if workshop.is_open { @pose.top } else { @motion.top.at },
+  // Only a ladder that grows to fit is eased to its height.
+  top: if scene.last_rung is none { @motion.top.at } else { @pose.top },
   columns: @pose.kites.size,
 }
 
@@ -30,7 +29,7 @@ fn pose_now() -> Pose {
       height: scene.heights[kite],
       sag: if kite == lead { 0.4 } else { slack.sag_of(rig, columns, kite) },
     }),
-    top: F64(if workshop.is_open { top_rung + 1 } else { top_step(rig, scene.target) }),
+    top: F64(if scene.last_rung is some(rung) { rung + 1 } else { top_step(rig, scene.target) }),
   }
 }
 

@@ -1,6 +1,5 @@
 // The picture: the ladder, the strings and the kites.
 import icons { Icon }
-import ./draft { top_rung }
 import ./egrets { Egrets }
 import ./game
 import ./hands
@@ -38,21 +37,21 @@ pub view Sky() {
       on.pointerup={scene.release(event)}
       on.pointercancel={scene.drop()}
     >
-      <Scenery stage={@stage} hour={game.puzzle.hour}/>
-      if game.is_solved { <Egrets stage={@stage}/> }
+      <Scenery stage={@stage} hour={scene.hour}/>
+      if scene.is_solved { <Egrets stage={@stage}/> }
       <Ladder
         stage={@stage}
         in_key={scene.key}
         heights={@rig.heights}
         target={scene.target}
         lit={sound.spelled else []}
-        last_rung={if workshop.is_open { some(top_rung) } else { none }}
+        last_rung={scene.last_rung}
       />
-      if workshop.is_open { <Rungs stage={@stage}/> }
-      if hands.aimed_at is some(head) { <Preview rig={@rig} head={head}/> }
+      if scene.is_workshop { <Rungs stage={@stage}/> }
+      if scene.aimed_at is some(head) { <Preview rig={@rig} head={head}/> }
       <Strings/>
       for kite, height in @rig.heights key kite {
-        if workshop.is_open {
+        if scene.is_workshop {
           <KiteInWorkshop kite={kite} height={height}/>
         } else {
           <KiteInPlay kite={kite} height={height}/>
@@ -60,7 +59,7 @@ pub view Sky() {
       }
     </svg>
     if not sound.is_awake and not sound.is_muted {
-      <button class="invitation primary" class.beside-keys={game.has_keys} on.click={sound.wake()}>
+      <button class="invitation primary" class.beside-keys={scene.has_keys} on.click={sound.wake()}>
         <Icon name={icons.wind}/>
         "Hear the kites hum"
       </button>

@@ -1,7 +1,6 @@
 // Decides what should be heard, and keeps the speaker up to date.
 import storage
 import ./flutes { Speaker }
-import ./game
 import ./harmony
 import ./rig { Height }
 import ./scene
@@ -84,11 +83,11 @@ task hear_key {
 }
 
 task celebrate {
-  run while game.is_solved
+  run while scene.is_solved
 
   // This gives the kites time to arrive.
   await sleep(500ms)
-  pluck(game.puzzle.target().map(note => note + harmony.octave))
+  pluck(scene.target.map(note => note + harmony.octave))
 }
 
 task follow_visibility {

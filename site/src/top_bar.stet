@@ -16,7 +16,7 @@ pub view TopBar(on.choose, on.help) {
     <hgroup>
       <h1>"Chords on a Kite String"</h1>
       <p class="caption">
-        <span class="title">{game.puzzle.title}</span>
+        <span class="title">{scene.title}</span>
         if scene.key != own_key {
           " " <strong class="key-name">{key_name(scene.key)}</strong>
         }
@@ -24,18 +24,10 @@ pub view TopBar(on.choose, on.help) {
     </hgroup>
     <div class="chords">
       <Chord label="In the sky" heights={scene.rig.heights}/>
-      <Icon
-        name={
-          if game.rig == game.flight.rig and game.is_solved {
-            icons.equal
-          } else {
-            icons.arrow_right
-          }
-        }
-      />
+      <Icon name={if scene.shows_solution { icons.equal } else { icons.arrow_right }}/>
       if not scene.target.is_empty() {
         <Chord id="target" class="wanted" label="Target" heights={scene.target} lists_notes={true}/>
-      } else if workshop.is_open {
+      } else if scene.is_workshop {
         <div class="chord wanted"><small>"Target"</small><strong>"None yet"</strong></div>
       } else {
         <button class="chord plain wanted" aria-label="Challenge a friend" on.click={share()}>
