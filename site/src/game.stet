@@ -15,20 +15,46 @@ pub type Hint = next(move: Move, swings_left: Int) | out_of_reach
 // What's announced to a screen reader.
 pub type News = standing | tied(head: Int, parent: Int) | new_key
 
-pub var puzzle: Puzzle = outing.current.puzzle()
-pub var flight = Flight(@puzzle.start)
+// A puzzle, the flight at it, and the flights that Undo and Redo lead to.
+type Attempt { puzzle: Puzzle, flight: Flight, history: undo.History<Flight> }
+
+fn Attempt.new(puzzle: Puzzle) -> Attempt {
+  Attempt { puzzle, flight: Flight(puzzle.start), history: undo.History<Flight>.new() }
+}
+
+fn Attempt.make(edit self, move: Move) {
+  @history.change(edit @flight, flight => flight.make(move))
+}
+
+fn Attempt.take_back(edit self) -> Bool { @history.undo(edit @flight) }
+
+fn Attempt.redo(edit self) -> Bool { @history.redo(edit @flight) }
+
+fn Attempt.start_over(edit self) {
+  @history.change(edit @flight, flight => flight = Flight(flight.start))
+}
+
+fn opened(attempt: Attempt?) -> edit Attempt {
+  attempt else panic("there's no game in the workshop")
+}
+
+// There's none in the workshop, so whatever serves both has to ask scene.stet, and not this file.
+var attempt = outing.current.puzzle().map(Attempt.new)
+pub live is_open = @attempt is not none
+pub live puzzle: Puzzle = opened(@attempt).puzzle
+pub live flight: Flight = opened(@attempt).flight
+
 pub var mode = Mode.idle
 
 // The key is no part of the flight, so it's neither undone nor kept.
 pub var key: Key = own_key
 
 // Par is only true of a flight from the puzzle's own start, so Undo mustn't reach another puzzle's.
-tested claim @flight.start == @puzzle.start
+tested claim not @is_open or @flight.start == @puzzle.start
 
 // A refusal is shown until the player does anything else, and a hint until the sky changes.
 pub var refusal: Refusal? = none
 pub var hint: Hint? = none
-var history = undo.History<Flight>.new()
 
 pub live voice = announcer<News>()
 
@@ -39,27 +65,26 @@ var replayed: Rig? = none
 pub live rig: Rig = @replayed else @flight.rig
 
 pub live is_solved = harmony.is_match(@flight.rig.heights, @puzzle.target())
-pub live can_undo = @history.can_undo()
-pub live can_redo = @history.can_redo()
+pub live can_undo = opened(@attempt).history.can_undo()
+pub live can_redo = opened(@attempt).history.can_redo()
 pub live can_move = not @is_solved and not replay.running
 pub live can_retie = @flight.has_spare() and @can_move
 
-// A free flight and the workshop have no goal, and always stay in their own key.
-pub live has_keys = @puzzle.goal is not none
+// A free flight has no goal. It stays in its own key, and so does the workshop.
+pub live has_keys = @is_open and @puzzle.goal is not none
 tested claim @has_keys or @key == own_key
 
 task follow_outing {
   restart on outing.current
 
   cancel()
-  @history.clear()
   @key = own_key
-  @puzzle = outing.current.puzzle()
-  @flight = Flight(@puzzle.start)
+  @attempt = outing.current.puzzle().map(Attempt.new)
+  if not @is_open { return }
 
   // Saved moves may have been edited, so they go through the rules again. That refills Undo too.
   for move in outing.kept_moves() {
-    @history.change(edit @flight, flight => flight.make(move)) catch _ { break }
+    opened(edit @attempt).make(move) catch _ { break }
   }
 
   @voice.say_soon(:standing)
@@ -88,7 +113,7 @@ pub fn pick(kite: Int) {
 }
 
 fn make(move: Move) {
-  @history.change(edit @flight, flight => flight.make(move)) catch reason {
+  opened(edit @attempt).make(move) catch reason {
     @refusal = reason
     return
   }
@@ -141,7 +166,7 @@ pub action replay() {
 
 pub fn take_back() {
   cancel()
-  if not @history.undo(edit @flight) { return }
+  if not opened(edit @attempt).take_back() { return }
 
   keep_attempt()
   @voice.say(:standing)
@@ -149,7 +174,7 @@ pub fn take_back() {
 
 pub fn redo() {
   cancel()
-  if not @history.redo(edit @flight) { return }
+  if not opened(edit @attempt).redo() { return }
 
   keep_attempt()
   @voice.say(:standing)
@@ -158,7 +183,7 @@ pub fn redo() {
 // This is a step like any other, so Undo brings the attempt back.
 pub fn start_over() {
   cancel()
-  @history.change(edit @flight, flight => flight = Flight(flight.start))
+  opened(edit @attempt).start_over()
   keep_attempt()
   @voice.say(:standing)
 }

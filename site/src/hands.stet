@@ -7,7 +7,8 @@ import ./rig { Rig }
 import ./sound
 import ./transposition { Shift }
 
-// `rig` is the sky as it was at the press. `is_asking` says whether letting go now would ask for the swing.
+// `rig` is the sky as it was at the press. `is_asking` says whether letting go now would ask for
+// the swing.
 data Grip { kite: Int, rig: Rig, folded: F64 = 0.0, is_asking: Bool = false }
 
 var press = Press()

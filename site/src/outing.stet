@@ -43,21 +43,15 @@ pub fn Outing.address(self) -> Href {
   }
 }
 
-pub fn Outing.puzzle(self) -> Puzzle {
+// Nothing is played in the workshop, so it has none.
+pub fn Outing.puzzle(self) -> Puzzle? {
   match self {
     :daily(number) => Puzzle { ..day.puzzle(number), title: "{number}. {day.puzzle(number).title}" }
     :wild(seed) => wind.wild_puzzle(seed)
     :free(seed) => wind.free_flight(seed)
     :challenge(seed, notes) => wind.challenge(seed, notes) else panic("it was never checked")
     :home_made(draft, par) => home_made.puzzle(draft, par)
-    // Nothing is played there, so the game only lends it a title and an hour.
-    :workshop => Puzzle {
-      title: "Workshop",
-      advice: "",
-      hour: :afternoon,
-      start: Draft().rig,
-      goal: none,
-    }
+    :workshop => none
   }
 }
 

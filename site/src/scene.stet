@@ -10,7 +10,7 @@ import ./transposition { Key, own_key }
 import ./tugging
 import ./workshop
 
-pub live is_workshop = workshop.is_open
+pub live is_workshop = not game.is_open
 
 pub live title: Text = if @is_workshop { "Workshop" } else { game.puzzle.title }
 pub live hour: Hour = if @is_workshop { :afternoon } else { game.puzzle.hour }
@@ -19,7 +19,11 @@ pub live mode: Mode = if @is_workshop { workshop.mode } else { game.mode }
 pub live key: Key = if @is_workshop { own_key } else { game.key }
 
 // It's empty if there's no target.
-pub live target: List<Height> = if @is_workshop { workshop.draft.target } else { game.puzzle.target() }
+pub live target: List<Height> = if @is_workshop {
+  workshop.draft.target
+} else {
+  game.puzzle.target()
+}
 
 // In play, a kite that's being dragged is between two steps.
 pub live heights: List<F64> = if @is_workshop {
@@ -36,7 +40,7 @@ pub live aimed_at: Int? = if @is_workshop { none } else { hands.aimed_at }
 
 // The workshop's target is no goal, so it has no hint and is never solved.
 pub live has_goal = not @is_workshop and game.puzzle.goal is not none
-pub live has_keys = not @is_workshop and game.has_keys
+pub live has_keys = game.has_keys
 pub live is_solved = not @is_workshop and game.is_solved
 
 // A puzzle stays solved while its playback shows other chords.
@@ -67,7 +71,11 @@ pub fn cancel() {
 
 // A kite hears its own press, but the rest of a drag comes to the whole picture.
 pub fn drag(event: PointerEvent, pixels_per_step: F64) {
-  if @is_workshop { tugging.drag(event, pixels_per_step) } else { hands.drag(event, pixels_per_step) }
+  if @is_workshop {
+    tugging.drag(event, pixels_per_step)
+  } else {
+    hands.drag(event, pixels_per_step)
+  }
 }
 
 pub fn release(event: PointerEvent) {

@@ -29,7 +29,7 @@ pub type News =
   | undone
   | redone
 
-pub live is_open = outing.current == :workshop
+live is_open = outing.current == :workshop
 
 // Choosing a kite is no edit, but Undo brings back the choice that went with a draft.
 data Bench { draft: Draft, chosen: Int = lead }
