@@ -1,4 +1,5 @@
 @import "stet/look";
+@import "./layouts.css";
 
 @palette { color: #f2b632; gray: cool }
 
@@ -11,9 +12,6 @@
   --gold: #ffd257;
   --bamboo: #e3cb8b;
   --panel: rgb(13 27 36 / 0.72);
-
-  /* How much larger than usual the browser's text is. The bars' media queries follow it, being in ems. */
-  --enlarged: max(0px, 1rem - 16px);
 }
 
 .white { --paper: #fffaf0 }
@@ -24,21 +22,14 @@
 .blue { --paper: #86dcff }
 .pink { --paper: #ffa9d6 }
 
-/* The stage's drawing spills out of its row, to lie behind the bars above and below it. Where
-   larger text makes the page scroll, the stage keeps enough of the window for kites to be pressed. */
+/* The stage's drawing spills out of its row, to lie behind the bars above and below it. */
 .field {
-  --least: 220px;
   position: relative;
   display: grid;
-  grid-template: auto minmax(clamp(var(--least), var(--least) + 35 * var(--enlarged), 62dvh), 1fr) auto / minmax(0, 1fr);
+  grid-template: auto minmax(var(--least-picture), 1fr) auto / minmax(0, 1fr);
   min-height: 100dvh;
   overflow: clip;
   color: var(--cream);
-}
-
-/* On a phone on its side, play has to fit. The workshop's rungs need the height, so it scrolls. */
-@media (max-height: 31.25em) and (min-width: 35em) {
-  .field:not(:has(.workshop)) { --least: 150px }
 }
 
 /* A swipe down the picture mustn't reload the page, which would clear the workshop's Undo. */

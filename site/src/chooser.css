@@ -25,7 +25,3 @@ h3 { margin: 0.9rem 0 0.35rem; font-size: 1rem }
 .tile small { color: inherit; opacity: 0.9 }
 .tile:hover { filter: brightness(1.15) }
 .tile[aria-current] { border-color: var(--gold) }
-
-@media (max-width: 43.6875em) {
-  .tiles { grid-template-columns: repeat(2, 1fr) }
-}

@@ -8,8 +8,3 @@ button:enabled { color: inherit }
 header { display: flex; justify-content: space-between; align-items: start }
 h2 { margin: 0; font: 600 1.5rem var(--font-heading) }
 .subtitle { margin: 0 }
-
-@media (max-width: 71.875em) {
-  button { min-width: 2.3rem; padding-inline: 0.4rem }
-  .words { display: none }
-}

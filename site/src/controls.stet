@@ -5,7 +5,7 @@ import ./puzzle { most_stars }
 
 // In a narrow window, only its icon shows.
 pub view Tool(label: Str, icon: icons.Drawing, tip: Str? = none, ...button) {
-  <button class="ghost" aria-label={label} data-tip={tip else label} ...>
+  <button class="tool ghost" aria-label={label} data-tip={tip else label} ...>
     <Icon name={icon}/>
     <span class="words">{label}</span>
   </button>

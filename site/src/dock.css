@@ -41,47 +41,6 @@ footer {
 .pending { animation: wait 0.4s ease-in }
 @keyframes wait { from { opacity: 0 } }
 
-/* Where other tools show only an icon, the workshop's keep their words under it. */
-@media (max-width: 71.875em) {
-  .tools > :global(.ghost) { flex-direction: column; gap: 0.1rem; padding: 0.2rem 0.4rem; font-size: 0.7rem; line-height: 1 }
-  .tools :global(.words) { display: block }
-  .tools :global(svg) { width: 1rem; height: 1rem }
-}
-
-@media (max-width: 43.6875em) {
-  footer { grid-template-rows: minmax(3.7rem, auto) minmax(3.4rem, auto); margin-bottom: 0.5rem; padding-inline: 0.7rem }
-  [role="status"] { font-size: 0.9rem }
-  .controls { gap: 0 }
-  .count { font-size: 0.9rem }
-  .main { min-width: 0; padding-inline: 0.6rem }
-  .verdict { font-size: 1.05rem }
-  .tools { justify-content: space-between }
-  .tools > :global(.ghost) { flex: auto; min-width: 0; margin: 0; padding-inline: 0.15rem }
-  .tools .main :global(svg) { display: none }
-}
-
-@media (max-width: 22.4375em) {
-  .main :global(svg) { display: none }
-  .tools > :global(.ghost) { font-size: 0.6rem }
-}
-
-/* Only larger text leaves so little room, and the workshop's tools then take two rows of four. */
-@media (max-width: 19.9375em) {
-  .tools > :global(button) { flex: 1 0 22%; margin: 0 }
-  .tools > :global(.ghost) { flex-basis: 22%; font-size: 0.7rem }
-}
-
-/* This is a phone on its side. */
-@media (max-height: 31.25em) and (min-width: 35em) {
-  footer { grid-template: minmax(3.3rem, auto) / 1fr auto; gap: 1rem; width: min(100% - 1rem, 70rem); margin-bottom: 0.3rem }
-  [role="status"] { border: none; font-size: 0.8rem; line-height: 1.1 }
-  .count { margin-right: 0.5rem }
-  .workshop { grid-template: repeat(2, minmax(2.3rem, auto)) / 1fr 16rem; row-gap: 0 }
-  .workshop .controls > :global(button) { min-height: 2.2rem }
-  .verdict { margin-right: 0.5rem; font-size: 1rem }
-  .tools { grid-column: 1 / 3 }
-}
-
 @media (forced-colors: active) {
   footer { background: var(--panel) }
   .retie[aria-pressed="true"] { background: Highlight; color: HighlightText }

@@ -9,7 +9,7 @@ import ./outing
 import ./workshop
 
 pub view Dock() {
-  <footer>
+  <footer class="dock">
     <p role="status" class.alarm={game.refusal is not none}>
       if game.is_solved and game.puzzle.goal is some(goal) {
         <Stars count={goal.stars_for(game.flight.swings())}/>
@@ -52,7 +52,7 @@ pub view Dock() {
 }
 
 pub view WorkshopDock(on.ideas) {
-  <footer class="workshop">
+  <footer class="dock workshop">
     <p role="status" class.alarm={workshop.objection is not none}>{advice.workshop_message()}</p>
     <div class="controls">
       <p class="verdict" class.pending={workshop.verdict is none}>

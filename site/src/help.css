@@ -3,8 +3,3 @@ h3 { margin: 1rem 0 0.2rem; color: var(--gold); font-size: 1.1rem }
 p { margin: 0 }
 .keys h3 { margin-top: 0 }
 .keys p { margin-bottom: 0.6rem }
-
-@media (max-width: 699px) {
-  .help { display: block }
-  .keys { display: none }
-}

@@ -13,14 +13,3 @@
 
 /* This stands in for the buttons' words, where they show only their icons. */
 small { color: inherit; font-size: 0.72rem; letter-spacing: 0.08em; text-transform: uppercase }
-@media (min-width: 71.9375em) { small { display: none } }
-
-@media (max-height: 35em) {
-  .key-tools > :global(.ghost) { min-height: 1.9rem }
-}
-
-/* A long phone on its side has little field, but has room for them in the dock's one row. */
-@media (max-height: 31.25em) and (min-width: 47.5em) and (max-width: 71.875em) {
-  .key-tools { position: static; grid-area: 1 / 3; background: none }
-  .key-tools > :global(.ghost) { min-height: 2.6rem }
-}

@@ -15,10 +15,6 @@ path { stroke-linecap: round; stroke-linejoin: round }
 .interval circle { fill: var(--ink); stroke: var(--paper); stroke-width: 1.5 }
 .interval text { fill: var(--paper); font-size: 11px }
 
-@media (max-width: 699px) {
-  .streamer { display: none }
-}
-
 /* A kite only rocks about its middle, so the wind never takes it off its note. */
 @media (prefers-reduced-motion: no-preference) {
   .sway { animation: sway var(--gust, 3s) ease-in-out -1s infinite alternate }

@@ -36,15 +36,3 @@
 .hinted .ring { fill: rgb(255 210 87 / 0.3); stroke: var(--gold); stroke-width: 4 }
 .kite:focus-visible .ring { stroke: white; stroke-dasharray: none }
 .untied { opacity: 0.3 }
-
-@media (max-width: 43.6875em) {
-  .invitation { left: auto; right: 0.8rem; translate: none }
-  .invitation.beside-keys { right: 8.4rem; max-width: calc(100% - 8.7rem) }
-  .beside-keys :global(svg) { display: none }
-}
-
-/* A short window shrinks the picture, and its strip of field too. */
-@media (max-height: 35em) {
-  .stage { --verge: calc(1.1rem + var(--enlarged)) }
-  .invitation { bottom: calc(0.1rem - var(--verge)); min-height: 1.9rem }
-}

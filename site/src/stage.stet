@@ -1,4 +1,5 @@
 // Where things go in the picture.
+import ./layouts { room_between_bars }
 import ./reach { highest_reach, no_swing_lifts }
 import ./rig { Height, Rig }
 import ./ties { Ties, lead }
@@ -20,17 +21,7 @@ pub fn picture_size(window_width: Int, window_height: Int, is_workshop: Bool) ->
   Point { x: (F64(window_width) / zoom).clamp(340.0, 1240.0).round(), y: (height / zoom).round() }
 }
 
-// This follows the style sheets roughly. If it's out, the picture is only a little smaller.
-fn room_between_bars(window_width: Int, window_height: Int, is_workshop: Bool) -> Int {
-  // The workshop's dock has one more row.
-  height = window_height - (if is_workshop { 48 } else { 0 })
-  if height <= 500 and window_width >= 560 {
-    return max(height - 135, if is_workshop { 220 } else { 150 })
-  }
-
-  max(height - (if window_width < 700 { 250 } else { 200 }), 220)
-}
-
+// This goes by the picture's own width, and not by the window's layout.
 pub fn Stage.is_narrow(self) -> Bool { @width < 700.0 }
 
 pub fn Stage.ground(self) -> F64 { @height - foreground }

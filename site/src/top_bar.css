@@ -33,40 +33,3 @@ button.chord:hover { background: rgb(255 255 255 / 0.1) }
 .chord strong { display: block; font: 600 1.2rem/1.1 var(--font-heading) }
 .chord :global(svg) { width: 0.8em; height: 0.8em; margin-left: 0.5em; fill: currentColor; vertical-align: -0.05em }
 .wanted { color: var(--gold) }
-
-@media (max-width: 62.5em) {
-  h1 { font-size: 1rem }
-  .caption { font-size: 0.85rem }
-  .chords { grid-template-columns: 9rem auto 9rem; min-height: 3.4rem }
-  .chord strong { font-size: 1rem }
-}
-
-@media (max-width: 43.6875em) {
-  header { display: flex; flex-wrap: wrap; justify-content: end; padding: 0.6rem 0.6rem 0.2rem }
-  hgroup { flex: 1 1 7rem }
-  .chords { order: 1; width: 100%; grid-template-columns: 1fr auto 1fr }
-}
-
-/* This is a phone on its side. */
-@media (max-height: 31.25em) and (min-width: 35em) {
-  header {
-    display: grid;
-    grid-template-columns: minmax(10rem, 1fr) minmax(0, 20.4rem) 1fr;
-    column-gap: 0.5rem;
-    padding: 0.3rem 0.8rem;
-  }
-
-  .chords { order: 0; grid-template-columns: 1fr auto 1fr; min-height: 3rem }
-}
-
-/* On a small one, the chords give up room to the title and the buttons. */
-@media (max-height: 31.25em) and (min-width: 35em) and (max-width: 39.9375em) {
-  .chords { gap: 0; padding-inline: 0.2rem }
-  .chord small { letter-spacing: 0 }
-  .chord strong { font-size: 0.85rem }
-}
-
-/* Where the key may need a line of its own, the heading shrinks to leave the picture its room. */
-@media (max-width: 22.4375em), (max-height: 31.25em) and (min-width: 35em) and (max-width: 47.4375em) {
-  hgroup:has(.key-name) h1 { font-size: 0.8rem }
-}

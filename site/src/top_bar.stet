@@ -12,7 +12,7 @@ import ./transposition { key_name, own_key }
 import ./workshop
 
 pub view TopBar(on.choose, on.help) {
-  <header>
+  <header class="top-bar">
     <hgroup>
       <h1>"Chords on a Kite String"</h1>
       <p class="caption">
