@@ -187,8 +187,6 @@ proof fn after_reties(
         }
       }
     }
-  } by {
-    if move is :retie(kite, parent) { prove moves.has(:retie(kite, parent)) }
   }
 }
 
